@@ -1,0 +1,63 @@
+// These tests run the real main on a fake terminal. Time is simulated, so waiting takes no time.
+import sockets { FakeSignals }
+import system { FakeDisk, FakeEnv, FakeLog, FakeStdin, FakeStdout }
+import unix { FakeTerminal }
+
+with Env = FakeEnv.new(),
+  Fs, Disk = FakeDisk.new(),
+  Log = FakeLog.new(),
+  Signals = FakeSignals.new(),
+  Stdin = FakeStdin { input: [], stays_open: true },
+  Stdout, Console = FakeStdout.new(),
+  Terminal = FakeTerminal.new()
+
+const ctrl_q = "\x11"
+
+fn give_tables(text: Str) {
+  Fs.files["tables.txt"] = copy text.bytes
+  Env.arguments = ["tables.txt"]
+}
+
+test "Ctrl-Q quits, and the terminal is put back" {
+  run_as_written()  // If the key were lost, the program would rightly keep running.
+  Stdin.after(1s, ctrl_q)
+  expect main() == 0 and Terminal.mode is :normal
+  expect Stdout.out.contains("dwelling")
+}
+
+test "the teacher's tables replace the sample" {
+  run_as_written()
+  give_tables("[roots]\nr-q-ṣ | dancing")
+  Stdin.after(1s, ctrl_q)
+  expect main() == 0 and Stdout.out.contains("dancing") and not Stdout.out.contains("dwelling")
+}
+
+test "a mistake in the tables is reported, and the screen doesn't open" {
+  run_as_written()
+  give_tables("[roots]\nk-t-b | writing\nk-t-b | books")
+  expect main() == 1 and Stdout.out.is_empty()
+  expect Log.lines == ["rootfinder: line 3: the root k-t-b is listed twice"]
+}
+
+test "a missing file is reported" {
+  Env.arguments = ["tables.txt"]
+  expect main() == 1 and Log.lines.any(line => line.contains("can't read the tables"))
+}
+
+test "Ctrl-C isn't a success" {
+  run_as_written()
+  Stdin.after(1s, "\x03")
+  expect main() == 130
+}
+
+test "the terminal is put back after SIGTERM" {
+  run_as_written()  // If the signal were lost, the program would rightly keep running.
+  Signals.after(1s, :term)
+  _ = main()
+  expect Terminal.mode is :normal and Signals.exit_signal == :term
+}
+
+test "it says so if there's no terminal" {
+  Terminal.attached = false
+  expect main() == 1 and Log.lines.any(line => line.contains("can't use the terminal"))
+}

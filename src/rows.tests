@@ -1,0 +1,24 @@
+test "comments, blank lines, a byte-order mark and CR LF are passed over" {
+  rows = split("\u{feff}# Term 1\r\n\r\n[roots]\r\n  k-t-b |writing  \r\n")
+  expect rows.of(:roots) == [Row { line: 4, cells: ["k-t-b", "writing"] }]
+}
+
+test "a table may be continued further down" {
+  rows = split("[roots]\nk-t-b | writing\n[roots]\nd-r-s | studying")
+  expect rows.of(:roots).map(row => row.line) == [2, 4]
+}
+
+test "a letter and its mark become one character" {
+  expect split("[roots]\nf-t-h\u{323} | opening").of(:roots)[0].cells[0] == "f-t-\u{1e25}"
+}
+
+test "a row with too few, too many or empty cells is refused" {
+  row = each("k-t-b", "k-t-b | writing | books", "k-t-b |", "| writing")
+  expect split("[roots]\n{row}") fails Mistake {
+    line: 2,
+    message: "a row of [roots] needs exactly these columns: root | meaning",
+  }
+}
+
+expect split("k-t-b | writing") fails Mistake { line: 1, .. }
+expect split("\n[rots]") fails Mistake { line: 2, .. }
