@@ -1,10 +1,38 @@
 // The teacher's tables, once they've been read and checked. Nothing changes them after that.
 
 pub type RootId = index of Dictionary.roots
+pub type PatternId = index of Dictionary.patterns
 
 // A radical is one of a root's consonants. It may be written with several letters, as "sh" is.
 pub data Root { radicals: List<Text>, meaning: Text }
 
-pub data Dictionary { roots: List<Root> = [], root_ids: Map<List<Text>, RootId> = Map() }
+// A piece of a pattern: one of its own letters, or the place for a radical, counted from 0.
+pub type Segment = letter(Text) | radical(Size)
+
+// The radicals first appear in `shape` in their order, and none is left out.
+pub data Pattern { name: Text, shape: List<Segment>, radical_count: Size, description: Text }
+
+// A word without its prefixes and suffixes. It may or may not be in the dictionary.
+pub type Stem = regular(RootId, PatternId)
+
+pub data Dictionary {
+  roots: List<Root> = [],
+  root_ids: Map<List<Text>, RootId> = Map(),
+  patterns: List<Pattern> = [],
+  // The dictionary's words and their meanings, in the teacher's order.
+  words: Map<Stem, Text> = Map(),
+}
 
 pub fn Root.name(self) -> Text { @radicals.join("-") }
+
+pub fn Dictionary.root_of(self, stem: Stem) -> RootId {
+  match stem {
+    :regular(root, _) => root
+  }
+}
+
+pub fn Dictionary.pattern_of(self, stem: Stem) -> PatternId {
+  match stem {
+    :regular(_, pattern) => pattern
+  }
+}

@@ -4,6 +4,8 @@ import unicode
 
 pub table Table | columns: Str {
   roots         | "root | meaning"
+  patterns      | "name | shape | description"
+  words         | "root | pattern | meaning"
 }
 
 // It has a cell for each of its table's columns, and none of them is empty.

@@ -1,17 +1,19 @@
 // Builds the dictionary from the teacher's file, and stops at the first mistake in it.
-import ./dictionary { Dictionary, Root, RootId }
+import ./dictionary { Dictionary, Pattern, PatternId, Root, RootId, Segment, Stem }
 import ./rows { Row }
 import ./spelling
 
 // The tables that are used when the teacher gives none.
 pub const sample: Str = embed "sample.txt"
 
-type Builder { dictionary: Dictionary = Dictionary {} }
+type Builder { dictionary: Dictionary = Dictionary {}, pattern_ids: Map<Text, PatternId> = Map() }
 
 pub fn read(text: Str) -> Dictionary {
   all = rows.split(text)
   var builder = Builder {}
   for row in all.of(:roots) { builder.add_root(row) }
+  for row in all.of(:patterns) { builder.add_pattern(row) }
+  for row in all.of(:words) { builder.add_word(row) }
   builder.dictionary
 }
 
@@ -29,4 +31,62 @@ fn Builder.add_root(edit self, row: Row) {
 
   @dictionary.roots.push(Root { radicals, meaning })
   @dictionary.root_ids[radicals] = RootId.at(@dictionary.roots, @dictionary.roots.size - 1)
+}
+
+// Reads a shape such as ma12ū3, in which the digits stand for the radicals, and counts those.
+fn read_shape(row: Row, text: Str) -> (List<Segment>, Size) {
+  var shape = List<Segment>(), radical_count: Size = 0
+  for letter in text.chars {
+    if letter.to_digit(10) is some(number) {
+      if not 1 <= number <= radical_count + 1 {
+        fail row.mistake("a shape has to bring in its radicals in order: 1, 2, 3")
+      }
+
+      radical_count = max(radical_count, number)
+      shape.push(:radical(number - 1))
+    } else {
+      shape.push(:letter("{letter}"))
+    }
+  }
+
+  if radical_count < 2 {
+    fail row.mistake("a shape needs digits for the radicals, as in ma12ū3")
+  }
+
+  (shape, radical_count)
+}
+
+fn Builder.add_pattern(edit self, row: Row) {
+  [name, shape_text, description] = row.cells else panic("a pattern has three columns")
+  (shape, radical_count) = read_shape(row, shape_text)
+  if @pattern_ids.has(name) { fail row.mistake("the pattern {name} is listed twice") }
+
+  @dictionary.patterns.push(Pattern { name, shape, radical_count, description })
+  @pattern_ids[name] = PatternId.at(@dictionary.patterns, @dictionary.patterns.size - 1)
+}
+
+fn Builder.find_root(self, row: Row, name: Str) -> RootId {
+  @dictionary.root_ids.get(radicals_of(name)) else fail row.mistake("{name} isn't in [roots]")
+}
+
+// Finds a pattern, and checks that it has a place for each of the root's radicals.
+fn Builder.find_pattern(self, row: Row, name: Str, root: RootId) -> PatternId {
+  pattern = @pattern_ids.get(name) else fail row.mistake("{name} isn't in [patterns]")
+  needed = @dictionary.patterns[pattern].radical_count
+  if needed != @dictionary.roots[root].radicals.size {
+    fail row.mistake("the pattern {name} needs a root with {needed} consonants")
+  }
+
+  pattern
+}
+
+fn Builder.add_word(edit self, row: Row) {
+  [root_name, pattern_name, meaning] = row.cells else panic("a word has three columns")
+  root = @find_root(row, root_name)
+  stem = Stem.regular(root, @find_pattern(row, pattern_name, root))
+  if @dictionary.words.has(stem) {
+    fail row.mistake("this word is listed twice. Put all of its meanings on one line")
+  }
+
+  @dictionary.words[stem] = meaning
 }

@@ -2,6 +2,11 @@ const valid = """
   [roots]
   k-t-b | writing
   sh-r-b | drinking
+  t-r-j-m | translating
+  [patterns]
+  faʿʿāl | 1a22ā3 | one who does it often
+  [words]
+  sh-r-b | faʿʿāl | heavy drinker
   """
 
 // Returns what's wrong with a row that's added to valid tables, which has to name that row's line.
@@ -23,6 +28,31 @@ test "mistakes in roots" {
   expect mistake_in("roots", "{each("drs", "d--s", "d-r-")} | studying").contains("with hyphens")
   expect mistake_in("roots", "da-r-s | studying") == "a root can't have a short vowel"
   expect mistake_in("roots", "k-t-b | books") == "the root k-t-b is listed twice"
+}
+
+test "a shape may repeat a radical" {
+  pattern = read(valid).patterns[0]
+  expect pattern.radical_count == 3
+  expect pattern.shape
+    == [:radical(0), :letter("a"), :radical(1), :radical(1), :letter("ā"), :radical(2)]
+}
+
+test "the tables may come in any order" {
+  text = "[words]\nk-t-b | fiʿāl | book\n[patterns]\nfiʿāl | 1i2ā3 | noun\n[roots]\nk-t-b | writing"
+  expect read(text).words.values() == ["book"]
+}
+
+test "mistakes in patterns" {
+  expect mistake_in("patterns", "x | {each("1a3", "2a1", "0a1a2")} | noun").contains("in order")
+  expect mistake_in("patterns", "x | {each("CaCC", "1a1")} | noun").contains("needs digits")
+  expect mistake_in("patterns", "faʿʿāl | 1a23 | noun") == "the pattern faʿʿāl is listed twice"
+}
+
+test "mistakes in words" {
+  expect mistake_in("words", "d-r-s | faʿʿāl | student") == "d-r-s isn't in [roots]"
+  expect mistake_in("words", "k-t-b | fāʿil | writer") == "fāʿil isn't in [patterns]"
+  expect mistake_in("words", "t-r-j-m | faʿʿāl | translator").contains("a root with 3 consonants")
+  expect mistake_in("words", "sh-r-b | faʿʿāl | drunkard").contains("listed twice")
 }
 
 test "any text is either read or refused" (text: Text) {
