@@ -15,6 +15,11 @@ pub data Pattern { name: Text, shape: List<Segment>, radical_count: Size, descri
 // A word without its prefixes and suffixes. It may or may not be in the dictionary.
 pub type Stem = regular(RootId, PatternId)
 
+// What a page of the dictionary is about.
+pub type Topic = family(RootId) | pattern(PatternId)
+
+pub const unlisted_label = "possible form, not in the dictionary"
+
 pub data Dictionary {
   roots: List<Root> = [],
   root_ids: Map<List<Text>, RootId> = Map(),
@@ -34,5 +39,35 @@ pub fn Dictionary.root_of(self, stem: Stem) -> RootId {
 pub fn Dictionary.pattern_of(self, stem: Stem) -> PatternId {
   match stem {
     :regular(_, pattern) => pattern
+  }
+}
+
+// What's shown as a stem's meaning.
+pub fn Dictionary.gloss(self, stem: Stem) -> Str {
+  // **No invented meanings.** It's the teacher's own for this very word, or else just the label.
+  claim if @words.has(stem) { @words.get(stem) == result } else { result == unlisted_label }
+
+  @words.get(stem) else unlisted_label
+}
+
+pub fn Dictionary.words_on(self, topic: Topic) -> List<Stem> {
+  // **Whole pages.** A page has every dictionary word with its root or pattern, and nothing else.
+  claim every stem in result { @words.has(stem) and @is_about(topic, stem) }
+  claim every stem, _ in @words {
+    if @is_about(topic, stem) { result.has(stem) }
+  }
+
+  var found = List<Stem>()
+  for stem, _ in @words {
+    if @is_about(topic, stem) { found.push(stem) }
+  }
+
+  found
+}
+
+fn Dictionary.is_about(self, topic: Topic, stem: Stem) -> Bool {
+  match topic {
+    :family(root) => @root_of(stem) == root
+    :pattern(pattern) => @pattern_of(stem) == pattern
   }
 }

@@ -2,6 +2,9 @@ import extra/tui
 import ./tables
 
 const down = "\x1b[B"
+const enter = "\r"
+const tab = "\t"
+const escape = "\x1b"
 
 // Returns the screen after these keys are typed, with the sample tables.
 fn frame_after(keys: Str) -> tui.Frame {
@@ -13,10 +16,35 @@ fn frame_after(keys: Str) -> tui.Frame {
 
 fn without_padding(text: Str) -> Text { text.replace("│", " ").words().list().join(" ") }
 
+fn lines_after(keys: Str) -> List<Text> { frame_after(keys).text().lines().map(without_padding) }
+
 // Returns the words of the selected row, with one space between them.
 fn selection_after(keys: Str) -> Text { without_padding(ui.highlighted_text(frame_after(keys))) }
 
 test "the first screen lists the roots" {
   expect selection_after("") == "ʾ-k-l eating"
   expect selection_after(down) == "b-y-t dwelling"
+}
+
+test "Enter opens a root's family, and explains the selected word" {
+  lines = lines_after(down + enter + down)
+  expect lines[0].contains("Family of b-y-t: dwelling")
+  expect lines[2..5] == ["bayt b-y-t faʿl house", "buyūt b-y-t fuʿūl houses", ""]
+  expect lines.has("word buyūt houses") and lines.has("root b-y-t dwelling")
+  expect lines.has("pattern fuʿūl broken plural, or verbal noun")
+}
+
+test "Tab crosses to the same pattern, and Enter on to another family" {
+  to_pattern = down + enter + down + tab
+  expect lines_after(to_pattern)[0].contains("Pattern fuʿūl")
+  expect selection_after(to_pattern) == "buyūt b-y-t fuʿūl houses"
+
+  expect lines_after(to_pattern + down + enter)[0].contains("Family of kh-r-j")
+  expect selection_after(to_pattern + down + enter) == "khurūj kh-r-j fuʿūl departure"
+}
+
+test "Esc goes back one page at a time, to where she was" {
+  away = down + enter + down + tab + down + down
+  expect selection_after(away + escape) == "buyūt b-y-t fuʿūl houses"
+  expect selection_after(away + escape + escape) == "b-y-t dwelling"
 }
