@@ -2,15 +2,35 @@
 
 pub type RootId = index of Dictionary.roots
 pub type PatternId = index of Dictionary.patterns
+pub type AffixId = index of Dictionary.affixes
+pub type KindId = index of Dictionary.kinds
 
 // A radical is one of a root's consonants. It may be written with several letters, as "sh" is.
 pub data Root { radicals: List<Text>, meaning: Text }
+
+// A prefix or a suffix.
+pub data Affix { text: Text, meaning: Text }
+
+// A place beside a stem, which holds one of these affixes.
+pub data Slot { choices: List<AffixId>, is_optional: Bool } where choices.size > 0
+
+// One way to put affixes around a stem. Both lists are in the order that the word is written.
+pub data Layout { prefixes: List<Slot>, suffixes: List<Slot> }
+
+// A kind of word, such as a noun or a past verb.
+pub data Kind { layouts: List<Layout> }
 
 // A piece of a pattern: one of its own letters, or the place for a radical, counted from 0.
 pub type Segment = letter(Text) | radical(Size)
 
 // The radicals first appear in `shape` in their order, and none is left out.
-pub data Pattern { name: Text, shape: List<Segment>, radical_count: Size, description: Text }
+pub data Pattern {
+  name: Text,
+  shape: List<Segment>,
+  radical_count: Size,
+  kind: KindId,
+  description: Text,
+}
 
 // A word without its prefixes and suffixes. It may or may not be in the dictionary.
 pub type Stem = regular(RootId, PatternId)
@@ -24,6 +44,8 @@ pub data Dictionary {
   roots: List<Root> = [],
   root_ids: Map<List<Text>, RootId> = Map(),
   patterns: List<Pattern> = [],
+  affixes: List<Affix> = [],
+  kinds: List<Kind> = [],
   // The dictionary's words and their meanings, in the teacher's order.
   words: Map<Stem, Text> = Map(),
 }

@@ -4,7 +4,10 @@ import unicode
 
 pub table Table | columns: Str {
   roots         | "root | meaning"
-  patterns      | "name | shape | description"
+  prefixes      | "prefix | group | meaning"
+  suffixes      | "suffix | group | meaning"
+  kinds         | "kind | layout"
+  patterns      | "name | shape | kind | description"
   words         | "root | pattern | meaning"
 }
 

@@ -33,30 +33,79 @@ n-s-w   | womanhood
 w-ṣ-l   | joining, arriving
 w-l-d   | giving birth
 
+[prefixes]
+# prefix | group | meaning
+wa | conjunction | and
+fa | conjunction | so, then
+bi | preposition | with, by
+li | preposition | for, to
+ka | preposition | like
+al | article     | the
+
+[suffixes]
+# suffix | group | meaning
+u    | case       | nominative
+a    | case       | accusative
+i    | case       | genitive
+un   | indefinite | indefinite, nominative
+an   | indefinite | indefinite, accusative
+in   | indefinite | indefinite, genitive
+ī    | my         | my
+ka   | owner      | your (m.)
+ki   | owner      | your (f.)
+hu   | owner      | his
+hi   | owner      | his (after i)
+hā   | owner      | her
+nā   | owner      | our
+kum  | owner      | your (pl.)
+hum  | owner      | their
+ūna  | plural     | plural (m.), nominative
+ūn   | plural     | plural (m.), nominative
+īna  | plural     | plural (m.), oblique
+īn   | plural     | plural (m.), oblique
+a    | feminine   | feminine
+ah   | feminine   | feminine
+at   | joined     | feminine
+āt   | joined     | plural (f.)
+
+[kinds]
+# kind | layout
+# A layout puts groups of affixes in order around STEM. A group with a ? may be left out.
+noun, person     | conjunction? preposition? STEM case? owner?
+noun, person     | conjunction? preposition? STEM my
+noun, person     | conjunction? preposition? STEM indefinite
+noun, person     | conjunction? preposition? article STEM case?
+person           | conjunction? preposition? article? STEM plural
+person           | conjunction? preposition? article? STEM feminine
+person           | conjunction? preposition? STEM joined case? owner?
+person           | conjunction? preposition? STEM joined my
+person           | conjunction? preposition? STEM joined indefinite
+person           | conjunction? preposition? article STEM joined case?
+
 [patterns]
-# name | shape | description
-fāʿil    | 1ā2i3    | one who does it
-mafʿūl   | ma12ū3   | what it is done to
-mafʿal   | ma12a3   | where it is done
-mafʿil   | ma12i3   | where it is done
-mifʿāl   | mi12ā3   | the tool for it
-mufaʿʿil | mu1a22i3 | one who does it, form II
-mufʿil   | mu12i3   | one who does it, form IV
-mufaʿlil | mu1a23i4 | one who does it, of four consonants
-faʿīl    | 1a2ī3    | adjective
-faʿl     | 1a23     | basic noun
-fiʿl     | 1i23     | basic noun
-fuʿl     | 1u23     | basic noun
-faʿal    | 1a2a3    | basic noun
-faʿil    | 1a2i3    | basic noun
-faʿāl    | 1a2ā3    | basic noun
-fiʿāl    | 1i2ā3    | basic noun
-tafʿīl   | ta12ī3   | verbal noun, form II
-fuʿul    | 1u2u3    | broken plural
-fuʿūl    | 1u2ū3    | broken plural, or verbal noun
-fuʿʿāl   | 1u22ā3   | broken plural of fāʿil
-ʾafʿāl   | ʾa12ā3   | broken plural
-mafāʿil  | ma1ā2i3  | broken plural of places
+# name | shape | kind | description
+fāʿil     | 1ā2i3    | person     | one who does it
+mafʿūl    | ma12ū3   | person     | what it is done to
+mafʿal    | ma12a3   | noun       | where it is done
+mafʿil    | ma12i3   | noun       | where it is done
+mifʿāl    | mi12ā3   | noun       | the tool for it
+mufaʿʿil  | mu1a22i3 | person     | one who does it, form II
+mufʿil    | mu12i3   | person     | one who does it, form IV
+mufaʿlil  | mu1a23i4 | person     | one who does it, of four consonants
+faʿīl     | 1a2ī3    | person     | adjective
+faʿl      | 1a23     | noun       | basic noun
+fiʿl      | 1i23     | noun       | basic noun
+fuʿl      | 1u23     | noun       | basic noun
+faʿal     | 1a2a3    | noun       | basic noun
+faʿil     | 1a2i3    | noun       | basic noun
+faʿāl     | 1a2ā3    | noun       | basic noun
+fiʿāl     | 1i2ā3    | noun       | basic noun
+tafʿīl    | ta12ī3   | noun       | verbal noun, form II
+fuʿul     | 1u2u3    | noun       | broken plural
+fuʿūl     | 1u2ū3    | noun       | broken plural, or verbal noun
+fuʿʿāl    | 1u22ā3   | noun       | broken plural of fāʿil
+ʾafʿāl    | ʾa12ā3   | noun       | broken plural
+mafāʿil   | ma1ā2i3  | noun       | broken plural of places
 
 [words]
 # root | pattern | meaning

@@ -1,16 +1,22 @@
 // Builds the dictionary from the teacher's file, and stops at the first mistake in it.
-import ./dictionary { Dictionary, Pattern, PatternId, Root, RootId, Segment, Stem }
+import ./dictionary { Dictionary, KindId, Pattern, PatternId, Root, RootId, Segment, Stem }
+import ./grammar
 import ./rows { Row }
 import ./spelling
 
 // The tables that are used when the teacher gives none.
 pub const sample: Str = embed "sample.txt"
 
-type Builder { dictionary: Dictionary = Dictionary {}, pattern_ids: Map<Text, PatternId> = Map() }
+type Builder {
+  dictionary: Dictionary = Dictionary {},
+  kind_ids: Map<Text, KindId> = Map(),
+  pattern_ids: Map<Text, PatternId> = Map(),
+}
 
 pub fn read(text: Str) -> Dictionary {
   all = rows.split(text)
   var builder = Builder {}
+  builder.kind_ids = grammar.read(edit builder.dictionary, all)
   for row in all.of(:roots) { builder.add_root(row) }
   for row in all.of(:patterns) { builder.add_pattern(row) }
   for row in all.of(:words) { builder.add_word(row) }
@@ -57,12 +63,17 @@ fn read_shape(row: Row, text: Str) -> (List<Segment>, Size) {
 }
 
 fn Builder.add_pattern(edit self, row: Row) {
-  [name, shape_text, description] = row.cells else panic("a pattern has three columns")
+  [name, shape_text, kind_name, description] = row.cells else panic("a pattern has four columns")
   (shape, radical_count) = read_shape(row, shape_text)
+  kind = @find_kind(row, kind_name)
   if @pattern_ids.has(name) { fail row.mistake("the pattern {name} is listed twice") }
 
-  @dictionary.patterns.push(Pattern { name, shape, radical_count, description })
+  @dictionary.patterns.push(Pattern { name, shape, radical_count, kind, description })
   @pattern_ids[name] = PatternId.at(@dictionary.patterns, @dictionary.patterns.size - 1)
+}
+
+fn Builder.find_kind(self, row: Row, name: Str) -> KindId {
+  @kind_ids.get(name) else fail row.mistake("{name} isn't in [kinds]")
 }
 
 fn Builder.find_root(self, row: Row, name: Str) -> RootId {

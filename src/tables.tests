@@ -3,8 +3,10 @@ const valid = """
   k-t-b | writing
   sh-r-b | drinking
   t-r-j-m | translating
+  [kinds]
+  noun | STEM
   [patterns]
-  faʿʿāl | 1a22ā3 | one who does it often
+  faʿʿāl | 1a22ā3 | noun | one who does it often
   [words]
   sh-r-b | faʿʿāl | heavy drinker
   """
@@ -38,14 +40,24 @@ test "a shape may repeat a radical" {
 }
 
 test "the tables may come in any order" {
-  text = "[words]\nk-t-b | fiʿāl | book\n[patterns]\nfiʿāl | 1i2ā3 | noun\n[roots]\nk-t-b | writing"
+  text = """
+    [words]
+    k-t-b | fiʿāl | book
+    [patterns]
+    fiʿāl | 1i2ā3 | noun | basic noun
+    [kinds]
+    noun | STEM
+    [roots]
+    k-t-b | writing
+    """
   expect read(text).words.values() == ["book"]
 }
 
 test "mistakes in patterns" {
-  expect mistake_in("patterns", "x | {each("1a3", "2a1", "0a1a2")} | noun").contains("in order")
-  expect mistake_in("patterns", "x | {each("CaCC", "1a1")} | noun").contains("needs digits")
-  expect mistake_in("patterns", "faʿʿāl | 1a23 | noun") == "the pattern faʿʿāl is listed twice"
+  expect mistake_in("patterns", "x | {each("1a3", "2a1", "0a1a2")} | noun | x").contains("in order")
+  expect mistake_in("patterns", "x | {each("CaCC", "1a1")} | noun | x").contains("needs digits")
+  expect mistake_in("patterns", "faʿʿāl | 1a23 | noun | x").contains("listed twice")
+  expect mistake_in("patterns", "faʿl | 1a23 | verb | x") == "verb isn't in [kinds]"
 }
 
 test "mistakes in words" {
