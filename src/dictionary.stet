@@ -35,6 +35,9 @@ pub data Pattern {
 // A word without its prefixes and suffixes. It may or may not be in the dictionary.
 pub type Stem = regular(RootId, PatternId)
 
+// A whole word. It holds only ids, so it has no letters or meanings but those in the tables.
+pub data Reading { prefixes: List<AffixId>, stem: Stem, suffixes: List<AffixId> }
+
 // What a page of the dictionary is about.
 pub type Topic = family(RootId) | pattern(PatternId)
 
@@ -62,6 +65,21 @@ pub fn Dictionary.pattern_of(self, stem: Stem) -> PatternId {
   match stem {
     :regular(_, pattern) => pattern
   }
+}
+
+// The form under which a stem is listed, such as "kataba" for "katab". It follows the first layout
+// of the stem's kind, with the first affix of each slot that can't be left empty.
+pub fn Dictionary.headword(self, stem: Stem) -> Reading {
+  layout = @kinds[@patterns[@pattern_of(stem)].kind].layouts[0]
+  Reading {
+    prefixes: first_choices(layout.prefixes),
+    stem,
+    suffixes: first_choices(layout.suffixes),
+  }
+}
+
+fn first_choices(slots: [Slot]) -> List<AffixId> {
+  slots.filter(slot => not slot.is_optional).map(slot => slot.choices[0])
 }
 
 // What's shown as a stem's meaning.

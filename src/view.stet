@@ -17,7 +17,7 @@ pub fn show(dictionary: Dictionary, edit app: App) {
     }
   })
 
-  if app.selected_stem() is some(stem) { words_view.explain(dictionary, stem) }
+  if app.selected_word() is some(word) { words_view.explain(dictionary, word) }
   handle_keys(dictionary, edit app)
   ui.key_help()
 }
@@ -28,7 +28,7 @@ fn handle_keys(dictionary: Dictionary, edit app: App) {
     app.open_family(dictionary)
   }
 
-  can_cross = app.selected_stem() is not none and topic is not some(:pattern(_))
+  can_cross = app.selected_word() is not none and topic is not some(:pattern(_))
   if can_cross and ui.is_pressed(:tab, help: "same pattern") { app.open_pattern(dictionary) }
   if topic is not none and ui.is_pressed(:escape, help: "back") { app.go_back() }
   if ui.is_pressed(:char('q'), mods: :ctrl, help: "quit") { ui.quit() }

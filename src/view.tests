@@ -48,3 +48,15 @@ test "Esc goes back one page at a time, to where she was" {
   expect selection_after(away + escape) == "buyūt b-y-t fuʿūl houses"
   expect selection_after(away + escape + escape) == "b-y-t dwelling"
 }
+
+test "a verb is listed with the affixes that it can't do without" {
+  lines = lines_after(enter + down)
+  expect lines[2..4] == ["ʾakal-a ʾ-k-l faʿala to eat", "ya-ʾkul-u ʾ-k-l yafʿulu to eat"]
+  expect lines.has("prefix ya he") and lines.has("suffix u indicative")
+}
+
+test "each kind of part has its own color" {
+  runs = frame_after(enter).runs()[3].filter(run => run.style.color != :usual)
+  expect runs.map(run => (run.text, run.style.color))
+    == [("ya", :cyan), ("ʾk", :yellow), ("u", :green), ("l", :yellow), ("u", :magenta)]
+}

@@ -1,13 +1,15 @@
 // Draws words in their colored parts: many in a list, or one with each part explained.
 import extra/term_ui as ui
 import extra/tui { Run, Style }
-import ./dictionary { Dictionary, Stem }
+import ./dictionary { AffixId, Dictionary, Reading }
 import ./parts { Role }
 
 // The root is underlined too, so that it stands out on a terminal with no colors.
 table style_of(role: Role) -> Style {
+  :prefix  => Style { color: :cyan }
   :root    => Style { color: :yellow, bold: true, underline: true }
   :pattern => Style { color: :green }
+  :suffix  => Style { color: :magenta }
 }
 
 const columns = [
@@ -19,16 +21,25 @@ const columns = [
 
 const label_width = 10
 
-fn colored(dictionary: Dictionary, stem: Stem) -> List<Run> {
-  parts.of_stem(dictionary, stem).map(part => Run { text: part.text, style: style_of(part.role) })
+// Hyphens set the affixes apart, as in "wa-kitāb-ī".
+fn colored(dictionary: Dictionary, word: Reading) -> List<Run> {
+  hyphen = Run { text: "-", style: ui.theme().muted }
+  parts.of(dictionary, word).flat_map(part => {
+    run = Run { text: part.text, style: style_of(part.role) }
+    match part.role {
+      :prefix => [run, hyphen]
+      :root | :pattern => [run]
+      :suffix => [hyphen, run]
+    }
+  })
 }
 
 // Returns the position that's selected now.
-pub fn list(dictionary: Dictionary, words: [Stem], selected: Size) -> Size {
+pub fn list(dictionary: Dictionary, words: [Reading], selected: Size) -> Size {
   ui.table_list("words", columns, words.size, selected, takes_focus: false, (row, column) => {
-    stem = words[row]
+    stem = words[row].stem
     match column {
-      0 => ui.styled_text(colored(dictionary, stem), wraps: false)
+      0 => ui.styled_text(colored(dictionary, words[row]), wraps: false)
       1 => ui.label(dictionary.roots[dictionary.root_of(stem)].name())
       2 => ui.label(dictionary.patterns[dictionary.pattern_of(stem)].name)
       else => ui.label(dictionary.gloss(stem))
@@ -36,14 +47,24 @@ pub fn list(dictionary: Dictionary, words: [Stem], selected: Size) -> Size {
   })
 }
 
-pub fn explain(dictionary: Dictionary, stem: Stem) {
+// The meaning stands beside the headword, and the affixes' meanings are never merged into it.
+pub fn explain(dictionary: Dictionary, word: Reading) {
+  stem = word.stem
   root = dictionary.roots[dictionary.root_of(stem)]
   pattern = dictionary.patterns[dictionary.pattern_of(stem)]
   ui.panel("Parts", padding: (1, 0), () => {
-    explain_line("word", colored(dictionary, stem), dictionary.gloss(stem))
+    explain_line("word", colored(dictionary, dictionary.headword(stem)), dictionary.gloss(stem))
+    explain_affixes(dictionary, :prefix, word.prefixes)
     explain_part(:root, root.name(), root.meaning)
     explain_part(:pattern, pattern.name, pattern.description)
+    explain_affixes(dictionary, :suffix, word.suffixes)
   })
+}
+
+fn explain_affixes(dictionary: Dictionary, role: Role, affixes: [AffixId]) {
+  for id in affixes {
+    explain_part(role, dictionary.affixes[id].text, dictionary.affixes[id].meaning)
+  }
 }
 
 fn explain_part(role: Role, text: Str, meaning: Str) {
