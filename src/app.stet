@@ -32,7 +32,8 @@ pub fn App.open_family(edit self, dictionary: Dictionary) {
 
 pub fn App.open_pattern(edit self, dictionary: Dictionary) {
   stem = @selected_word()?.stem else return
-  @open(dictionary, :pattern(dictionary.pattern_of(stem)), stem)
+  pattern = dictionary.pattern_of(stem) else return
+  @open(dictionary, :pattern(pattern), stem)
 }
 
 fn App.open(edit self, dictionary: Dictionary, topic: Topic, origin: Stem?) {

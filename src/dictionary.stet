@@ -4,6 +4,7 @@ pub type RootId = index of Dictionary.roots
 pub type PatternId = index of Dictionary.patterns
 pub type AffixId = index of Dictionary.affixes
 pub type KindId = index of Dictionary.kinds
+pub type IrregularId = index of Dictionary.irregulars
 
 // A radical is one of a root's consonants. It may be written with several letters, as "sh" is.
 pub data Root { radicals: List<Text>, meaning: Text }
@@ -32,8 +33,11 @@ pub data Pattern {
   description: Text,
 }
 
+// A stem that's spelled out, because its pattern doesn't produce it, or because it has none.
+pub data Irregular { text: Text, root: RootId, pattern: PatternId?, kind: KindId }
+
 // A word without its prefixes and suffixes. It may or may not be in the dictionary.
-pub type Stem = regular(RootId, PatternId)
+pub type Stem = regular(RootId, PatternId) | irregular(IrregularId)
 
 // A whole word. It holds only ids, so it has no letters or meanings but those in the tables.
 pub data Reading { prefixes: List<AffixId>, stem: Stem, suffixes: List<AffixId> }
@@ -49,6 +53,7 @@ pub data Dictionary {
   patterns: List<Pattern> = [],
   affixes: List<Affix> = [],
   kinds: List<Kind> = [],
+  irregulars: List<Irregular> = [],
   // The dictionary's words and their meanings, in the teacher's order.
   words: Map<Stem, Text> = Map(),
 }
@@ -58,19 +63,28 @@ pub fn Root.name(self) -> Text { @radicals.join("-") }
 pub fn Dictionary.root_of(self, stem: Stem) -> RootId {
   match stem {
     :regular(root, _) => root
+    :irregular(id) => @irregulars[id].root
   }
 }
 
-pub fn Dictionary.pattern_of(self, stem: Stem) -> PatternId {
+pub fn Dictionary.pattern_of(self, stem: Stem) -> PatternId? {
   match stem {
     :regular(_, pattern) => pattern
+    :irregular(id) => @irregulars[id].pattern
+  }
+}
+
+fn Dictionary.kind_of(self, stem: Stem) -> KindId {
+  match stem {
+    :regular(_, pattern) => @patterns[pattern].kind
+    :irregular(id) => @irregulars[id].kind
   }
 }
 
 // The form under which a stem is listed, such as "kataba" for "katab". It follows the first layout
 // of the stem's kind, with the first affix of each slot that can't be left empty.
 pub fn Dictionary.headword(self, stem: Stem) -> Reading {
-  layout = @kinds[@patterns[@pattern_of(stem)].kind].layouts[0]
+  layout = @kinds[@kind_of(stem)].layouts[0]
   Reading {
     prefixes: first_choices(layout.prefixes),
     stem,

@@ -1,7 +1,7 @@
 // Splits a word into the parts that are shown in different colors.
 import ./dictionary { Dictionary, Reading, Stem }
 
-pub type Role = prefix | root | pattern | suffix
+pub type Role = prefix | root | pattern | irregular | suffix
 
 pub data Part { text: Text, role: Role }
 
@@ -17,5 +17,6 @@ fn of_stem(dictionary: Dictionary, stem: Stem) -> List<Part> {
       :letter(text) => Part { text, role: :pattern }
       :radical(at) => Part { text: dictionary.roots[root].radicals[at], role: :root }
     })
+    :irregular(id) => [Part { text: dictionary.irregulars[id].text, role: :irregular }]
   }
 }

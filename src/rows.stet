@@ -9,6 +9,7 @@ pub table Table | columns: Str {
   kinds         | "kind | layout"
   patterns      | "name | shape | kind | description"
   words         | "root | pattern | meaning"
+  irregular     | "form | root | pattern | kind | meaning"
 }
 
 // It has a cell for each of its table's columns, and none of them is empty.

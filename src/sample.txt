@@ -116,8 +116,8 @@ person, feminine | conjunction? preposition? STEM joined case? owner?
 person, feminine | conjunction? preposition? STEM joined my
 person, feminine | conjunction? preposition? STEM joined indefinite
 person, feminine | conjunction? preposition? article STEM joined case?
-past             | conjunction? STEM person-3 object?
-past             | conjunction? STEM person-1-2 object?
+past, past-long  | conjunction? STEM person-3 object?
+past, past-short | conjunction? STEM person-1-2 object?
 present          | conjunction? future? subject STEM mood object?
 present          | conjunction? future? subjects STEM moods object?
 present-u        | conjunction? future? subject-u STEM mood object?
@@ -306,3 +306,15 @@ w-l-d   | faʿal     | boy
 w-l-d   | ʾafʿāl    | boys, children
 w-l-d   | fāʿil     | father
 w-l-d   | fiʿāla    | birth
+
+[irregular]
+# form | root | pattern | kind | meaning
+# The form takes its kind's affixes. Write - if it belongs to no pattern.
+qāl    | q-w-l | faʿala  | past-long  | to say
+qul    | q-w-l | faʿala  | past-short | to say
+qūl    | q-w-l | yafʿulu | present    | to say
+qāʾil  | q-w-l | fāʿil   | person     | speaker
+maqāl  | q-w-l | mafʿal  | noun       | article, essay
+nisāʾ  | n-s-w | -       | noun       | women
+ṣil    | w-ṣ-l | yafʿilu | present    | to arrive
+mīlād  | w-l-d | mifʿāl  | noun       | time of birth

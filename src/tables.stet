@@ -1,5 +1,7 @@
 // Builds the dictionary from the teacher's file, and stops at the first mistake in it.
-import ./dictionary { Dictionary, KindId, Pattern, PatternId, Root, RootId, Segment, Stem }
+import ./dictionary {
+  Dictionary, Irregular, IrregularId, KindId, Pattern, PatternId, Root, RootId, Segment, Stem,
+}
 import ./grammar
 import ./rows { Row }
 import ./spelling
@@ -11,6 +13,7 @@ type Builder {
   dictionary: Dictionary = Dictionary {},
   kind_ids: Map<Text, KindId> = Map(),
   pattern_ids: Map<Text, PatternId> = Map(),
+  irregular_ids: Map<Irregular, IrregularId> = Map(),
 }
 
 pub fn read(text: Str) -> Dictionary {
@@ -20,6 +23,7 @@ pub fn read(text: Str) -> Dictionary {
   for row in all.of(:roots) { builder.add_root(row) }
   for row in all.of(:patterns) { builder.add_pattern(row) }
   for row in all.of(:words) { builder.add_word(row) }
+  for row in all.of(:irregular) { builder.add_irregular(row) }
   builder.dictionary
 }
 
@@ -94,7 +98,22 @@ fn Builder.find_pattern(self, row: Row, name: Str, root: RootId) -> PatternId {
 fn Builder.add_word(edit self, row: Row) {
   [root_name, pattern_name, meaning] = row.cells else panic("a word has three columns")
   root = @find_root(row, root_name)
-  stem = Stem.regular(root, @find_pattern(row, pattern_name, root))
+  @define(row, :regular(root, @find_pattern(row, pattern_name, root)), meaning)
+}
+
+fn Builder.add_irregular(edit self, row: Row) {
+  [text, root_name, pattern_name, kind_name, meaning] =
+    row.cells else panic("an irregular form has five columns")
+  if spelling.skeleton(text).is_empty() { fail row.mistake("a form needs more than short vowels") }
+  root = @find_root(row, root_name)
+  pattern = if pattern_name == "-" { none } else { some(@find_pattern(row, pattern_name, root)) }
+  form = Irregular { text, root, pattern, kind: @find_kind(row, kind_name) }
+  id = @irregular_ids.get_or_insert(form, IrregularId(@dictionary.irregulars.size))
+  @define(row, :irregular(id), meaning)
+  @dictionary.irregulars.push(form)
+}
+
+fn Builder.define(edit self, row: Row, stem: Stem, meaning: Str) {
   if @dictionary.words.has(stem) {
     fail row.mistake("this word is listed twice. Put all of its meanings on one line")
   }

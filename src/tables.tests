@@ -9,6 +9,8 @@ const valid = """
   faʿʿāl | 1a22ā3 | noun | one who does it often
   [words]
   sh-r-b | faʿʿāl | heavy drinker
+  [irregular]
+  turjumān | t-r-j-m | - | noun | interpreter
   """
 
 // Returns what's wrong with a row that's added to valid tables, which has to name that row's line.
@@ -65,6 +67,14 @@ test "mistakes in words" {
   expect mistake_in("words", "k-t-b | fāʿil | writer") == "fāʿil isn't in [patterns]"
   expect mistake_in("words", "t-r-j-m | faʿʿāl | translator").contains("a root with 3 consonants")
   expect mistake_in("words", "sh-r-b | faʿʿāl | drunkard").contains("listed twice")
+}
+
+test "mistakes in irregular forms" {
+  expect mistake_in("irregular", "ai | k-t-b | - | noun | x").contains("more than short vowels")
+  expect mistake_in("irregular", "qāl | q-w-l | - | noun | x") == "q-w-l isn't in [roots]"
+  expect mistake_in("irregular", "ktāb | k-t-b | fiʿāl | noun | x") == "fiʿāl isn't in [patterns]"
+  expect mistake_in("irregular", "ktāb | k-t-b | - | verb | x") == "verb isn't in [kinds]"
+  expect mistake_in("irregular", "turjumān | t-r-j-m | - | noun | x").contains("listed twice")
 }
 
 test "any text is either read or refused" (text: Text) {

@@ -28,7 +28,8 @@ fn handle_keys(dictionary: Dictionary, edit app: App) {
     app.open_family(dictionary)
   }
 
-  can_cross = app.selected_word() is not none and topic is not some(:pattern(_))
+  has_pattern = app.selected_word() is some(word) and dictionary.pattern_of(word.stem) is not none
+  can_cross = has_pattern and topic is not some(:pattern(_))
   if can_cross and ui.is_pressed(:tab, help: "same pattern") { app.open_pattern(dictionary) }
   if topic is not none and ui.is_pressed(:escape, help: "back") { app.go_back() }
   if ui.is_pressed(:char('q'), mods: :ctrl, help: "quit") { ui.quit() }

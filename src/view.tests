@@ -2,6 +2,8 @@ import extra/tui
 import ./tables
 
 const down = "\x1b[B"
+const up = "\x1b[A"
+const end = "\x1b[F"
 const enter = "\r"
 const tab = "\t"
 const escape = "\x1b"
@@ -59,4 +61,18 @@ test "each kind of part has its own color" {
   runs = frame_after(enter).runs()[3].filter(run => run.style.color != :usual)
   expect runs.map(run => (run.text, run.style.color))
     == [("ya", :cyan), ("ʾk", :yellow), ("u", :green), ("l", :yellow), ("u", :magenta)]
+}
+
+test "an irregular form is in its family, and on its pattern's page" {
+  last_word = end + enter + end
+  expect selection_after(last_word) == "mīlād w-l-d mifʿāl, irregular time of birth"
+  expect lines_after(last_word).has("irregular mīlād listed by your teacher")
+  expect lines_after(last_word + tab)[2..5]
+    == ["miftāḥ f-t-ḥ mifʿāl key", "mīlād w-l-d mifʿāl, irregular time of birth", ""]
+}
+
+test "a form with no pattern has no page to cross to" {
+  women = end + up + up + enter
+  expect selection_after(women) == "nisāʾ n-s-w irregular women"
+  expect lines_after(women + tab) == lines_after(women)
 }

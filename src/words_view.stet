@@ -1,15 +1,16 @@
 // Draws words in their colored parts: many in a list, or one with each part explained.
 import extra/term_ui as ui
 import extra/tui { Run, Style }
-import ./dictionary { AffixId, Dictionary, Reading }
+import ./dictionary { AffixId, Dictionary, Reading, Stem }
 import ./parts { Role }
 
 // The root is underlined too, so that it stands out on a terminal with no colors.
 table style_of(role: Role) -> Style {
-  :prefix  => Style { color: :cyan }
-  :root    => Style { color: :yellow, bold: true, underline: true }
-  :pattern => Style { color: :green }
-  :suffix  => Style { color: :magenta }
+  :prefix    => Style { color: :cyan }
+  :root      => Style { color: :yellow, bold: true, underline: true }
+  :pattern   => Style { color: :green }
+  :irregular => Style { color: :red, bold: true }
+  :suffix    => Style { color: :magenta }
 }
 
 const columns = [
@@ -28,10 +29,16 @@ fn colored(dictionary: Dictionary, word: Reading) -> List<Run> {
     run = Run { text: part.text, style: style_of(part.role) }
     match part.role {
       :prefix => [run, hyphen]
-      :root | :pattern => [run]
+      :root | :pattern | :irregular => [run]
       :suffix => [hyphen, run]
     }
   })
+}
+
+fn pattern_name(dictionary: Dictionary, stem: Stem) -> Text {
+  pattern = dictionary.pattern_of(stem) else return "irregular"
+  name = dictionary.patterns[pattern].name
+  if stem is :irregular(_) { "{name}, irregular" } else { name }
 }
 
 // Returns the position that's selected now.
@@ -41,7 +48,7 @@ pub fn list(dictionary: Dictionary, words: [Reading], selected: Size) -> Size {
     match column {
       0 => ui.styled_text(colored(dictionary, words[row]), wraps: false)
       1 => ui.label(dictionary.roots[dictionary.root_of(stem)].name())
-      2 => ui.label(dictionary.patterns[dictionary.pattern_of(stem)].name)
+      2 => ui.label(pattern_name(dictionary, stem))
       else => ui.label(dictionary.gloss(stem))
     }
   })
@@ -51,12 +58,18 @@ pub fn list(dictionary: Dictionary, words: [Reading], selected: Size) -> Size {
 pub fn explain(dictionary: Dictionary, word: Reading) {
   stem = word.stem
   root = dictionary.roots[dictionary.root_of(stem)]
-  pattern = dictionary.patterns[dictionary.pattern_of(stem)]
   ui.panel("Parts", padding: (1, 0), () => {
     explain_line("word", colored(dictionary, dictionary.headword(stem)), dictionary.gloss(stem))
     explain_affixes(dictionary, :prefix, word.prefixes)
+    if stem is :irregular(id) {
+      explain_part(:irregular, dictionary.irregulars[id].text, "listed by your teacher")
+    }
+
     explain_part(:root, root.name(), root.meaning)
-    explain_part(:pattern, pattern.name, pattern.description)
+    if dictionary.pattern_of(stem) is some(id) {
+      explain_part(:pattern, dictionary.patterns[id].name, dictionary.patterns[id].description)
+    }
+
     explain_affixes(dictionary, :suffix, word.suffixes)
   })
 }
