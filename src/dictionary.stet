@@ -50,6 +50,8 @@ pub const unlisted_label = "possible form, not in the dictionary"
 pub data Dictionary {
   roots: List<Root> = [],
   root_ids: Map<List<Text>, RootId> = Map(),
+  // Every radical of every root.
+  consonants: Set<Text> = Set(),
   patterns: List<Pattern> = [],
   affixes: List<Affix> = [],
   kinds: List<Kind> = [],

@@ -20,3 +20,5 @@ fn of_stem(dictionary: Dictionary, stem: Stem) -> List<Part> {
     :irregular(id) => [Part { text: dictionary.irregulars[id].text, role: :irregular }]
   }
 }
+
+pub fn joined(parts: [Part]) -> List<u8> { parts.flat_map(part => copy part.text.bytes) }

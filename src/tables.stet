@@ -39,6 +39,7 @@ fn Builder.add_root(edit self, row: Row) {
   if name.bytes.any(spelling.is_short_vowel) { fail row.mistake("a root can't have a short vowel") }
   if @dictionary.root_ids.has(radicals) { fail row.mistake("the root {name} is listed twice") }
 
+  @dictionary.consonants.extend(radicals)
   @dictionary.roots.push(Root { radicals, meaning })
   @dictionary.root_ids[radicals] = RootId.at(@dictionary.roots, @dictionary.roots.size - 1)
 }
