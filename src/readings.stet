@@ -2,9 +2,38 @@
 import ./dictionary { Dictionary, Reading }
 import ./parts
 import ./search
-import ./spelling
+import ./spelling { is_spelling_of }
 
 pub fn of(dictionary: Dictionary, typed: [u8]) -> List<Reading> {
-  search.candidates(dictionary, spelling.skeleton(typed))
-    .filter(reading => spelling.spells(typed, parts.joined(parts.of(dictionary, reading))))
+  // **Every reading rebuilds the word.** The parts that are shown spell what was typed.
+  claim every reading in result { is_spelling_of(typed, parts.spelled(dictionary, reading)) }
+
+  // The readings are exactly the candidates that do so.
+  claim every reading in result {
+    search.candidates(dictionary, spelling.skeleton(typed)).has(reading)
+  }
+
+  claim every reading in search.candidates(dictionary, spelling.skeleton(typed)) {
+    if is_spelling_of(typed, parts.spelled(dictionary, reading)) { result.has(reading) }
+  }
+
+  candidates = search.candidates(dictionary, spelling.skeleton(typed))
+  candidates.filter(reading => spelling.spells(typed, parts.spelled(dictionary, reading)))
+}
+
+// **A short vowel only narrows.** `longer` is `shorter` with one added at `at`, which is anywhere.
+pub proof fn vowel_only_narrows(dictionary: Dictionary, shorter: [u8], longer: [u8], at: Size) {
+  require at < longer.size, longer[at] is 'a' | 'i' | 'u'
+  require shorter == longer[..at] + longer[at + 1..]
+
+  claim if of(dictionary, shorter) returns before and of(dictionary, longer) returns after {
+    every reading in after { before.has(reading) }
+  }
+
+  spelling.vowel_keeps_skeleton(shorter, longer, at)
+  prove every full: [u8] {
+    if is_spelling_of(longer, full) { is_spelling_of(shorter, full) }
+  } by {
+    spelling.vowel_may_be_left_out(longer, at, full)
+  }
 }

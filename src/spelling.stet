@@ -47,3 +47,16 @@ pub proof fn vowel_may_be_left_out(typed: [u8], at: Int, full: [u8]) {
     if at > 0 { vowel_may_be_left_out(typed[1..], at - 1, full[1..]) }
   }
 }
+
+pub proof fn vowel_keeps_skeleton(shorter: [u8], longer: [u8], at: Size) {
+  require at < longer.size, longer[at] is 'a' | 'i' | 'u'
+  require shorter == longer[..at] + longer[at + 1..]
+
+  claim skeleton(shorter) == skeleton(longer)
+
+  prove longer == longer[..at] + [longer[at]] + longer[at + 1..]
+
+  filter_join(longer[..at], longer[at + 1..], letter => not is_short_vowel(letter))
+  filter_join(longer[..at], [longer[at]], letter => not is_short_vowel(letter))
+  filter_join(longer[..at] + [longer[at]], longer[at + 1..], letter => not is_short_vowel(letter))
+}
