@@ -1,0 +1,148 @@
+// Compares the readings with a plain model, which writes out every word of some small tables, in
+// every spelling. The tables are awkward on purpose: "sh" is one consonant or two, affixes share
+// their letters or have only a vowel, layouts overlap, and radicals repeat.
+import ./parts
+import ./readings
+import ./tables
+
+const awkward = """
+  [roots]
+  sh-b    | r1
+  s-h-b   | r2
+  sh-b-b  | r3
+  b-s-sh  | r4
+  [prefixes]
+  bi | near    | p1
+  s  | near    | p2
+  a  | subject | p3
+  bi | subject | p1
+  [suffixes]
+  u  | case  | s1
+  hu | owner | s2
+  hu | owner | s3
+  [kinds]
+  noun | near? STEM case? owner?
+  noun | subject STEM
+  verb | near? subject STEM case
+  [patterns]
+  short   | 1a2    | noun | d1
+  plain   | 1a23   | noun | d2
+  long    | 1ā2i3  | noun | d3
+  doubled | 1u22i3 | verb | d4
+  [words]
+  s-h-b | plain | m1
+  sh-b  | short | m2
+  [irregular]
+  shub | s-h-b | plain | verb | m3
+  """
+
+const unlisted = "possible form, not in the dictionary"
+
+// Some letters of a word, and what the screen says about them.
+type Piece { letters: Text = "", about: Text = "" }
+
+fn affix(letters: Str, meaning: Str) -> Piece { Piece { letters, about: "({meaning})" } }
+
+// Every way to pick one piece from each list.
+fn combinations(lists: [List<Piece>]) -> List<Piece> {
+  [first, ..] = lists else return [Piece {}]
+  rests = combinations(lists[1..])
+  first.flat_map(a => rests.map(b => Piece {
+    letters: a.letters + b.letters,
+    about: a.about + b.about,
+  }))
+}
+
+fn every_word() -> List<Piece> {
+  var nouns: List<Piece> = [Piece { letters: "shab", about: "shab sh-b m2" }]
+  var verbs: List<Piece> = [Piece { letters: "shub", about: "shub s-h-b m3" }]
+  for (a, b, c) in [("s", "h", "b"), ("sh", "b", "b"), ("b", "s", "sh")] {
+    root = "{a}-{b}-{c}"
+    plain = "{a}a{b}{c}"
+    long = "{a}ā{b}i{c}"
+    doubled = "{a}u{b}{b}i{c}"
+    nouns.push(Piece {
+      letters: plain,
+      about: "{plain} {root} {if a == "s" { "m1" } else { unlisted }}",
+    })
+
+    nouns.push(Piece { letters: long, about: "{long} {root} {unlisted}" })
+    verbs.push(Piece { letters: doubled, about: "{doubled} {root} {unlisted}" })
+  }
+
+  near: List<Piece> = [Piece {}, affix("bi", "p1"), affix("s", "p2")]
+  subject: List<Piece> = [affix("a", "p3"), affix("bi", "p1")]
+  case = affix("u", "s1")
+  owner: List<Piece> = [Piece {}, affix("hu", "s2"), affix("hu", "s3")]
+  all = combinations([near, nouns, [Piece {}, case], owner])
+    + combinations([subject, nouns])
+    + combinations([near, subject, verbs, [case]])
+  Set.of(all).keys()
+}
+
+fn spellings(word: Str) -> Set<Text> {
+  var all: List<Text> = [""]
+  for letter in word.chars {
+    kept = all.map(start => "{start}{letter}")
+    all = if "aiu".contains("{letter}") { kept + all } else { kept }
+  }
+
+  Set.of(all)
+}
+
+fn model() -> Map<Text, List<Text>> {
+  var by_spelling = Map<Text, List<Text>>()
+  for word in every_word() {
+    for typed in spellings(word.letters) { by_spelling.get_or_insert(typed, []).push(word.about) }
+  }
+
+  by_spelling
+}
+
+const expected = model()
+
+fn found(dictionary: Dictionary, typed: Str) -> List<Text> {
+  readings.of(dictionary, typed).map(reading => {
+    prefixes = reading.prefixes.map(id => "({dictionary.affixes[id].meaning})").join("")
+    suffixes = reading.suffixes.map(id => "({dictionary.affixes[id].meaning})").join("")
+    bare = Reading { prefixes: [], stem: reading.stem, suffixes: [] }
+    stem = parts.spelled(dictionary, bare).utf8_lossy()
+    root = dictionary.roots[dictionary.root_of(reading.stem)].name()
+    "{prefixes}{stem} {root} {dictionary.gloss(reading.stem)}{suffixes}"
+  })
+}
+
+fn expect_as_modeled(dictionary: Dictionary, typed: Str) {
+  expect found(dictionary, typed).sorted() == (expected.get(typed) else []).sorted()
+}
+
+test "every spelling of every word has exactly the model's readings" {
+  dictionary = tables.read(awkward)
+  expect expected.size > 500
+  for typed, _ in expected { expect_as_modeled(dictionary, typed) }
+}
+
+test "so has every text of up to five letters" {
+  dictionary = tables.read(awkward)
+  var texts: List<Text> = [""]
+  for _ in 0..5 {
+    texts = texts.flat_map(start => "shbaiuā".char_list().map(letter => "{start}{letter}"))
+    for typed in texts { expect_as_modeled(dictionary, typed) }
+  }
+}
+
+test "so has a word with any one letter added" (choice: u16, place: u8, letter: u8) {
+  var letters = expected.keys()[choice % expected.size].char_list()
+  letters.insert(place % (letters.size + 1), "shbaiuā".char_list()[letter % 7])
+  expect_as_modeled(tables.read(awkward), letters.map(each => "{each}").join(""))
+}
+
+test "every word of the sample is found, with its vowels and without" {
+  dictionary = tables.read(tables.sample)
+  for stem, _ in dictionary.words {
+    word = dictionary.headword(stem)
+    full = parts.spelled(dictionary, word)
+    expect readings.of(dictionary, full).has(word)
+    expect readings.of(dictionary, spelling.skeleton(full)).has(word)
+  }
+}
