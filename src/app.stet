@@ -1,43 +1,87 @@
 // Where the student is, and what she can do from there. This module knows nothing of the screen.
 import ./dictionary { Dictionary, Reading, RootId, Stem, Topic }
+import ./readings
 
-// A page of the dictionary. `words` is shared, since the app's state is copied for each key.
-pub data Page { topic: Topic, words: Frozen<List<Reading>>, selected: Size }
+// A page of the dictionary. Its words are shared, since the app's state is copied for each key.
+pub data Page {
+  topic: Topic,
+  words: Frozen<List<Reading>>,
+  selected: Size,
+  // The possible form that she came from. It has no row here, so the page has to say why.
+  unlisted: Reading?,
+}
 
-pub data App {
-  selected: Size = 0,
+pub type Action = open_family | open_pattern | go_back | clear
+
+pub type App {
+  pub readonly typed: Text = "",
+  pub readonly readings: Frozen<List<Reading>> = Frozen.of([]),
+  // A row of the readings, or of the list of roots that's shown while nothing is typed.
+  pub selected: Size = 0,
   // The pages that she has opened, so that she can go back. The last one is on the screen.
-  pages: List<Page> = [],
+  pub pages: List<Page> = [],
 }
 
 // The page opens at the word that she came from, if it has that word.
 fn Page.new(dictionary: Dictionary, topic: Topic, origin: Stem?) -> Page {
   words = dictionary.words_on(topic).map(stem => dictionary.headword(stem))
-  selected = words.find_where(word => origin == word.stem) else 0
-  Page { topic, words: Frozen.of(words), selected }
+  row = words.find_where(word => origin == word.stem)
+  unlisted = if row is none { origin.map(stem => dictionary.headword(stem)) } else { none }
+  Page { topic, words: Frozen.of(words), selected: row else 0, unlisted }
 }
+
+pub fn App.new() -> App { App {} }
+
+pub fn App.look_up(edit self, dictionary: Dictionary, typed: Str) {
+  @typed = typed
+  @readings = Frozen.of(readings.of(dictionary, typed))
+  @selected = 0
+}
+
+pub fn App.is_listing_roots(self) -> Bool { @pages.is_empty() and @typed.is_empty() }
 
 pub fn App.selected_word(self) -> read Reading? {
-  page = try @pages.last()
-  page.words.get(page.selected)
+  if @pages.last() is some(page) { page.words.get(page.selected) } else { @readings.get(@selected) }
 }
 
-pub fn App.open_family(edit self, dictionary: Dictionary) {
-  if @selected_word()?.stem is some(stem) {
-    @open(dictionary, :family(dictionary.root_of(stem)), stem)
-  } else if @pages.is_empty() and @selected < dictionary.roots.size {
-    @open(dictionary, :family(RootId.at(dictionary.roots, @selected)), none)
+// What she can do from here.
+pub fn App.actions(self, dictionary: Dictionary) -> List<Action> {
+  var actions = List<Action>()
+  if @family_link(dictionary) is not none { actions.push(:open_family) }
+  if @pattern_link(dictionary) is not none { actions.push(:open_pattern) }
+  if not @pages.is_empty() {
+    actions.push(:go_back)
+  } else if not @typed.is_empty() {
+    actions.push(:clear)
+  }
+
+  actions
+}
+
+pub fn App.act(edit self, dictionary: Dictionary, action: Action) {
+  match action {
+    :open_family => @open(dictionary, @family_link(dictionary))
+    :open_pattern => @open(dictionary, @pattern_link(dictionary))
+    :go_back => _ = @pages.pop()
+    :clear => @look_up(dictionary, "")
   }
 }
 
-pub fn App.open_pattern(edit self, dictionary: Dictionary) {
-  stem = @selected_word()?.stem else return
-  pattern = dictionary.pattern_of(stem) else return
-  @open(dictionary, :pattern(pattern), stem)
+fn App.family_link(self, dictionary: Dictionary) -> Topic? {
+  if @pages.last()?.topic is some(:family(_)) { return none }
+  if @is_listing_roots() and @selected < dictionary.roots.size {
+    return :family(RootId.at(dictionary.roots, @selected))
+  }
+
+  :family(dictionary.root_of(try @selected_word()?.stem))
 }
 
-fn App.open(edit self, dictionary: Dictionary, topic: Topic, origin: Stem?) {
-  if @pages.last()?.topic != topic { @pages.push(Page(dictionary, topic, origin)) }
+fn App.pattern_link(self, dictionary: Dictionary) -> Topic? {
+  if @pages.last()?.topic is some(:pattern(_)) { return none }
+  :pattern(try dictionary.pattern_of(try @selected_word()?.stem))
 }
 
-pub fn App.go_back(edit self) { _ = @pages.pop() }
+fn App.open(edit self, dictionary: Dictionary, link: Topic?) {
+  topic = link else return
+  @pages.push(Page(dictionary, topic, @selected_word()?.stem))
+}

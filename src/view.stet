@@ -1,8 +1,20 @@
 // What the screen shows, and what each key does.
 import extra/term_ui as ui
-import ./app { App, Page }
+import extra/tui
+import ./app { Action, App, Page }
 import ./dictionary { Dictionary, Topic }
 import ./words_view
+
+const no_reading_help = "No root, pattern or irregular form in the tables gives this word.\n\n"
+  + "Only the short vowels a, i and u may be left out. Check the long vowels, the doubled "
+  + "consonants and the letters with marks."
+
+table shortcut(action: Action) -> (tui.Key, Str) {
+  :open_family  => (:enter, "Enter root's family")
+  :open_pattern => (:tab, "Tab same pattern")
+  :go_back      => (:escape, "Esc back")
+  :clear        => (:escape, "Esc clear")
+}
 
 // This runs again after every key, so it changes the state only inside a handler.
 pub fn show(dictionary: Dictionary, edit app: App) {
@@ -11,28 +23,50 @@ pub fn show(dictionary: Dictionary, edit app: App) {
   // Each page is a component of its own, so that it doesn't inherit another's scrolling.
   ui.component("page {depth}", () => {
     if depth == 0 {
-      root_list(dictionary, edit app)
+      search_screen(dictionary, edit app)
     } else {
       page_list(dictionary, edit app.pages[depth - 1])
     }
   })
 
   if app.selected_word() is some(word) { words_view.explain(dictionary, word) }
-  handle_keys(dictionary, edit app)
-  ui.key_help()
+  shortcuts(dictionary, edit app)
 }
 
-fn handle_keys(dictionary: Dictionary, edit app: App) {
-  topic = app.pages.last()?.topic
-  if topic is not some(:family(_)) and ui.is_pressed(:enter, help: "root's family") {
-    app.open_family(dictionary)
-  }
+// These are taken before the input sees them, or it would keep Enter to itself.
+fn shortcuts(dictionary: Dictionary, edit app: App) {
+  actions = app.actions(dictionary)
+  help = actions.map(action => "{shortcut(action).1}   ").join("")
+  ui.label("↑↓ select   {help}Ctrl-Q quit", style: ui.theme().muted)
+  ui.intercept_keys(event => {
+    :key(key, :plain) = event else return false
+    action = actions.first_where(each => shortcut(each).0 == key) else return false
+    app.act(dictionary, action)
+    true
+  })
 
-  has_pattern = app.selected_word() is some(word) and dictionary.pattern_of(word.stem) is not none
-  can_cross = has_pattern and topic is not some(:pattern(_))
-  if can_cross and ui.is_pressed(:tab, help: "same pattern") { app.open_pattern(dictionary) }
-  if topic is not none and ui.is_pressed(:escape, help: "back") { app.go_back() }
-  if ui.is_pressed(:char('q'), mods: :ctrl, help: "quit") { ui.quit() }
+  if ui.is_pressed(:char('q'), mods: :ctrl) { ui.quit() }
+}
+
+fn search_screen(dictionary: Dictionary, edit app: App) {
+  word_input(dictionary, edit app)
+  if app.is_listing_roots() {
+    root_list(dictionary, edit app)
+  } else if app.readings.is_empty() {
+    ui.panel("No readings", height: :fill, padding: (1, 0), () => ui.text(no_reading_help))
+  } else {
+    ui.panel(app.readings.size.with_noun("reading", "readings"), padding: (1, 0), () => {
+      app.selected = words_view.list(dictionary, app.readings.value, app.selected)
+    })
+  }
+}
+
+fn word_input(dictionary: Dictionary, edit app: App) {
+  ui.panel("Arabic Root Finder", padding: (1, 0), () => {
+    var typed = copy app.typed
+    _ = ui.text_input("word", edit typed, placeholder: "Type a word, with or without short vowels")
+    if typed != app.typed { app.look_up(dictionary, typed) }
+  })
 }
 
 fn root_list(dictionary: Dictionary, edit app: App) {
@@ -62,6 +96,11 @@ fn title_of(dictionary: Dictionary, topic: Topic) -> Text {
 
 fn page_list(dictionary: Dictionary, edit page: Page) {
   ui.panel(title_of(dictionary, page.topic), height: :fill, padding: (1, 0), () => {
+    if page.unlisted is some(word) {
+      words_view.show_unlisted(dictionary, word)
+      ui.separator()
+    }
+
     if page.words.is_empty() {
       ui.text("The dictionary has no words here yet.")
     } else {

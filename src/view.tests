@@ -4,6 +4,9 @@ import ./tables
 const down = "\x1b[B"
 const up = "\x1b[A"
 const end = "\x1b[F"
+const to_last_root = "\x1b[6~\x1b[6~"  // Page Down, twice. End would go to the input.
+const left = "\x1b[D"
+const backspace = "\x7f"
 const enter = "\r"
 const tab = "\t"
 const escape = "\x1b"
@@ -11,12 +14,15 @@ const escape = "\x1b"
 // Returns the screen after these keys are typed, with the sample tables.
 fn frame_after(keys: Str) -> tui.Frame {
   dictionary = tables.read(tables.sample)
-  var app = App {}, session = ui.Session.new((80, 24))
+  var app = App.new(), session = ui.Session.new((80, 24))
   session.send_keys(keys, uses_alt: false)
   session.render((edit provider) => with ui.View = edit provider { show(dictionary, edit app) })
 }
 
-fn without_padding(text: Str) -> Text { text.replace("│", " ").words().list().join(" ") }
+// Also drops the borders and the scrollbar.
+fn without_padding(text: Str) -> Text {
+  text.replace("│", " ").replace("┃", " ").words().list().join(" ")
+}
 
 fn lines_after(keys: Str) -> List<Text> { frame_after(keys).text().lines().map(without_padding) }
 
@@ -64,7 +70,7 @@ test "each kind of part has its own color" {
 }
 
 test "an irregular form is in its family, and on its pattern's page" {
-  last_word = end + enter + end
+  last_word = to_last_root + enter + end
   expect selection_after(last_word) == "mīlād w-l-d mifʿāl, irregular time of birth"
   expect lines_after(last_word).has("irregular mīlād listed by your teacher")
   expect lines_after(last_word + tab)[2..5]
@@ -72,7 +78,60 @@ test "an irregular form is in its family, and on its pattern's page" {
 }
 
 test "a form with no pattern has no page to cross to" {
-  women = end + up + up + enter
+  women = to_last_root + up + up + enter
   expect selection_after(women) == "nisāʾ n-s-w irregular women"
   expect lines_after(women + tab) == lines_after(women)
+}
+
+test "a typed word is split into its parts, and each is explained" {
+  lines = lines_after("wakitābuhu")
+  expect lines.any(line => line.contains("1 reading "))
+  expect selection_after("wakitābuhu") == "wa-kitāb-u-hu k-t-b fiʿāl book · and · nominative · his"
+  expect lines[16..22] == [
+    "word kitāb book",
+    "prefix wa and",
+    "root k-t-b writing",
+    "pattern fiʿāl basic noun",
+    "suffix u nominative",
+    "suffix hu his",
+  ]
+}
+
+test "a vowel that's added in the middle narrows the list, and deleting it widens it again" {
+  expect lines_after("ktb").has("katab-a k-t-b faʿala to write")
+  with_vowel = "ktb" + left + left + "u"
+  expect not lines_after(with_vowel).has("katab-a k-t-b faʿala to write")
+  expect lines_after(with_vowel).has("kutib-a k-t-b fuʿila to be written")
+  expect lines_after(with_vowel + backspace) == lines_after("ktb")
+}
+
+test "Enter and Tab open the dictionary at the selected reading" {
+  expect lines_after("ktb" + down + enter)[0].contains("Family of k-t-b")
+  expect lines_after("ktb" + down + tab)[0].contains("Pattern faʿala")
+  expect selection_after("ktb" + down + each(enter, tab)) == "katab-a k-t-b faʿala to write"
+}
+
+test "Esc returns to the readings, and then clears the word" {
+  expect lines_after("ktb" + down + enter + escape) == lines_after("ktb" + down)
+  expect lines_after("ktb" + down + escape) == lines_after("")
+}
+
+test "a possible form is labeled in the list, in its parts and on the pages that it opens" {
+  label = "possible form, not in the dictionary"
+  expect selection_after("miktāb") == "miktāb k-t-b mifʿāl {label}"
+  expect lines_after("miktāb").has("word miktāb {label}")
+
+  page = lines_after("miktāb" + each(enter, tab))
+  expect page.filter(line => line.contains("miktāb")) == ["miktāb: {label}"]
+}
+
+test "a word with no reading says so, and opens nothing" {
+  expect lines_after("xyz").any(line => line.contains("No readings"))
+  expect lines_after("xyz" + each(enter, tab)) == lines_after("xyz")
+}
+
+test "the keys that work are listed" {
+  expect lines_after("ktb").last()
+    == "↑↓ select Enter root's family Tab same pattern Esc clear Ctrl-Q quit"
+  expect lines_after("ktb" + enter).last() == "↑↓ select Tab same pattern Esc back Ctrl-Q quit"
 }

@@ -41,6 +41,26 @@ fn pattern_name(dictionary: Dictionary, stem: Stem) -> Text {
   if stem is :irregular(_) { "{name}, irregular" } else { name }
 }
 
+fn gloss(dictionary: Dictionary, stem: Stem) -> Run {
+  is_unlisted = not dictionary.words.has(stem)
+  Run { text: dictionary.gloss(stem), style: Style { italic: is_unlisted, dim: is_unlisted } }
+}
+
+// An inflected word has its affixes' meanings too, since nothing else may tell two rows apart.
+fn summary(dictionary: Dictionary, word: Reading) -> List<Run> {
+  var runs: List<Run> = [gloss(dictionary, word.stem)]
+  if word == dictionary.headword(word.stem) { return runs }
+  for id in word.prefixes + word.suffixes {
+    runs.push(Run { text: " · {dictionary.affixes[id].meaning}", style: ui.theme().muted })
+  }
+
+  runs
+}
+
+pub fn show_unlisted(dictionary: Dictionary, word: Reading) {
+  ui.styled_text(colored(dictionary, word) + [Run { text: ": " }, gloss(dictionary, word.stem)])
+}
+
 // Returns the position that's selected now.
 pub fn list(dictionary: Dictionary, words: [Reading], selected: Size) -> Size {
   ui.table_list("words", columns, words.size, selected, takes_focus: false, (row, column) => {
@@ -49,7 +69,7 @@ pub fn list(dictionary: Dictionary, words: [Reading], selected: Size) -> Size {
       0 => ui.styled_text(colored(dictionary, words[row]), wraps: false)
       1 => ui.label(dictionary.roots[dictionary.root_of(stem)].name())
       2 => ui.label(pattern_name(dictionary, stem))
-      else => ui.label(dictionary.gloss(stem))
+      else => ui.styled_text(summary(dictionary, words[row]), wraps: false)
     }
   })
 }

@@ -30,6 +30,10 @@ fn main() {
   terminal = Exec.stream(child, :input) else panic("it has no terminal")
   var screen = tui.Pane.new(80, 24, 0)
   wait_for(terminal, edit screen, "dwelling")
+  terminal.add("mktb".bytes)
+  wait_for(terminal, edit screen, "office, desk")
+  terminal.add("\r".bytes)
+  wait_for(terminal, edit screen, "Family of k-t-b")
   terminal.add("\x11".bytes)  // Ctrl-Q
 
   // Read to the end, since it can't end while the terminal's buffer is full.
