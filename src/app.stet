@@ -15,6 +15,8 @@ pub type Action = open_family | open_pattern | go_back | clear
 
 pub type App {
   pub readonly typed: Text = "",
+  // What her keys spell, in the letters of the tables.
+  pub readonly word: Text = "",
   pub readonly readings: Frozen<List<Reading>> = Frozen.of([]),
   // A row of the readings, or of the list of roots that's shown while nothing is typed.
   pub selected: Size = 0,
@@ -34,7 +36,8 @@ pub fn App.new() -> App { App {} }
 
 pub fn App.look_up(edit self, dictionary: Dictionary, typed: Str) {
   @typed = typed
-  @readings = Frozen.of(readings.of(dictionary, typed))
+  @word = dictionary.keyboard.letters(typed)
+  @readings = Frozen.of(readings.of(dictionary, @word))
   @selected = 0
 }
 

@@ -1,4 +1,5 @@
 // The teacher's tables, once they've been read and checked. Nothing changes them after that.
+import ./keyboard { Keyboard }
 
 pub type RootId = index of Dictionary.roots
 pub type PatternId = index of Dictionary.patterns
@@ -48,6 +49,7 @@ pub type Topic = family(RootId) | pattern(PatternId)
 pub const unlisted_label = "possible form, not in the dictionary"
 
 pub data Dictionary {
+  keyboard: Keyboard = Keyboard {},
   roots: List<Root> = [],
   root_ids: Map<List<Text>, RootId> = Map(),
   // Every radical of every root.

@@ -1,5 +1,6 @@
 // Reads the tables that say which prefixes and suffixes each kind of word takes.
 import unicode
+import ./alphabet
 import ./dictionary { Affix, AffixId, Dictionary, Kind, KindId, Layout, Slot }
 import ./rows { Row, Rows, Table }
 
@@ -39,6 +40,7 @@ fn read_affixes(edit dictionary: Dictionary, all: Rows) -> Map<GroupName, Group>
   for table in [Table.prefixes, Table.suffixes] {
     for row in all.of(table) {
       [text, group_name, meaning] = row.cells else panic("an affix has three columns")
+      alphabet.include(edit dictionary.keyboard, row, text)
       id = ids.get_or_insert(Affix { text, meaning }, AffixId(ids.size))
       edit group = groups.get_or_insert((table, group_name), Group { first_row: row })
       if group.affixes.has(id) { fail row.mistake("{text} is listed twice") }

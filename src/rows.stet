@@ -3,6 +3,7 @@
 import unicode
 
 pub table Table | columns: Str {
+  keys          | "key | letter"
   roots         | "root | meaning"
   prefixes      | "prefix | group | meaning"
   suffixes      | "suffix | group | meaning"

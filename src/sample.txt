@@ -1,5 +1,24 @@
 # Sample tables. Copy this file to start your own. README.md explains each table.
 
+[keys]
+# key | letter
+A | ā
+I | ī
+U | ū
+H | ḥ
+S | ṣ
+D | ḍ
+T | ṭ
+Z | ẓ
+' | ʾ
+3 | ʿ
+# Only the first key for a letter is shown on the screen. These help with pasted words.
+` | ʿ
+‘ | ʿ
+ʻ | ʿ
+’ | ʾ
+ʼ | ʾ
+
 [roots]
 # root | meaning
 # The dictionary keeps this order, which here is that of the Arabic alphabet.

@@ -1,4 +1,6 @@
 // Builds the dictionary from the teacher's file, and stops at the first mistake in it.
+import unicode
+import ./alphabet
 import ./dictionary {
   Dictionary, Irregular, IrregularId, KindId, Pattern, PatternId, Root, RootId, Segment, Stem,
 }
@@ -19,6 +21,7 @@ type Builder {
 pub fn read(text: Str) -> Dictionary {
   all = rows.split(text)
   var builder = Builder {}
+  builder.dictionary.keyboard = alphabet.read_keys(all)
   builder.kind_ids = grammar.read(edit builder.dictionary, all)
   for row in all.of(:roots) { builder.add_root(row) }
   for row in all.of(:patterns) { builder.add_pattern(row) }
@@ -39,6 +42,7 @@ fn Builder.add_root(edit self, row: Row) {
   if name.bytes.any(spelling.is_short_vowel) { fail row.mistake("a root can't have a short vowel") }
   if @dictionary.root_ids.has(radicals) { fail row.mistake("the root {name} is listed twice") }
 
+  for radical in radicals { alphabet.include(edit @dictionary.keyboard, row, radical) }
   @dictionary.consonants.extend(radicals)
   @dictionary.roots.push(Root { radicals, meaning })
   @dictionary.root_ids[radicals] = RootId.at(@dictionary.roots, @dictionary.roots.size - 1)
@@ -72,6 +76,10 @@ fn Builder.add_pattern(edit self, row: Row) {
   (shape, radical_count) = read_shape(row, shape_text)
   kind = @find_kind(row, kind_name)
   if @pattern_ids.has(name) { fail row.mistake("the pattern {name} is listed twice") }
+
+  for letters in unicode.split_where(shape_text, letter => letter.is_digit()) {
+    alphabet.include(edit @dictionary.keyboard, row, letters)
+  }
 
   @dictionary.patterns.push(Pattern { name, shape, radical_count, kind, description })
   @pattern_ids[name] = PatternId.at(@dictionary.patterns, @dictionary.patterns.size - 1)
@@ -108,6 +116,7 @@ fn Builder.add_irregular(edit self, row: Row) {
   if spelling.skeleton(text).is_empty() { fail row.mistake("a form needs more than short vowels") }
   root = @find_root(row, root_name)
   pattern = if pattern_name == "-" { none } else { some(@find_pattern(row, pattern_name, root)) }
+  alphabet.include(edit @dictionary.keyboard, row, text)
   form = Irregular { text, root, pattern, kind: @find_kind(row, kind_name) }
   id = @irregular_ids.get_or_insert(form, IrregularId(@dictionary.irregulars.size))
   @define(row, :irregular(id), meaning)

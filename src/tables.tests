@@ -1,4 +1,7 @@
 const valid = """
+  [keys]
+  A | ā
+  3 | ʿ
   [roots]
   k-t-b | writing
   sh-r-b | drinking
@@ -76,6 +79,26 @@ test "mistakes in irregular forms" {
   expect mistake_in("irregular", "ktāb | k-t-b | - | verb | x") == "verb isn't in [kinds]"
   expect mistake_in("irregular", "turjumān | t-r-j-m | - | noun | x").contains("listed twice")
 }
+
+test "mistakes in keys" {
+  expect mistake_in("keys", "aa | ā") == "a key has to be one character"
+  expect mistake_in("keys", "{each("a", "i", "u", "-")} | ā").contains("can't stand for")
+  expect mistake_in("keys", "A | â") == "the key A is listed twice"
+}
+
+test "letters that a student couldn't type as they're written are refused in every table" {
+  (table, before, after) = each(
+    ("patterns", "x | 1", "2i3 | noun | x"),
+    ("prefixes", "w", " | group | x"),
+    ("suffixes", "w", " | group | x"),
+    ("irregular", "k", " | k-t-b | - | noun | x"),
+  )
+  expect mistake_in(table, "{before}A{after}") == "A is the key for ā, so write ā here"
+  expect mistake_in(table, "{before}aa{after}") == "write a long vowel as one letter, such as ā"
+  expect mistake_in(table, "{before}{each("-", " ")}t{after}").contains("no hyphens or spaces")
+}
+
+expect mistake_in("roots", "3-l-m | knowing") == "3 is the key for ʿ, so write ʿ here"
 
 test "any text is either read or refused" (text: Text) {
   _ = read("{valid}\n{text}") catch _ {}

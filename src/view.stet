@@ -53,7 +53,13 @@ fn search_screen(dictionary: Dictionary, edit app: App) {
   if app.is_listing_roots() {
     root_list(dictionary, edit app)
   } else if app.readings.is_empty() {
-    ui.panel("No readings", height: :fill, padding: (1, 0), () => ui.text(no_reading_help))
+    ui.panel("No readings", height: :fill, padding: (1, 0), () => {
+      if dictionary.keyboard.unknown_letter(app.word) is some(letter) {
+        ui.text("No word in the tables has the letter {letter}.")
+      } else {
+        ui.text(no_reading_help)
+      }
+    })
   } else {
     ui.panel(app.readings.size.with_noun("reading", "readings"), padding: (1, 0), () => {
       app.selected = words_view.list(dictionary, app.readings.value, app.selected)
@@ -63,10 +69,30 @@ fn search_screen(dictionary: Dictionary, edit app: App) {
 
 fn word_input(dictionary: Dictionary, edit app: App) {
   ui.panel("Arabic Root Finder", padding: (1, 0), () => {
-    var typed = copy app.typed
-    _ = ui.text_input("word", edit typed, placeholder: "Type a word, with or without short vowels")
-    if typed != app.typed { app.look_up(dictionary, typed) }
+    ui.row(gap: 2, () => {
+      var typed = copy app.typed
+      _ = ui.text_input(
+        "word",
+        edit typed,
+        placeholder: "Type a word, with or without short vowels",
+      )
+      if typed != app.typed { app.look_up(dictionary, typed) }
+      if app.word != app.typed {
+        ui.label("= {app.word}", style: tui.Style { bold: true }, width: :fill)
+      }
+    })
+
+    key_legend(dictionary)
   })
+}
+
+// Shows the first key for each letter.
+fn key_legend(dictionary: Dictionary) {
+  var first_keys = Map<Text, Char>()
+  for key, letter in dictionary.keyboard.keys { _ = first_keys.get_or_insert(letter, key) }
+  if first_keys.is_empty() { return }
+  pairs = first_keys.map((letter, key) => "{key}={letter}")
+  ui.text("Keys: {pairs.join("  ")}", style: ui.theme().muted)
 }
 
 fn root_list(dictionary: Dictionary, edit app: App) {

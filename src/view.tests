@@ -135,3 +135,15 @@ test "the keys that work are listed" {
     == "↑↓ select Enter root's family Tab same pattern Esc clear Ctrl-Q quit"
   expect lines_after("ktb" + enter).last() == "↑↓ select Tab same pattern Esc back Ctrl-Q quit"
 }
+
+test "the teacher's keys are listed, and what they spell is shown" {
+  lines = lines_after("al-miftAH")
+  expect lines[1] == "al-miftAH = almiftāḥ"
+  expect lines[2] == "Keys: A=ā I=ī U=ū H=ḥ S=ṣ D=ḍ T=ṭ Z=ẓ '=ʾ 3=ʿ"
+  expect selection_after("al-miftAH") == "al-miftāḥ f-t-ḥ mifʿāl key · the"
+}
+
+test "a word with no reading gets a hint" {
+  expect lines_after("kitob").has("No word in the tables has the letter o.")
+  expect lines_after("kitaab").any(line => line.contains("Check the long vowels"))
+}

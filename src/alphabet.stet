@@ -1,0 +1,34 @@
+// Reads the teacher's keys, and checks that a student can type all that's in the other tables.
+import ./keyboard { Keyboard, is_separator }
+import ./rows { Row, Rows }
+
+// The keyboard has to know the keys before it's given any text to `include`.
+pub fn read_keys(all: Rows) -> Keyboard {
+  var keys = Map<Char, Text>()
+  for row in all.of(:keys) {
+    [key_text, letter] = row.cells else panic("a key has two columns")
+    [key] = key_text.char_list() else fail row.mistake("a key has to be one character")
+    if key is 'a' | 'i' | 'u' | '-' { fail row.mistake("{key} can't stand for another letter") }
+    if keys.has(key) { fail row.mistake("the key {key} is listed twice") }
+    keys[key] = letter
+  }
+
+  Keyboard { keys }
+}
+
+// Adds the letters of a radical, an affix, a shape or an irregular form to the alphabet.
+pub fn include(edit keyboard: Keyboard, row: Row, text: Str) {
+  // These would pass for two short vowels, so that a long vowel could be left out.
+  if ["aa", "ii", "uu"].any(doubled => text.contains(doubled)) {
+    fail row.mistake("write a long vowel as one letter, such as ā")
+  }
+
+  for letter in text.chars {
+    if is_separator(letter) { fail row.mistake("write {text} with no hyphens or spaces") }
+    if keyboard.keys.get(letter) is some(meant) and meant != "{letter}" {
+      fail row.mistake("{letter} is the key for {meant}, so write {meant} here")
+    }
+
+    keyboard.alphabet.add(letter)
+  }
+}
