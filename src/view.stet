@@ -9,6 +9,9 @@ const no_reading_help = "No root, pattern or irregular form in the tables gives 
   + "Only the short vowels a, i and u may be left out. Check the long vowels, the doubled "
   + "consonants and the letters with marks."
 
+// On a short screen, a word's parts give way to the input and the first rows of the list.
+const rows_for_list = 10
+
 table shortcut(action: Action) -> (tui.Key, Str) {
   :open_family  => (:enter, "Enter root's family")
   :open_pattern => (:tab, "Tab same pattern")
@@ -18,18 +21,23 @@ table shortcut(action: Action) -> (tui.Key, Str) {
 
 // This runs again after every key, so it changes the state only inside a handler.
 pub fn show(dictionary: Dictionary, edit app: App) {
-  depth = app.pages.size
+  ui.with_size((_, rows) => {
+    depth = app.pages.size
 
-  // Each page is a component of its own, so that it doesn't inherit another's scrolling.
-  ui.component("page {depth}", () => {
-    if depth == 0 {
-      search_screen(dictionary, edit app)
-    } else {
-      page_list(dictionary, edit app.pages[depth - 1])
+    // Each page is a component of its own, so that it doesn't inherit another's scrolling.
+    ui.component("page {depth}", () => {
+      if depth == 0 {
+        search_screen(dictionary, edit app)
+      } else {
+        page_list(dictionary, edit app.pages[depth - 1])
+      }
+    })
+
+    if app.selected_word() is some(word) {
+      words_view.explain(dictionary, word, max_rows: max(rows - rows_for_list, 0))
     }
   })
 
-  if app.selected_word() is some(word) { words_view.explain(dictionary, word) }
   shortcuts(dictionary, edit app)
 }
 

@@ -1,4 +1,5 @@
 import extra/tui
+import ./readings
 import ./tables
 
 const down = "\x1b[B"
@@ -12,9 +13,9 @@ const tab = "\t"
 const escape = "\x1b"
 
 // Returns the screen after these keys are typed, with the sample tables.
-fn frame_after(keys: Str) -> tui.Frame {
+fn frame_after(keys: Str, size: (Int, Int) = (80, 24)) -> tui.Frame {
   dictionary = tables.read(tables.sample)
-  var app = App.new(), session = ui.Session.new((80, 24))
+  var app = App.new(), session = ui.Session.new(size)
   session.send_keys(keys, uses_alt: false)
   session.render((edit provider) => with ui.View = edit provider { show(dictionary, edit app) })
 }
@@ -146,4 +147,50 @@ test "the teacher's keys are listed, and what they spell is shown" {
 test "a word with no reading gets a hint" {
   expect lines_after("kitob").has("No word in the tables has the letter o.")
   expect lines_after("kitaab").any(line => line.contains("Check the long vowels"))
+}
+
+test "on a short screen, the readings stay in sight" {
+  frame = frame_after("wsyktbh", size: (80, 14))
+  expect ui.highlighted_text(frame).contains("wa-sa-ya-ktub-u-hu")
+}
+
+test "the meanings of the parts line up" {
+  lines = frame_after("wakitAbuhu").text().lines()
+  expect lines[16].starts_with("│ word       kitāb  book")
+  expect lines[17].starts_with("│ prefix     wa     and")
+}
+
+type Step = k | t | b | m | a | long_a | up | down | left | backspace | enter | tab | escape | word
+
+table keys_of(step: Step) -> Str {
+  :long_a    => "A"
+  :up        => up
+  :down      => down
+  :left      => left
+  :backspace => backspace
+  :enter     => enter
+  :tab       => tab
+  :escape    => escape
+  :word      => "ktb"
+  else       => step.name
+}
+
+test "whatever is pressed, on any screen, the readings are those of the typed word" (
+  steps: List<Step>,
+  columns: u8,
+  rows: u8,
+  is_empty: Bool,
+) {
+  dictionary = tables.read(if is_empty { "" } else { tables.sample })
+  var app = App.new(), session = ui.Session.new((columns % 100, rows % 30))
+  for step in steps {
+    session.send_keys(keys_of(step), uses_alt: false)
+    _ = session.render((edit provider) => with ui.View = edit provider {
+      show(dictionary, edit app)
+    })
+
+    expect app.readings.value == readings.of(dictionary, dictionary.keyboard.letters(app.typed))
+    expect app.readings.is_empty() or app.selected < app.readings.size
+    expect app.pages.all(page => page.words.all(word => dictionary.words.has(word.stem)))
+  }
 }

@@ -1,7 +1,8 @@
 // Draws words in their colored parts: many in a list, or one with each part explained.
+import unicode
 import extra/term_ui as ui
 import extra/tui { Run, Style }
-import ./dictionary { AffixId, Dictionary, Reading, Stem }
+import ./dictionary { Dictionary, Reading, Stem }
 import ./parts { Role }
 
 // The root is underlined too, so that it stands out on a terminal with no colors.
@@ -20,7 +21,7 @@ const columns = [
   ui.TableColumn { title: "Meaning" },
 ]
 
-const label_width = 10
+const label_width = "irregular".size
 
 // Hyphens set the affixes apart, as in "wa-kitāb-ī".
 fn colored(dictionary: Dictionary, word: Reading) -> List<Run> {
@@ -74,39 +75,47 @@ pub fn list(dictionary: Dictionary, words: [Reading], selected: Size) -> Size {
   })
 }
 
+// A line of the panel that explains a word.
+type Explanation { label: Text, subject: List<Run>, meaning: Run }
+
+fn Explanation.new(role: Role, text: Str, meaning: Str) -> Explanation {
+  subject: List<Run> = [Run { text, style: style_of(role) }]
+  Explanation { label: role.name, subject, meaning: Run { text: meaning } }
+}
+
 // The meaning stands beside the headword, and the affixes' meanings are never merged into it.
-pub fn explain(dictionary: Dictionary, word: Reading) {
+fn explanations(dictionary: Dictionary, word: Reading) -> List<Explanation> {
   stem = word.stem
-  root = dictionary.roots[dictionary.root_of(stem)]
-  ui.panel("Parts", padding: (1, 0), () => {
-    explain_line("word", colored(dictionary, dictionary.headword(stem)), dictionary.gloss(stem))
-    explain_affixes(dictionary, :prefix, word.prefixes)
-    if stem is :irregular(id) {
-      explain_part(:irregular, dictionary.irregulars[id].text, "listed by your teacher")
-    }
-
-    explain_part(:root, root.name(), root.meaning)
-    if dictionary.pattern_of(stem) is some(id) {
-      explain_part(:pattern, dictionary.patterns[id].name, dictionary.patterns[id].description)
-    }
-
-    explain_affixes(dictionary, :suffix, word.suffixes)
-  })
-}
-
-fn explain_affixes(dictionary: Dictionary, role: Role, affixes: [AffixId]) {
-  for id in affixes {
-    explain_part(role, dictionary.affixes[id].text, dictionary.affixes[id].meaning)
+  subject = colored(dictionary, dictionary.headword(stem))
+  var lines: List<Explanation> = [
+    Explanation { label: "word", subject, meaning: gloss(dictionary, stem) },
+  ]
+  lines += word.prefixes.map(id => Explanation(:prefix, id.text, id.meaning))
+  if stem is :irregular(id) {
+    lines.push(Explanation(:irregular, id.text, "listed by your teacher"))
   }
+
+  root = dictionary.root_of(stem)
+  lines.push(Explanation(:root, dictionary.roots[root].name(), root.meaning))
+  if dictionary.pattern_of(stem) is some(pattern) {
+    lines.push(Explanation(:pattern, dictionary.patterns[pattern].name, pattern.description))
+  }
+
+  lines + word.suffixes.map(id => Explanation(:suffix, id.text, id.meaning))
 }
 
-fn explain_part(role: Role, text: Str, meaning: Str) {
-  explain_line(role.name, [Run { text, style: style_of(role) }], meaning)
-}
+fn Explanation.subject_width(self) -> Int { @subject.sum(run => unicode.display_width(run.text)) }
 
-fn explain_line(label: Str, take subject: List<Run>, meaning: Str) {
-  ui.row(() => {
-    ui.label(label, style: ui.theme().muted, width: :fixed(label_width))
-    ui.styled_text(subject + [Run { text: "  {meaning}" }], width: :fill)
+pub fn explain(dictionary: Dictionary, word: Reading, max_rows: Size) {
+  lines = explanations(dictionary, word)
+  width = lines.map(line => line.subject_width()).max() else panic("the word itself has a line")
+  ui.panel("Parts", height: :at_most(max_rows), padding: (1, 0), () => {
+    for line in lines {
+      ui.row(gap: 2, () => {
+        ui.label(line.label, style: ui.theme().muted, width: :fixed(label_width))
+        ui.styled_text(line.subject, wraps: false, width: :fixed(width))
+        ui.styled_text([line.meaning], width: :fill)
+      })
+    }
   })
 }
