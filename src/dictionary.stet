@@ -110,9 +110,9 @@ pub fn Dictionary.gloss(self, stem: Stem) -> Str {
 
 pub fn Dictionary.words_on(self, topic: Topic) -> List<Stem> {
   // **Whole pages.** A page has every dictionary word with its root or pattern, and nothing else.
-  claim every stem in result { @words.has(stem) and @is_about(topic, stem) }
+  claim every stem in result { @words.has(stem) and @belongs_on(topic, stem) }
   claim every stem, _ in @words {
-    if @is_about(topic, stem) { result.has(stem) }
+    if @belongs_on(topic, stem) { result.has(stem) }
   }
 
   var found = List<Stem>()
@@ -127,5 +127,16 @@ fn Dictionary.is_about(self, topic: Topic, stem: Stem) -> Bool {
   match topic {
     :family(root) => @root_of(stem) == root
     :pattern(pattern) => @pattern_of(stem) == pattern
+  }
+}
+
+// This repeats `is_about` from the tables alone, so that a slip there can't change the claim too.
+spec fn Dictionary.belongs_on(self, topic: Topic, stem: Stem) -> Bool {
+  match stem {
+    :regular(root, pattern) => topic == :family(root) or topic == :pattern(pattern)
+    :irregular(id) => match topic {
+      :family(root) => @irregulars[id].root == root
+      :pattern(pattern) => @irregulars[id].pattern == pattern
+    }
   }
 }
