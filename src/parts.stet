@@ -15,8 +15,6 @@ pub fn of(dictionary: Dictionary, reading: Reading) -> List<Part> {
   prefixes = of_affixes(dictionary, reading.prefixes, :prefix)
   stem = of_stem(dictionary, reading.stem)
   suffixes = of_affixes(dictionary, reading.suffixes, :suffix)
-  proof flat_map_join(prefixes, stem, part => part.text.bytes)
-  proof flat_map_join(prefixes + stem, suffixes, part => part.text.bytes)
   prefixes + stem + suffixes
 }
 

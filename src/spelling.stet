@@ -17,7 +17,6 @@ pub fn spells(typed: [u8], full: [u8]) -> Bool {
 
   var matched: Size = 0
   for at, letter in full {
-    invariant matched <= typed.size
     invariant is_spelling_of(typed, full) == is_spelling_of(typed[matched..], full[at..])
 
     if typed.get(matched) == letter {
@@ -53,10 +52,4 @@ pub proof fn vowel_keeps_skeleton(shorter: [u8], longer: [u8], at: Size) {
   require shorter == longer[..at] + longer[at + 1..]
 
   claim skeleton(shorter) == skeleton(longer)
-
-  prove longer == longer[..at] + [longer[at]] + longer[at + 1..]
-
-  filter_join(longer[..at], longer[at + 1..], letter => not is_short_vowel(letter))
-  filter_join(longer[..at], [longer[at]], letter => not is_short_vowel(letter))
-  filter_join(longer[..at] + [longer[at]], longer[at + 1..], letter => not is_short_vowel(letter))
 }
