@@ -16,3 +16,19 @@
 4. If the tables can produce my word, I see that reading, once.
 5. A root's family and a pattern's page have all of their dictionary words, and nothing else.
 6. A mistake in the tables is reported with its line, and never quietly skipped.
+
+## Other rules
+- Dictionary words come before possible forms. Within each, headwords come before inflected forms,
+  and those with fewer affixes first.
+- "In the dictionary" is about the stem. An inflected word shows its headword's meaning and each
+  affix's meaning side by side, and they're never merged into a translation.
+- An irregular form doesn't hide the regular one, which still appears as a possible form.
+- No sound changes are applied. An assimilated article (ash-shams) or a weak root's form is found
+  only if the tables list it, and a first hamza has to be typed if the tables write it.
+- "aa" is two short vowels, and never ā. Otherwise a short vowel could bring up new readings.
+- Hyphens and spaces in a typed word are ignored. A capital counts as a small letter, unless it's one
+  of the teacher's keys or a letter in the tables.
+- Roots and words keep the teacher's order, and irregular forms come after the regular ones.
+- A page that's opened from a possible form says at its top that the form isn't in the dictionary.
+- Only the first mistake in the tables is reported, and the exit code is 1. Repeated roots, patterns,
+  words, keys and affixes are mistakes, and so is a group of affixes that no kind uses.
