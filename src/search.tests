@@ -1,7 +1,9 @@
 // Compares the readings with a plain model, which writes out every word of some small tables, in
 // every spelling. The tables are awkward on purpose: "sh" is one consonant or two, affixes share
 // their letters or have only a vowel, layouts overlap, and radicals repeat.
+import random
 import ./parts
+import ./random_tables { Word, combinations }
 import ./readings
 import ./tables
 
@@ -38,43 +40,30 @@ const awkward = """
 
 const unlisted = "possible form, not in the dictionary"
 
-// Some letters of a word, and what the screen says about them.
-type Piece { letters: Text = "", about: Text = "" }
+fn affix(letters: Str, meaning: Str) -> Word { Word { letters, about: "({meaning})" } }
 
-fn affix(letters: Str, meaning: Str) -> Piece { Piece { letters, about: "({meaning})" } }
-
-// Every way to pick one piece from each list.
-fn combinations(lists: [List<Piece>]) -> List<Piece> {
-  [first, ..] = lists else return [Piece {}]
-  rests = combinations(lists[1..])
-  first.flat_map(a => rests.map(b => Piece {
-    letters: a.letters + b.letters,
-    about: a.about + b.about,
-  }))
-}
-
-fn every_word() -> List<Piece> {
-  var nouns: List<Piece> = [Piece { letters: "shab", about: "shab sh-b m2" }]
-  var verbs: List<Piece> = [Piece { letters: "shub", about: "shub s-h-b m3" }]
+fn every_word() -> List<Word> {
+  var nouns: List<Word> = [Word { letters: "shab", about: "shab sh-b m2" }]
+  var verbs: List<Word> = [Word { letters: "shub", about: "shub s-h-b m3" }]
   for (a, b, c) in [("s", "h", "b"), ("sh", "b", "b"), ("b", "s", "sh")] {
     root = "{a}-{b}-{c}"
     plain = "{a}a{b}{c}"
     long = "{a}ā{b}i{c}"
     doubled = "{a}u{b}{b}i{c}"
-    nouns.push(Piece {
+    nouns.push(Word {
       letters: plain,
       about: "{plain} {root} {if a == "s" { "m1" } else { unlisted }}",
     })
 
-    nouns.push(Piece { letters: long, about: "{long} {root} {unlisted}" })
-    verbs.push(Piece { letters: doubled, about: "{doubled} {root} {unlisted}" })
+    nouns.push(Word { letters: long, about: "{long} {root} {unlisted}" })
+    verbs.push(Word { letters: doubled, about: "{doubled} {root} {unlisted}" })
   }
 
-  near: List<Piece> = [Piece {}, affix("bi", "p1"), affix("s", "p2")]
-  subject: List<Piece> = [affix("a", "p3"), affix("bi", "p1")]
+  near: List<Word> = [Word {}, affix("bi", "p1"), affix("s", "p2")]
+  subject: List<Word> = [affix("a", "p3"), affix("bi", "p1")]
   case = affix("u", "s1")
-  owner: List<Piece> = [Piece {}, affix("hu", "s2"), affix("hu", "s3")]
-  all = combinations([near, nouns, [Piece {}, case], owner])
+  owner: List<Word> = [Word {}, affix("hu", "s2"), affix("hu", "s3")]
+  all = combinations([near, nouns, [Word {}, case], owner])
     + combinations([subject, nouns])
     + combinations([near, subject, verbs, [case]])
   Set.of(all).keys()
@@ -144,5 +133,45 @@ test "every word of the sample is found, with its vowels and without" {
     full = parts.spelled(dictionary, word)
     expect readings.of(dictionary, full).has(word)
     expect readings.of(dictionary, spelling.skeleton(full)).has(word)
+  }
+}
+
+// Describes a reading as random_tables does.
+fn as_word(dictionary: Dictionary, reading: Reading) -> Word {
+  prefixes = reading.prefixes.map(id => "({dictionary.affixes[id].meaning})").join("")
+  suffixes = reading.suffixes.map(id => "({dictionary.affixes[id].meaning})").join("")
+  root = dictionary.roots[dictionary.root_of(reading.stem)].name()
+  pattern = dictionary.pattern_of(reading.stem).map(id => dictionary.patterns[id].name) else "-"
+  Word {
+    letters: parts.spelled(dictionary, reading).utf8_lossy(),
+    about: "{prefixes}{root} {pattern} {dictionary.gloss(reading.stem)}{suffixes}",
+  }
+}
+
+// One of the word's spellings, and the same with a letter added and with a letter taken out.
+fn near_spellings(word: Str, edit rng: random.Rng) -> List<Text> {
+  all = spellings(word).keys()
+  typed = all[rng.below(all.size)].char_list().map(letter => "{letter}")
+  at = rng.below(typed.size)
+  added = "{"shbaiuā".char_list()[rng.below(7)]}"
+  [typed, typed[..at] + [added] + typed[at..], typed[..at] + typed[at + 1..]].map(
+    letters => letters.join("")
+  )
+}
+
+test "on made-up tables, the readings are exactly the words with that spelling" (seed: u32) {
+  made = random_tables.make(seed)
+  dictionary = tables.read(made.text)
+  var by_spelling = Map<Text, List<Word>>(), rng = random.new(seed)
+  for word in made.words {
+    for typed in spellings(word.letters) { by_spelling.get_or_insert(typed, []).push(word) }
+  }
+
+  for _ in 0..20 {
+    for typed in near_spellings(made.words[rng.below(made.words.size)].letters, edit rng) {
+      words = readings.of(dictionary, typed).map(reading => as_word(dictionary, reading))
+      expect words.sorted_by(word => word.about)
+        == (by_spelling.get(typed) else []).sorted_by(word => word.about)
+    }
   }
 }
