@@ -1,5 +1,6 @@
 // The teacher's tables, once they've been read and checked. Nothing changes them after that.
 import ./keyboard { Keyboard }
+import ./spelling
 
 pub type RootId = index of Dictionary.roots
 pub type PatternId = index of Dictionary.patterns
@@ -25,13 +26,33 @@ pub data Kind { layouts: List<Layout> }
 // A piece of a pattern: one of its own letters, or the place for a radical, counted from 0.
 pub type Segment = letter(Text) | radical(Size)
 
-// The radicals first appear in `shape` in their order, and none is left out.
-pub data Pattern {
-  name: Text,
-  shape: List<Segment>,
+pub type Pattern {
+  pub name: Text,
+  pub readonly shape: List<Segment>,
+  pub readonly radical_count: Size,
+  pub kind: KindId,
+  pub description: Text,
+}
+  claim radicals_in(@shape) == @radical_count
+
+// How many radicals a shape has. It's none unless they first appear in order, with none left out.
+pub spec fn radicals_in(shape: [Segment]) -> Int? {
+  last = shape.last() else return 0
+  count = try radicals_in(shape[..shape.size - 1])
+  :radical(at) = last else return count
+  if at < count { count } else if at == count { count + 1 } else { none }
+}
+
+pub fn Pattern.new(
+  name: Str,
+  take shape: List<Segment>,
   radical_count: Size,
   kind: KindId,
-  description: Text,
+  description: Str,
+) -> Pattern {
+  proved require radicals_in(shape) == radical_count
+
+  Pattern { name, shape, radical_count, kind, description }
 }
 
 // A stem that's spelled out, because its pattern doesn't produce it, or because it has none.
@@ -48,18 +69,39 @@ pub type Topic = family(RootId) | pattern(PatternId)
 
 pub const unlisted_label = "possible form, not in the dictionary"
 
-pub data Dictionary {
-  keyboard: Keyboard = Keyboard {},
-  roots: List<Root> = [],
-  root_ids: Map<List<Text>, RootId> = Map(),
+pub type Dictionary {
+  pub keyboard: Keyboard = Keyboard {},
+  pub readonly roots: List<Root> = [],
+  pub readonly root_ids: Map<List<Text>, RootId> = Map(),
   // Every radical of every root.
-  consonants: Set<Text> = Set(),
-  patterns: List<Pattern> = [],
-  affixes: List<Affix> = [],
-  kinds: List<Kind> = [],
-  irregulars: List<Irregular> = [],
+  pub readonly consonants: Set<Text> = Set(),
+  pub patterns: List<Pattern> = [],
+  pub affixes: List<Affix> = [],
+  pub kinds: List<Kind> = [],
+  pub irregulars: List<Irregular> = [],
   // The dictionary's words and their meanings, in the teacher's order.
-  words: Map<Stem, Text> = Map(),
+  pub words: Map<Stem, Text> = Map(),
+}
+  // The search only sees the roots through `root_ids` and `consonants`, so those have to be exact.
+  claim every at, root in @roots { @root_ids.get(root.radicals) is some(id) and Int(id) == at }
+  claim every radicals, id in @root_ids {
+    Int(id) < @roots.size and @roots[id].radicals == radicals
+  }
+
+  claim every root in @roots {
+    every radical in root.radicals { @consonants.has(radical) }
+  }
+  claim every consonant in @consonants { spelling.is_skeleton(consonant) }
+
+pub fn Dictionary.new() -> Dictionary { Dictionary {} }
+
+pub fn Dictionary.add_root(edit self, take root: Root) {
+  proved require not @root_ids.has(root.radicals)
+  proved require every radical in root.radicals { spelling.is_skeleton(radical) }
+
+  @consonants.extend(root.radicals)
+  @root_ids[root.radicals] = RootId(@roots.size)
+  @roots.push(root)
 }
 
 pub fn Root.name(self) -> Text { @radicals.join("-") }

@@ -11,7 +11,7 @@ const valid = """
   """
 
 fn dictionary_of(text: Str) -> Dictionary {
-  var dictionary = Dictionary {}
+  var dictionary = Dictionary.new()
   _ = read(edit dictionary, rows.split(text))
   dictionary
 }

@@ -34,6 +34,10 @@ pub fn spells(typed: [u8], full: [u8]) -> Bool {
 // A word's skeleton is what's left without its short vowels. All of its spellings share it.
 pub fn skeleton(word: [u8]) -> List<u8> { word.filter(letter => not is_short_vowel(letter)) }
 
+pub spec fn is_skeleton(word: [u8]) -> Bool {
+  every letter in word { letter is not 'a' | 'i' | 'u' }
+}
+
 pub proof fn vowel_may_be_left_out(typed: [u8], at: Int, full: [u8]) {
   require 0 <= at < typed.size
 

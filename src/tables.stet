@@ -3,6 +3,7 @@ import unicode
 import ./alphabet
 import ./dictionary {
   Dictionary, Irregular, IrregularId, KindId, Pattern, PatternId, Root, RootId, Segment, Stem,
+  radicals_in,
 }
 import ./grammar
 import ./rows { Row }
@@ -12,7 +13,7 @@ import ./spelling
 pub const sample: Str = embed "sample.txt"
 
 type Builder {
-  dictionary: Dictionary = Dictionary {},
+  dictionary: Dictionary = Dictionary.new(),
   kind_ids: Map<Text, KindId> = Map(),
   pattern_ids: Map<Text, PatternId> = Map(),
   irregular_ids: Map<Irregular, IrregularId> = Map(),
@@ -39,19 +40,24 @@ fn Builder.add_root(edit self, row: Row) {
     fail row.mistake("write a root with hyphens between its consonants, as in k-t-b")
   }
 
-  if name.bytes.any(spelling.is_short_vowel) { fail row.mistake("a root can't have a short vowel") }
+  if radicals.any(radical => radical.bytes.any(spelling.is_short_vowel)) {
+    fail row.mistake("a root can't have a short vowel")
+  }
+
   if @dictionary.root_ids.has(radicals) { fail row.mistake("the root {name} is listed twice") }
 
   for radical in radicals { alphabet.include(edit @dictionary.keyboard, row, radical) }
-  @dictionary.consonants.extend(radicals)
-  @dictionary.roots.push(Root { radicals, meaning })
-  @dictionary.root_ids[radicals] = RootId.at(@dictionary.roots, @dictionary.roots.size - 1)
+  @dictionary.add_root(Root { radicals, meaning })
 }
 
 // Reads a shape such as ma12ū3, in which the digits stand for the radicals, and counts those.
 fn read_shape(row: Row, text: Str) -> (List<Segment>, Size) {
+  claim if succeeds { radicals_in(result.0) == result.1 }
+
   var shape = List<Segment>(), radical_count: Size = 0
   for letter in text.chars {
+    invariant radicals_in(shape) == radical_count
+
     if letter.to_digit(10) is some(number) {
       if not 1 <= number <= radical_count + 1 {
         fail row.mistake("a shape has to bring in its radicals in order: 1, 2, 3")
@@ -81,7 +87,7 @@ fn Builder.add_pattern(edit self, row: Row) {
     alphabet.include(edit @dictionary.keyboard, row, letters)
   }
 
-  @dictionary.patterns.push(Pattern { name, shape, radical_count, kind, description })
+  @dictionary.patterns.push(Pattern(name, shape, radical_count, kind, description))
   @pattern_ids[name] = PatternId.at(@dictionary.patterns, @dictionary.patterns.size - 1)
 }
 
