@@ -37,6 +37,8 @@ pub type Pattern {
 
 // How many radicals a shape has. It's none unless they first appear in order, with none left out.
 pub spec fn radicals_in(shape: [Segment]) -> Int? {
+  claim if result is some(count) { 0 <= count <= shape.size }
+
   last = shape.last() else return 0
   count = try radicals_in(shape[..shape.size - 1])
   :radical(at) = last else return count

@@ -1,5 +1,6 @@
 // The readings of a typed word, and the rules that they keep.
 import ./dictionary { Dictionary, Reading }
+import ./forms
 import ./parts
 import ./search
 import ./spelling { is_spelling_of }
@@ -7,6 +8,10 @@ import ./spelling { is_spelling_of }
 pub fn of(dictionary: Dictionary, typed: [u8]) -> List<Reading> {
   // **Every reading rebuilds the word.** The parts that are shown spell what was typed.
   claim every reading in result { is_spelling_of(typed, parts.spelled(dictionary, reading)) }
+
+  // **Every reading is a word that the tables can build,** and none is listed twice.
+  claim every reading in result { forms.is_form(dictionary, reading) }
+  claim every reading in result { result.count_of(reading) == 1 }
 
   // The readings are exactly the candidates that do so.
   claim every reading in result {
