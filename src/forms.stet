@@ -41,3 +41,44 @@ pub spec fn fills(slots: [Slot], affixes: [AffixId]) -> Bool {
     and fills(earlier, affixes[..affixes.size - 1])
   is_skipped or is_filled
 }
+
+// A form's letters, with all of its vowels. An id that isn't in the tables has none.
+pub spec fn letters_of(dictionary: Dictionary, reading: Reading) -> [u8] {
+  affix_letters(dictionary, reading.prefixes)
+    + stem_letters(dictionary, reading.stem)
+    + affix_letters(dictionary, reading.suffixes)
+}
+
+pub spec fn affix_letters(dictionary: Dictionary, affixes: [AffixId]) -> [u8] {
+  affixes.flat_map(id => affix_text(dictionary, id))
+}
+
+pub spec fn affix_text(dictionary: Dictionary, id: AffixId) -> [u8] {
+  if Int(id) < dictionary.affixes.size { dictionary.affixes[id].text.bytes } else { [] }
+}
+
+pub spec fn stem_letters(dictionary: Dictionary, stem: Stem) -> [u8] {
+  match stem {
+    :regular(root, pattern) => {
+      if Int(root) >= dictionary.roots.size or Int(pattern) >= dictionary.patterns.size {
+        return []
+      }
+
+      shape_letters(dictionary.patterns[pattern].shape, dictionary.roots[root].radicals)
+    }
+    :irregular(id) => {
+      if Int(id) < dictionary.irregulars.size { dictionary.irregulars[id].text.bytes } else { [] }
+    }
+  }
+}
+
+pub spec fn shape_letters(shape: [Segment], radicals: [Text]) -> [u8] {
+  shape.flat_map(segment => segment_letters(segment, radicals))
+}
+
+pub spec fn segment_letters(segment: Segment, radicals: [Text]) -> [u8] {
+  match segment {
+    :letter(text) => text.bytes
+    :radical(at) => if at < radicals.size { radicals[at].bytes } else { [] }
+  }
+}

@@ -1,25 +1,29 @@
 // The readings of a typed word, and the rules that they keep.
 import ./dictionary { Dictionary, Reading }
-import ./forms
+import ./forms { is_form, letters_of }
 import ./parts
 import ./search
 import ./spelling { is_spelling_of }
 
 pub fn of(dictionary: Dictionary, typed: [u8]) -> List<Reading> {
   // **Every reading rebuilds the word.** The parts that are shown spell what was typed.
-  claim every reading in result { is_spelling_of(typed, parts.spelled(dictionary, reading)) }
+  claim every reading in result { is_spelling_of(typed, letters_of(dictionary, reading)) }
 
   // **Every reading is a word that the tables can build,** and none is listed twice.
-  claim every reading in result { forms.is_form(dictionary, reading) }
+  claim every reading in result { is_form(dictionary, reading) }
   claim every reading in result { result.count_of(reading) == 1 }
 
-  // The readings are exactly the candidates that do so.
-  claim every reading in result {
-    search.candidates(dictionary, spelling.skeleton(typed)).has(reading)
+  // **No reading is missed.** If the tables can build a word that's spelled so, it's there.
+  claim every reading: Reading {
+    if is_form(dictionary, reading) and is_spelling_of(typed, letters_of(dictionary, reading)) {
+      result.has(reading)
+    }
   }
 
-  claim every reading in search.candidates(dictionary, spelling.skeleton(typed)) {
-    if is_spelling_of(typed, parts.spelled(dictionary, reading)) { result.has(reading) }
+  prove every full: [u8] {
+    if is_spelling_of(typed, full) { spelling.skeleton_of(typed) == spelling.skeleton_of(full) }
+  } by {
+    spelling.spellings_share_skeleton(typed, full)
   }
 
   candidates = search.candidates(dictionary, spelling.skeleton(typed))
@@ -35,7 +39,6 @@ pub proof fn vowel_only_narrows(dictionary: Dictionary, shorter: [u8], longer: [
     every reading in after { before.has(reading) }
   }
 
-  spelling.vowel_keeps_skeleton(shorter, longer, at)
   prove every full: [u8] {
     if is_spelling_of(longer, full) { is_spelling_of(shorter, full) }
   } by {

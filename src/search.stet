@@ -6,11 +6,14 @@
 part proofs/search
 
 import ./dictionary {
-  AffixId, Dictionary, IrregularId, KindId, Layout, PatternId, Reading, Segment, Slot, Stem,
+  AffixId, Dictionary, IrregularId, KindId, Layout, PatternId, Reading, RootId, Segment, Slot, Stem,
   radicals_in,
 }
-import ./forms { fills, fits, follows, is_form, is_stem }
-import ./spelling
+import ./forms {
+  affix_letters, affix_text, fills, fits, follows, is_form, is_stem, letters_of, segment_letters,
+  shape_letters, stem_letters,
+}
+import ./spelling { skeleton_of }
 
 // One way to read the start of a skeleton, and the letters that it leaves.
 type Match<T> { found: T, rest: [u8] }
@@ -18,14 +21,29 @@ type Match<T> { found: T, rest: [u8] }
 pub fn candidates(dictionary: Dictionary, skeleton: [u8]) -> List<Reading> {
   claim every reading in result { is_form(dictionary, reading) }
   claim every reading in result { result.count_of(reading) == 1 }
+  claim every reading: Reading {
+    if is_form(dictionary, reading) and skeleton_of(letters_of(dictionary, reading)) == skeleton {
+      result.has(reading)
+    }
+  }
 
   // Two layouts of a kind may allow the same affixes, so this is a set.
   var readings = Set<Reading>()
   for kind: KindId, grammar in dictionary.kinds {
-    invariant every reading in readings { is_form(dictionary, reading) }
+    invariant every earlier: KindId, done in dictionary.kinds {
+      if Int(earlier) < kind {
+        every layout in done.layouts {
+          has_all_words(readings, dictionary, earlier, layout, skeleton)
+        }
+      }
+    }
 
-    for layout in grammar.layouts {
-      invariant every reading in readings { is_form(dictionary, reading) }
+    spec before = readings
+    for at, layout in grammar.layouts {
+      invariant every reading in before { readings.has(reading) }
+      invariant every done in grammar.layouts[..at] {
+        has_all_words(readings, dictionary, kind, done, skeleton)
+      }
 
       readings.extend(match_layout(dictionary, kind, layout, skeleton))
     }
@@ -44,18 +62,63 @@ fn match_layout(
     is_stem(dictionary, kind, reading.stem) and follows(layout, reading)
   }
 
+  claim every reading: Reading {
+    if is_wanted(dictionary, kind, layout, skeleton, reading) { result.has(reading) }
+  }
+
   var readings = List<Reading>()
-  for prefixes in match_affixes(dictionary, layout.prefixes, skeleton) {
-    for stem in match_stems(dictionary, kind, prefixes.rest) {
-      for suffixes in match_affixes(dictionary, layout.suffixes, stem.rest) {
-        if suffixes.rest.is_empty() {
-          readings.push(Reading {
-            prefixes: prefixes.found,
-            stem: stem.found,
-            suffixes: suffixes.found,
-          })
+  starts = match_affixes(dictionary, layout.prefixes, skeleton)
+  for at, prefixes in starts {
+    invariant every done in starts[..at] { has_all_after(readings, dictionary, kind, layout, done) }
+
+    spec before = readings
+    stems = match_stems(dictionary, kind, prefixes.rest)
+    for stem_at, stem in stems {
+      invariant every reading in before { readings.has(reading) }
+      invariant every done in stems[..stem_at] {
+        has_all_endings(readings, dictionary, layout, prefixes.found, done)
+      }
+
+      readings += match_endings(dictionary, layout, prefixes.found, stem)
+    }
+
+    proof stems_lose_none(readings, dictionary, kind, layout, prefixes, stems)
+  }
+
+  proof prefixes_lose_none(readings, dictionary, kind, layout, skeleton, starts)
+  readings
+}
+
+// Finishes a word in each way that uses up its letters.
+fn match_endings(
+  dictionary: Dictionary,
+  layout: Layout,
+  prefixes: [AffixId],
+  stem: Match<Stem>,
+) -> List<Reading> {
+  claim every reading in result {
+    reading.prefixes == prefixes
+      and reading.stem == stem.found
+      and fills(layout.suffixes, reading.suffixes)
+  }
+
+  claim has_all_endings(result, dictionary, layout, prefixes, stem)
+
+  var readings = List<Reading>()
+  endings = match_affixes(dictionary, layout.suffixes, stem.rest)
+  for at, suffixes in endings {
+    invariant every done in endings[..at] {
+      if done.rest.size == 0 {
+        any reading in readings {
+          reading.prefixes == prefixes
+            and reading.stem == stem.found
+            and reading.suffixes == done.found
         }
       }
+    }
+
+    if suffixes.rest.is_empty() {
+      readings.push(Reading { prefixes, stem: stem.found, suffixes: suffixes.found })
     }
   }
 
@@ -72,6 +135,8 @@ fn rank(dictionary: Dictionary, reading: Reading) -> (Bool, Bool, Int) {
 // Returns the letters that follow `text`, if they begin with it.
 fn after(letters: [u8], text: Str) -> [u8]? {
   from letters
+  claim (result is not none) == begins(letters, text)
+  claim if result is some(rest) { letters == skeleton_of(text) + rest }
 
   letters.strip_prefix(spelling.skeleton(text))
 }
@@ -82,43 +147,114 @@ fn match_affixes(
   letters: [u8],
 ) -> List<Match<List<AffixId>>> {
   claim every each in result { fills(slots, each.found) }
+  claim has_all_affixes(result, dictionary, slots, letters)
 
   var matches: List<Match<List<AffixId>>> = [Match { found: [], rest: letters }]
   for at, slot in slots {
     invariant every each in matches { fills(slots[..at], each.found) }
+    invariant has_all_affixes(matches, dictionary, slots[..at], letters)
 
-    var longer = List<Match<List<AffixId>>>()
-    for so_far in matches {
-      if slot.is_optional { longer.push(so_far) }
-      for id in slot.choices {
-        rest = after(so_far.rest, dictionary.affixes[id].text) else continue
-        longer.push(Match { found: so_far.found + [id], rest })
-      }
-    }
-
-    matches = longer
+    spec shorter = matches
+    matches = match_slot(dictionary, slot, matches)
+    proof slot_loses_none(shorter, matches, dictionary, slots[..at + 1], letters)
   }
 
   matches
 }
 
-fn match_stems(dictionary: Dictionary, kind: KindId, letters: [u8]) -> List<Match<Stem>> {
-  claim every each in result { is_stem(dictionary, kind, each.found) }
-
-  var matches = List<Match<Stem>>()
-  for id: PatternId, pattern in dictionary.patterns {
-    if pattern.kind != kind { continue }
-    proof counted_radicals_fit(pattern.shape, pattern.radical_count)
-    for radicals in match_shape(dictionary, pattern.shape, letters) {
-      root = dictionary.root_ids.get(radicals.found) else continue
-      matches.push(Match { found: :regular(root, id), rest: radicals.rest })
+// Takes each match one slot further, in every way that it can go.
+fn match_slot(
+  dictionary: Dictionary,
+  slot: Slot,
+  take matches: List<Match<List<AffixId>>>,
+) -> List<Match<List<AffixId>>> {
+  claim every each in result {
+    any so_far in old matches {
+      (slot.is_optional and each.found == so_far.found)
+        or any id in slot.choices { each.found == so_far.found + [id] }
     }
   }
 
+  claim every so_far in old matches { has_slot_steps(result, dictionary, slot, so_far) }
+
+  var longer = List<Match<List<AffixId>>>()
+  for so_far in matches {
+    if slot.is_optional { longer.push(so_far) }
+    for id in slot.choices {
+      rest = after(so_far.rest, dictionary.affixes[id].text) else continue
+      longer.push(Match { found: so_far.found + [id], rest })
+    }
+  }
+
+  longer
+}
+
+fn match_stems(dictionary: Dictionary, kind: KindId, letters: [u8]) -> List<Match<Stem>> {
+  claim every each in result { is_stem(dictionary, kind, each.found) }
+  claim has_all_stems(result, dictionary, kind, letters)
+
+  var matches = List<Match<Stem>>()
+  for id: PatternId, pattern in dictionary.patterns {
+    invariant every earlier: PatternId, done in dictionary.patterns {
+      if Int(earlier) < id and done.kind == kind {
+        has_all_roots(matches, dictionary, earlier, letters)
+      }
+    }
+
+    if pattern.kind == kind { matches += match_pattern(dictionary, id, letters) }
+  }
+
+  spec regular = matches
   for id: IrregularId, irregular in dictionary.irregulars {
+    invariant every each in regular { matches.has(each) }
+    invariant every earlier: IrregularId, done in dictionary.irregulars {
+      if Int(earlier) < id and done.kind == kind {
+        has_stem(matches, :irregular(earlier), done.text, letters)
+      }
+    }
+
     if irregular.kind != kind { continue }
     rest = after(letters, irregular.text) else continue
     matches.push(Match { found: :irregular(id), rest })
+  }
+
+  matches
+}
+
+fn match_pattern(dictionary: Dictionary, id: PatternId, letters: [u8]) -> List<Match<Stem>> {
+  claim every each in result {
+    is_stem(dictionary, dictionary.patterns[id].kind, each.found)
+  }
+
+  claim has_all_roots(result, dictionary, id, letters)
+
+  pattern = dictionary.patterns[id]
+  proof counted_radicals_fit(pattern.shape, pattern.radical_count)
+  var matches = List<Match<Stem>>()
+  fillings = match_shape(dictionary, pattern.shape, letters)
+  for at, radicals in fillings {
+    invariant every done in fillings[..at] {
+      if dictionary.root_ids.get(done.found) is some(root) {
+        any each in matches { each.found == :regular(root, id) and each.rest == done.rest }
+      }
+    }
+
+    root = dictionary.root_ids.get(radicals.found) else continue
+    matches.push(Match { found: :regular(root, id), rest: radicals.rest })
+  }
+
+  prove every root in dictionary.roots {
+    if fits(pattern.shape, root.radicals.size) { root.radicals.size == pattern.radical_count }
+  } by {
+    fits_one_count(pattern.shape, root.radicals.size, pattern.radical_count)
+  }
+
+  prove every root in dictionary.roots {
+    if fits(pattern.shape, root.radicals.size) {
+      has_radicals(fillings, root.radicals, shape_letters(pattern.shape, root.radicals), letters)
+    }
+  } by {
+    prove root.radicals[..pattern.radical_count] == root.radicals
   }
 
   matches
@@ -129,32 +265,53 @@ fn match_stems(dictionary: Dictionary, kind: KindId, letters: [u8]) -> List<Matc
 fn match_shape(dictionary: Dictionary, shape: [Segment], letters: [u8]) -> List<Match<List<Text>>> {
   proved require radicals_in(shape) is not none
   claim every each in result { radicals_in(shape) == each.found.size }
+  claim has_all_radicals(result, dictionary, shape, letters)
 
   var matches: List<Match<List<Text>>> = [Match { found: [], rest: letters }]
   for done, segment in shape {
     invariant every each in matches { radicals_in(shape[..done]) == each.found.size }
+    invariant has_all_radicals(matches, dictionary, shape[..done], letters)
 
+    spec shorter = matches
+    matches = match_segment(dictionary, segment, matches)
     proof start_is_in_order(shape, done + 1)
-    var longer = List<Match<List<Text>>>()
-    for so_far in matches {
-      known: Str? = match segment {
-        :letter(text) => text
-        :radical(at) => so_far.found.get(at)
-      }
-
-      if known is some(text) {
-        rest = after(so_far.rest, text) else continue
-        longer.push(Match { found: so_far.found, rest })
-      } else {
-        for consonant in dictionary.consonants {
-          rest = so_far.rest.strip_prefix(consonant) else continue
-          longer.push(Match { found: so_far.found + [consonant], rest })
-        }
-      }
-    }
-
-    matches = longer
+    proof segment_loses_none(shorter, matches, dictionary, shape[..done + 1], letters)
   }
 
   matches
+}
+
+// Takes each match one segment further. A radical that's new to it may be any consonant.
+fn match_segment(
+  dictionary: Dictionary,
+  segment: Segment,
+  take matches: List<Match<List<Text>>>,
+) -> List<Match<List<Text>>> {
+  claim every each in result {
+    any so_far in old matches {
+      each.found.size == so_far.found.size + Int(is_new_radical(segment, so_far.found))
+    }
+  }
+
+  claim every so_far in old matches { has_segment_steps(result, dictionary, segment, so_far) }
+
+  var longer = List<Match<List<Text>>>()
+  for so_far in matches {
+    known: Str? = match segment {
+      :letter(text) => text
+      :radical(at) => so_far.found.get(at)
+    }
+
+    if known is some(text) {
+      rest = after(so_far.rest, text) else continue
+      longer.push(Match { found: so_far.found, rest })
+    } else {
+      for consonant in dictionary.consonants {
+        rest = so_far.rest.strip_prefix(consonant) else continue
+        longer.push(Match { found: so_far.found + [consonant], rest })
+      }
+    }
+  }
+
+  longer
 }

@@ -32,7 +32,13 @@ pub fn spells(typed: [u8], full: [u8]) -> Bool {
 }
 
 // A word's skeleton is what's left without its short vowels. All of its spellings share it.
-pub fn skeleton(word: [u8]) -> List<u8> { word.filter(letter => not is_short_vowel(letter)) }
+pub fn skeleton(word: [u8]) -> List<u8> {
+  claim result == skeleton_of(word)
+
+  word.filter(letter => not is_short_vowel(letter))
+}
+
+pub spec fn skeleton_of(word: [u8]) -> [u8] { word.filter(letter => letter is not 'a' | 'i' | 'u') }
 
 pub spec fn is_skeleton(word: [u8]) -> Bool {
   every letter in word { letter is not 'a' | 'i' | 'u' }
@@ -51,9 +57,11 @@ pub proof fn vowel_may_be_left_out(typed: [u8], at: Int, full: [u8]) {
   }
 }
 
-pub proof fn vowel_keeps_skeleton(shorter: [u8], longer: [u8], at: Size) {
-  require at < longer.size, longer[at] is 'a' | 'i' | 'u'
-  require shorter == longer[..at] + longer[at + 1..]
+pub proof fn spellings_share_skeleton(typed: [u8], full: [u8]) {
+  claim if is_spelling_of(typed, full) { skeleton_of(typed) == skeleton_of(full) }
 
-  claim skeleton(shorter) == skeleton(longer)
+  if full.size > 0 {
+    spellings_share_skeleton(typed, full[1..])
+    if typed.size > 0 { spellings_share_skeleton(typed[1..], full[1..]) }
+  }
 }

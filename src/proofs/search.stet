@@ -1,5 +1,131 @@
-// The lemmas behind the search's claims.
+// The terms and lemmas behind the search's claims. To show that no word is missed, each stage says
+// that it has kept every match that could still become one: affixes, then stems, then whole words.
 part of search
+
+spec fn begins(letters: [u8], text: [u8]) -> Bool { skeleton_of(text).is_prefix_of(letters) }
+
+// If the letters begin with `text`, one of the matches has found this, and leaves what follows. The
+// next two say the same of a stem and of radicals, since a spec can't be generic over a Match.
+spec fn has_affixes(
+  matches: [Match<List<AffixId>>],
+  found: [AffixId],
+  text: [u8],
+  letters: [u8],
+) -> Bool {
+  not begins(letters, text) or any each in matches {
+    each.found == found and letters == skeleton_of(text) + each.rest
+  }
+}
+
+spec fn has_stem(matches: [Match<Stem>], found: Stem, text: [u8], letters: [u8]) -> Bool {
+  not begins(letters, text) or any each in matches {
+    each.found == found and letters == skeleton_of(text) + each.rest
+  }
+}
+
+spec fn has_radicals(
+  matches: [Match<List<Text>>],
+  found: [Text],
+  text: [u8],
+  letters: [u8],
+) -> Bool {
+  not begins(letters, text) or any each in matches {
+    each.found == found and letters == skeleton_of(text) + each.rest
+  }
+}
+
+// The matches have every way to fill these slots that the letters begin with.
+spec fn has_all_affixes(
+  matches: [Match<List<AffixId>>],
+  dictionary: Dictionary,
+  slots: [Slot],
+  letters: [u8],
+) -> Bool {
+  every affixes: List<AffixId> {
+    if fills(slots, affixes) {
+      has_affixes(matches, affixes, affix_letters(dictionary, affixes), letters)
+    }
+  }
+}
+
+// `longer` has every way to take one match through one more slot.
+spec fn has_slot_steps(
+  longer: [Match<List<AffixId>>],
+  dictionary: Dictionary,
+  slot: Slot,
+  so_far: Match<List<AffixId>>,
+) -> Bool {
+  (not slot.is_optional or has_affixes(longer, so_far.found, [], so_far.rest))
+    and every id in slot.choices {
+      has_affixes(longer, so_far.found + [id], affix_text(dictionary, id), so_far.rest)
+    }
+}
+
+proof fn slot_loses_none(
+  matches: [Match<List<AffixId>>],
+  longer: [Match<List<AffixId>>],
+  dictionary: Dictionary,
+  slots: [Slot],
+  letters: [u8],
+) {
+  require slots.size > 0, has_all_affixes(matches, dictionary, slots[..slots.size - 1], letters)
+  require every so_far in matches {
+    has_slot_steps(longer, dictionary, slots[slots.size - 1], so_far)
+  }
+
+  claim has_all_affixes(longer, dictionary, slots, letters)
+}
+
+// The matches have every root whose first radicals, in this much of a shape, begin the letters.
+spec fn has_all_radicals(
+  matches: [Match<List<Text>>],
+  dictionary: Dictionary,
+  shape: [Segment],
+  letters: [u8],
+) -> Bool {
+  count = radicals_in(shape) else return false
+  every root in dictionary.roots {
+    if count <= root.radicals.size {
+      has_radicals(matches, root.radicals[..count], shape_letters(shape, root.radicals), letters)
+    }
+  }
+}
+
+spec fn is_new_radical(segment: Segment, found: [Text]) -> Bool {
+  segment is :radical(at) and at >= found.size
+}
+
+// `longer` has every way to take one match through one more segment.
+spec fn has_segment_steps(
+  longer: [Match<List<Text>>],
+  dictionary: Dictionary,
+  segment: Segment,
+  so_far: Match<List<Text>>,
+) -> Bool {
+  if is_new_radical(segment, so_far.found) {
+    every consonant in dictionary.consonants {
+      has_radicals(longer, so_far.found + [consonant], consonant, so_far.rest)
+    }
+  } else {
+    has_radicals(longer, so_far.found, segment_letters(segment, so_far.found), so_far.rest)
+  }
+}
+
+proof fn segment_loses_none(
+  matches: [Match<List<Text>>],
+  longer: [Match<List<Text>>],
+  dictionary: Dictionary,
+  shape: [Segment],
+  letters: [u8],
+) {
+  require shape.size > 0, radicals_in(shape) is not none
+  require has_all_radicals(matches, dictionary, shape[..shape.size - 1], letters)
+  require every so_far in matches {
+    has_segment_steps(longer, dictionary, shape[shape.size - 1], so_far)
+  }
+
+  claim has_all_radicals(longer, dictionary, shape, letters)
+}
 
 proof fn start_is_in_order(shape: [Segment], size: Int) {
   require 0 <= size <= shape.size, radicals_in(shape) is not none
@@ -16,5 +142,138 @@ proof fn counted_radicals_fit(shape: [Segment], count: Size) {
     start = shape[..shape.size - 1]
     prove shape == start + [shape[shape.size - 1]]
     if radicals_in(start) is some(before) { counted_radicals_fit(start, before) }
+  }
+}
+
+proof fn fits_one_count(shape: [Segment], a: Size, b: Size) {
+  require fits(shape, a), fits(shape, b)
+
+  claim a == b
+
+  prove shape.has(:radical(a)) == (a < b)
+  prove shape.has(:radical(b)) == (b < a)
+}
+
+// The matches have every stem on this pattern that the letters begin with.
+spec fn has_all_roots(
+  matches: [Match<Stem>],
+  dictionary: Dictionary,
+  id: PatternId,
+  letters: [u8],
+) -> Bool {
+  pattern = dictionary.patterns.get(Int(id)) else return true
+  every root_id: RootId, root in dictionary.roots {
+    if fits(pattern.shape, root.radicals.size) {
+      has_stem(matches, :regular(root_id, id), shape_letters(pattern.shape, root.radicals), letters)
+    }
+  }
+}
+
+// The matches have every stem of this kind that the letters begin with.
+spec fn has_all_stems(
+  matches: [Match<Stem>],
+  dictionary: Dictionary,
+  kind: KindId,
+  letters: [u8],
+) -> Bool {
+  every stem: Stem {
+    if is_stem(dictionary, kind, stem) {
+      has_stem(matches, stem, stem_letters(dictionary, stem), letters)
+    }
+  }
+}
+
+// The readings have every word that starts with these prefixes and this stem, and uses up the rest.
+spec fn has_all_endings(
+  readings: [Reading],
+  dictionary: Dictionary,
+  layout: Layout,
+  prefixes: [AffixId],
+  stem: Match<Stem>,
+) -> Bool {
+  every reading: Reading {
+    if reading.prefixes == prefixes
+        and reading.stem == stem.found
+        and fills(layout.suffixes, reading.suffixes)
+        and stem.rest == skeleton_of(affix_letters(dictionary, reading.suffixes)) {
+      readings.has(reading)
+    }
+  }
+}
+
+// The readings have every word that starts with these prefixes, and uses up the rest.
+spec fn has_all_after(
+  readings: [Reading],
+  dictionary: Dictionary,
+  kind: KindId,
+  layout: Layout,
+  prefixes: Match<List<AffixId>>,
+) -> Bool {
+  every reading: Reading {
+    if reading.prefixes == prefixes.found
+        and is_stem(dictionary, kind, reading.stem)
+        and fills(layout.suffixes, reading.suffixes)
+        and prefixes.rest
+          == skeleton_of(stem_letters(dictionary, reading.stem))
+            + skeleton_of(affix_letters(dictionary, reading.suffixes)) {
+      readings.has(reading)
+    }
+  }
+}
+
+proof fn stems_lose_none(
+  readings: [Reading],
+  dictionary: Dictionary,
+  kind: KindId,
+  layout: Layout,
+  prefixes: Match<List<AffixId>>,
+  stems: [Match<Stem>],
+) {
+  require has_all_stems(stems, dictionary, kind, prefixes.rest)
+  require every stem in stems {
+    has_all_endings(readings, dictionary, layout, prefixes.found, stem)
+  }
+
+  claim has_all_after(readings, dictionary, kind, layout, prefixes)
+}
+
+// The reading is a word of this kind and layout, with this skeleton.
+spec fn is_wanted(
+  dictionary: Dictionary,
+  kind: KindId,
+  layout: Layout,
+  skeleton: [u8],
+  reading: Reading,
+) -> Bool {
+  is_stem(dictionary, kind, reading.stem)
+    and follows(layout, reading)
+    and skeleton_of(letters_of(dictionary, reading)) == skeleton
+}
+
+spec fn has_all_words(
+  readings: Set<Reading>,
+  dictionary: Dictionary,
+  kind: KindId,
+  layout: Layout,
+  skeleton: [u8],
+) -> Bool {
+  every reading: Reading {
+    if is_wanted(dictionary, kind, layout, skeleton, reading) { readings.has(reading) }
+  }
+}
+
+proof fn prefixes_lose_none(
+  readings: [Reading],
+  dictionary: Dictionary,
+  kind: KindId,
+  layout: Layout,
+  skeleton: [u8],
+  starts: [Match<List<AffixId>>],
+) {
+  require has_all_affixes(starts, dictionary, layout.prefixes, skeleton)
+  require every prefixes in starts { has_all_after(readings, dictionary, kind, layout, prefixes) }
+
+  claim every reading: Reading {
+    if is_wanted(dictionary, kind, layout, skeleton, reading) { readings.has(reading) }
   }
 }
