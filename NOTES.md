@@ -26,6 +26,8 @@
 - No sound changes are applied. An assimilated article (ash-shams) or a weak root's form is found
   only if the tables list it, and a first hamza has to be typed if the tables write it.
 - "aa" is two short vowels, and never ā. Otherwise a short vowel could bring up new readings.
+- A combining mark joins the letter before it as soon as it's typed or pasted, and the cursor then
+  goes to the end. A short vowel that's put in front of a stray mark doesn't join it, for rule 2.
 - Hyphens and spaces in a typed word are ignored. A capital counts as a small letter, unless it's one
   of the teacher's keys or a letter in the tables.
 - Roots and words keep the teacher's order, and irregular forms come after the regular ones.

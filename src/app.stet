@@ -1,6 +1,8 @@
 // Where the student is, and what she can do from there. This module knows nothing of the screen.
+import unicode
 import ./dictionary { Dictionary, Reading, RootId, Stem, Topic }
 import ./readings
+import ./spelling
 
 // A page of the dictionary. Its words are shared, since the app's state is copied for each key.
 pub data Page {
@@ -34,9 +36,13 @@ fn Page.new(dictionary: Dictionary, topic: Topic, origin: Stem?) -> Page {
 
 pub fn App.new() -> App { App {} }
 
+// Takes what the input holds after an edit.
 pub fn App.look_up(edit self, dictionary: Dictionary, typed: Str) {
-  @typed = typed
-  @word = dictionary.keyboard.letters(typed)
+  // A letter and its mark may arrive as two characters, which are then joined. But not when she has
+  // only changed short vowels, since an a in front of a stray macron would turn into a long vowel.
+  is_vowel_edit = spelling.skeleton(dictionary.keyboard.letters(typed)) == spelling.skeleton(@word)
+  @typed = if is_vowel_edit { typed } else { unicode.nfc(typed) }
+  @word = dictionary.keyboard.letters(@typed)
   @readings = Frozen.of(readings.of(dictionary, @word))
   @selected = 0
 }

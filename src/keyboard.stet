@@ -12,9 +12,10 @@ pub data Keyboard {
 pub fn is_separator(key: Char) -> Bool { key == '-' or key.is_space() }
 
 // Each key is read by itself. If "aa" meant ā, then adding a short vowel could bring up readings.
+// The same goes for an a and a combining macron, so those are joined earlier, by `App.look_up`.
 pub fn Keyboard.letters(self, typed: Str) -> Text {
   var word = ""
-  for key in unicode.nfc(typed).chars {
+  for key in typed.chars {
     if @keys.get(key) is some(letter) {
       word.add(letter)
     } else if @alphabet.has(key) {

@@ -4,7 +4,7 @@ import ./tables
 const sample = tables.read(tables.sample).keyboard
 
 test "the teacher's keys type the letters with marks, which can be typed directly too" {
-  expect sample.letters(each("miftAH", "miftāḥ", "mifta\u{304}h\u{323}")) == "miftāḥ"
+  expect sample.letters(each("miftAH", "miftāḥ")) == "miftāḥ"
   expect sample.letters(each("3ilm", "`ilm", "‘ilm", "ʻilm")) == "ʿilm"
 }
 

@@ -1,4 +1,5 @@
 // What the screen shows, and what each key does.
+import unicode
 import extra/term_ui as ui
 import extra/tui
 import ./app { Action, App, Page }
@@ -62,16 +63,21 @@ fn search_screen(dictionary: Dictionary, edit app: App) {
     root_list(dictionary, edit app)
   } else if app.readings.is_empty() {
     ui.panel("No readings", height: :fill, padding: (1, 0), () => {
-      if dictionary.keyboard.unknown_letter(app.word) is some(letter) {
-        ui.text("No word in the tables has the letter {letter}.")
-      } else {
-        ui.text(no_reading_help)
-      }
+      ui.text(no_reading_hint(dictionary, app.word))
     })
   } else {
     ui.panel(app.readings.size.with_noun("reading", "readings"), padding: (1, 0), () => {
       app.selected = words_view.list(dictionary, app.readings.value, app.selected)
     })
+  }
+}
+
+fn no_reading_hint(dictionary: Dictionary, word: Str) -> Text {
+  letter = dictionary.keyboard.unknown_letter(word) else return no_reading_help
+  if unicode.category(letter) is :nonspacing_mark {
+    "The mark ◌{letter} isn't part of a letter in the tables.\n\nType a mark just after its letter."
+  } else {
+    "No word in the tables has the letter {letter}."
   }
 }
 

@@ -4,6 +4,7 @@ import ./tables
 
 const down = "\x1b[B"
 const up = "\x1b[A"
+const home = "\x1b[H"
 const end = "\x1b[F"
 const to_last_root = "\x1b[6~\x1b[6~"  // Page Down, twice. End would go to the input.
 const left = "\x1b[D"
@@ -193,4 +194,17 @@ test "whatever is pressed, on any screen, the readings are those of the typed wo
     expect app.readings.is_empty() or app.selected < app.readings.size
     expect app.pages.all(page => page.words.all(word => dictionary.words.has(word.stem)))
   }
+}
+
+test "a vowel that's put in front of a stray mark doesn't bring up readings" {
+  with_stray_mark = "\u{304}b" + home + "kit"
+  expect lines_after(with_stray_mark)[1] == "kit\u{304}b"
+  lines = lines_after(with_stray_mark + "a")
+  expect lines.any(line => line.contains("No readings"))
+  expect lines.has("The mark ◌\u{304} isn't part of a letter in the tables.")
+}
+
+test "a letter and its mark may be typed or pasted as two characters" {
+  word = "mifta\u{304}h\u{323}"
+  expect lines_after(each(word, "\x1b[200~{word}\x1b[201~")) == lines_after("miftāḥ")
 }

@@ -1,0 +1,45 @@
+import ./tables
+
+const sample = tables.read(tables.sample)
+
+fn app_after(edits: [Str]) -> App {
+  var app = App.new()
+  for typed in edits { app.look_up(sample, typed) }
+  app
+}
+
+test "a letter and its mark are joined" {
+  expect app_after(["mifta\u{304}h\u{323}"]).word == "miftāḥ"
+}
+
+test "a short vowel isn't joined to a mark that was there before it" {
+  expect app_after(["kit\u{304}b"]).readings.is_empty()
+  expect app_after(["kit\u{304}b", "kita\u{304}b"]).readings.is_empty()
+  expect app_after(["kitab", "kita\u{304}b"]).readings.size == 5
+}
+
+test "nor is a capital that counts as a short vowel" {
+  dictionary = tables.read("""
+    [roots]
+    k-t-b | writing
+    [kinds]
+    noun | STEM
+    [patterns]
+    fiʿāl | 1i2ā3 | noun | basic noun
+    """)
+  var app = App.new()
+  for typed in ["KIT\u{304}B", "KITA\u{304}B"] { app.look_up(dictionary, typed) }
+  expect app.readings.is_empty()
+}
+
+test "pressing a short vowel anywhere, even beside a mark, never brings up a reading" {
+  keys = each("kit\u{304}b", "kt\u{304}b\u{304}", "fth\u{323}", "ft-\u{323}", "kitA\u{304}b", "ktb")
+  before = app_after([keys])
+  for at in 0..=before.typed.size {
+    if not before.typed.is_boundary(at) { continue }
+    for vowel in ["a", "i", "u"] {
+      after = app_after([keys, "{before.typed[..at]}{vowel}{before.typed[at..]}"]).readings
+      expect after.value == before.readings.filter(reading => after.has(reading))
+    }
+  }
+}
