@@ -4,16 +4,16 @@ import ./rows { Row, Rows }
 
 // The keyboard has to know the keys before it's given any text to `include`.
 pub fn read_keys(all: Rows) -> Keyboard {
-  var keys = Map<Char, Text>()
+  var keyboard = Keyboard.new()
   for row in all.of(:keys) {
     [key_text, letter] = row.cells else panic("a key has two columns")
     [key] = key_text.char_list() else fail row.mistake("a key has to be one character")
     if key is 'a' | 'i' | 'u' | '-' { fail row.mistake("{key} can't stand for another letter") }
-    if keys.has(key) { fail row.mistake("the key {key} is listed twice") }
-    keys[key] = letter
+    if keyboard.keys.has(key) { fail row.mistake("the key {key} is listed twice") }
+    keyboard.add_key(key, letter)
   }
 
-  Keyboard { keys }
+  keyboard
 }
 
 // Adds the letters of a radical, an affix, a shape or an irregular form to the alphabet.

@@ -34,10 +34,50 @@ fn Page.new(dictionary: Dictionary, topic: Topic, origin: Stem?) -> Page {
   Page { topic, words: Frozen.of(words), selected: row else 0, unlisted }
 }
 
-pub fn App.new() -> App { App {} }
+// The readings are those of the keys that are in the input.
+spec fn App.is_current(self, dictionary: Dictionary) -> Bool {
+  @word.bytes == dictionary.keyboard.letters_of(@typed.char_list())
+    and readings.are_readings_of(dictionary, @word, @readings.value)
+}
+
+pub fn App.new(dictionary: Dictionary) -> App {
+  claim result.is_current(dictionary)
+
+  var app = App {}
+  app.look_up(dictionary, "")
+  app
+}
 
 // Takes what the input holds after an edit.
 pub fn App.look_up(edit self, dictionary: Dictionary, typed: Str) {
+  claim @is_current(dictionary)
+  claim @typed == typed or @typed == unicode.nfc(typed)
+
+  // **Pressing a short vowel only narrows,** wherever the cursor is.
+  claim every at: Size {
+    if (old self).is_current(dictionary)
+        and dictionary.keyboard.adds_vowel((old @typed).char_list(), typed.char_list(), at) {
+      every reading in @readings.value { (old @readings).value.has(reading) }
+    }
+  }
+
+  prove every at: Size {
+    if dictionary.keyboard.adds_vowel(@typed.char_list(), typed.char_list(), at) {
+      spelling.narrows(
+        dictionary.keyboard.letters_of(@typed.char_list()),
+        dictionary.keyboard.letters_of(typed.char_list()),
+      )
+    }
+  } by {
+    keyboard = dictionary.keyboard
+    keyboard.vowel_adds_only_itself(@typed.char_list(), typed.char_list(), at)
+    spelling.vowel_narrows(
+      keyboard.letters_of(@typed.char_list()),
+      keyboard.letters_of(typed.char_list()),
+      keyboard.letters_of(typed.char_list()[..at]).size,
+    )
+  }
+
   // A letter and its mark may arrive as two characters, which are then joined. But not when she has
   // only changed short vowels, since an a in front of a stray macron would turn into a long vowel.
   is_vowel_edit = spelling.skeleton(dictionary.keyboard.letters(typed)) == spelling.skeleton(@word)
@@ -68,6 +108,8 @@ pub fn App.actions(self, dictionary: Dictionary) -> List<Action> {
 }
 
 pub fn App.act(edit self, dictionary: Dictionary, action: Action) {
+  claim if (old self).is_current(dictionary) { @is_current(dictionary) }
+
   match action {
     :open_family => @open(dictionary, @family_link(dictionary))
     :open_pattern => @open(dictionary, @pattern_link(dictionary))

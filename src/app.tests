@@ -3,7 +3,7 @@ import ./tables
 const sample = tables.read(tables.sample)
 
 fn app_after(edits: [Str]) -> App {
-  var app = App.new()
+  var app = App.new(sample)
   for typed in edits { app.look_up(sample, typed) }
   app
 }
@@ -27,7 +27,7 @@ test "nor is a capital that counts as a short vowel" {
     [patterns]
     fiʿāl | 1i2ā3 | noun | basic noun
     """)
-  var app = App.new()
+  var app = App.new(dictionary)
   for typed in ["KIT\u{304}B", "KITA\u{304}B"] { app.look_up(dictionary, typed) }
   expect app.readings.is_empty()
 }

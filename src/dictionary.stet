@@ -72,7 +72,7 @@ pub type Topic = family(RootId) | pattern(PatternId)
 pub const unlisted_label = "possible form, not in the dictionary"
 
 pub type Dictionary {
-  pub keyboard: Keyboard = Keyboard {},
+  pub keyboard: Keyboard = Keyboard.new(),
   pub readonly roots: List<Root> = [],
   pub readonly root_ids: Map<List<Text>, RootId> = Map(),
   // Every radical of every root.

@@ -1,11 +1,21 @@
 // Turns the keys that a student presses into the letters of her teacher's transliteration.
 import unicode
 
-pub data Keyboard {
+pub type Keyboard {
   // The letter that each of the teacher's keys stands for, such as ā for A.
-  keys: Map<Char, Text> = Map(),
+  pub readonly keys: Map<Char, Text> = Map(),
   // Every character of the words in the tables.
-  alphabet: Set<Char> = Set(),
+  pub alphabet: Set<Char> = Set(),
+}
+  // The short vowels stand for themselves.
+  claim not (@keys.has('a') or @keys.has('i') or @keys.has('u'))
+
+pub fn Keyboard.new() -> Keyboard { Keyboard {} }
+
+pub fn Keyboard.add_key(edit self, key: Char, letter: Str) {
+  proved require key is not 'a' | 'i' | 'u'
+
+  @keys[key] = letter
 }
 
 // Books print words such as al-kitāb, but these marks aren't part of the word.
@@ -14,8 +24,13 @@ pub fn is_separator(key: Char) -> Bool { key == '-' or key.is_space() }
 // Each key is read by itself. If "aa" meant ā, then adding a short vowel could bring up readings.
 // The same goes for an a and a combining macron, so those are joined earlier, by `App.look_up`.
 pub fn Keyboard.letters(self, typed: Str) -> Text {
+  claim result.bytes == @letters_of(typed.char_list())
+
   var word = ""
-  for key in typed.chars {
+  pressed = typed.char_list()
+  for at, key in pressed {
+    invariant word.bytes == @letters_of(pressed[..at])
+
     if @keys.get(key) is some(letter) {
       word.add(letter)
     } else if @alphabet.has(key) {
@@ -26,6 +41,38 @@ pub fn Keyboard.letters(self, typed: Str) -> Text {
   }
 
   word
+}
+
+pub spec fn Keyboard.letters_of(self, pressed: [Char]) -> [u8] {
+  pressed.flat_map(key => @letter_of(key))
+}
+
+spec fn Keyboard.letter_of(self, key: Char) -> [u8] {
+  if @keys.get(key) is some(letter) { return letter.bytes }
+  if @alphabet.has(key) { return "{key}".bytes }
+  if key == '-' or key.is_space() { [] } else { "{unicode.lower_char(key)}".bytes }
+}
+
+// `longer` is `shorter` with one more key at `at`, which is a, i, u or another key for one of them.
+pub spec fn Keyboard.adds_vowel(self, shorter: [Char], longer: [Char], at: Int) -> Bool {
+  0 <= at < longer.size
+    and shorter == longer[..at] + longer[at + 1..]
+    and (longer[at] is 'a' | 'i' | 'u' or @letter_of(longer[at]) is ['a' | 'i' | 'u'])
+}
+
+// Pressing a short vowel adds just that vowel to the word, and changes none of its other letters.
+pub proof fn Keyboard.vowel_adds_only_itself(self, shorter: [Char], longer: [Char], at: Int) {
+  require @adds_vowel(shorter, longer, at)
+
+  spec word = @letters_of(longer)
+  spec place = @letters_of(longer[..at]).size
+  claim place < word.size and word[place] is 'a' | 'i' | 'u'
+  claim @letters_of(shorter) == word[..place] + word[place + 1..]
+
+  prove @letter_of(longer[at]) is ['a' | 'i' | 'u']
+  prove longer == longer[..at] + [longer[at]] + longer[at + 1..]
+  prove word == @letters_of(longer[..at]) + @letter_of(longer[at]) + @letters_of(longer[at + 1..])
+  prove @letters_of(shorter) == @letters_of(longer[..at]) + @letters_of(longer[at + 1..])
 }
 
 // Returns the first letter of a word that's nowhere in the tables.

@@ -30,7 +30,7 @@ fn load(file: cli.File?) -> Dictionary {
 
 // Takes over the terminal, runs the view until it ends, and then puts the terminal back.
 fn run_on_screen(dictionary: Dictionary) -> ui.Ending {
-  var app = App.new()
+  var app = App.new(dictionary)
   (ending, received) = terminal.full_screen(time_to_stop, screen => with ScreenIo = screen.io() {
     ui.run(edit app, (edit draft, edit provider) => with ui.View = edit provider {
       view.show(dictionary, edit draft)

@@ -20,6 +20,8 @@ pub fn of(dictionary: Dictionary, typed: [u8]) -> List<Reading> {
     }
   }
 
+  claim are_readings_of(dictionary, typed, result)
+
   prove every full: [u8] {
     if is_spelling_of(typed, full) { spelling.skeleton_of(typed) == spelling.skeleton_of(full) }
   } by {
@@ -28,6 +30,14 @@ pub fn of(dictionary: Dictionary, typed: [u8]) -> List<Reading> {
 
   candidates = search.candidates(dictionary, spelling.skeleton(typed))
   candidates.filter(reading => spelling.spells(typed, parts.spelled(dictionary, reading)))
+}
+
+// The claims above, as one term for the callers that keep the readings.
+pub spec fn are_readings_of(dictionary: Dictionary, typed: [u8], readings: [Reading]) -> Bool {
+  every reading: Reading {
+    readings.has(reading)
+      == (is_form(dictionary, reading) and is_spelling_of(typed, letters_of(dictionary, reading)))
+  }
 }
 
 // **A short vowel only narrows.** `longer` is `shorter` with one added at `at`, which is anywhere.
@@ -39,9 +49,5 @@ pub proof fn vowel_only_narrows(dictionary: Dictionary, shorter: [u8], longer: [
     every reading in after { before.has(reading) }
   }
 
-  prove every full: [u8] {
-    if is_spelling_of(longer, full) { is_spelling_of(shorter, full) }
-  } by {
-    spelling.vowel_may_be_left_out(longer, at, full)
-  }
+  spelling.vowel_narrows(shorter, longer, at)
 }

@@ -44,7 +44,7 @@ pub spec fn is_skeleton(word: [u8]) -> Bool {
   every letter in word { letter is not 'a' | 'i' | 'u' }
 }
 
-pub proof fn vowel_may_be_left_out(typed: [u8], at: Int, full: [u8]) {
+proof fn vowel_may_be_left_out(typed: [u8], at: Int, full: [u8]) {
   require 0 <= at < typed.size
 
   claim if typed[at] is 'a' | 'i' | 'u' and is_spelling_of(typed, full) {
@@ -63,5 +63,25 @@ pub proof fn spellings_share_skeleton(typed: [u8], full: [u8]) {
   if full.size > 0 {
     spellings_share_skeleton(typed, full[1..])
     if typed.size > 0 { spellings_share_skeleton(typed[1..], full[1..]) }
+  }
+}
+
+// `longer` differs from `shorter` only in short vowels, and spells no word that `shorter` doesn't.
+pub spec fn narrows(shorter: [u8], longer: [u8]) -> Bool {
+  skeleton_of(shorter) == skeleton_of(longer) and every full: [u8] {
+    if is_spelling_of(longer, full) { is_spelling_of(shorter, full) }
+  }
+}
+
+pub proof fn vowel_narrows(shorter: [u8], longer: [u8], at: Int) {
+  require 0 <= at < longer.size, longer[at] is 'a' | 'i' | 'u'
+  require shorter == longer[..at] + longer[at + 1..]
+
+  claim narrows(shorter, longer)
+
+  prove every full: [u8] {
+    if is_spelling_of(longer, full) { is_spelling_of(shorter, full) }
+  } by {
+    vowel_may_be_left_out(longer, at, full)
   }
 }

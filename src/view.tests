@@ -16,7 +16,7 @@ const escape = "\x1b"
 // Returns the screen after these keys are typed, with the sample tables.
 fn frame_after(keys: Str, size: (Int, Int) = (80, 24)) -> tui.Frame {
   dictionary = tables.read(tables.sample)
-  var app = App.new(), session = ui.Session.new(size)
+  var app = App.new(dictionary), session = ui.Session.new(size)
   session.send_keys(keys, uses_alt: false)
   session.render((edit provider) => with ui.View = edit provider { show(dictionary, edit app) })
 }
@@ -161,10 +161,28 @@ test "the meanings of the parts line up" {
   expect lines[17].starts_with("│ prefix     wa     and")
 }
 
-type Step = k | t | b | m | a | long_a | up | down | left | backspace | enter | tab | escape | word
+type Step =
+  | k
+  | t
+  | b
+  | m
+  | a
+  | long_a
+  | macron
+  | up
+  | down
+  | left
+  | home
+  | backspace
+  | enter
+  | tab
+  | escape
+  | word
 
 table keys_of(step: Step) -> Str {
   :long_a    => "A"
+  :macron    => "\u{304}"
+  :home      => home
   :up        => up
   :down      => down
   :left      => left
@@ -183,14 +201,16 @@ test "whatever is pressed, on any screen, the readings are those of the typed wo
   is_empty: Bool,
 ) {
   dictionary = tables.read(if is_empty { "" } else { tables.sample })
-  var app = App.new(), session = ui.Session.new((columns % 100, rows % 30))
+  var app = App.new(dictionary), session = ui.Session.new((columns % 100, rows % 30))
   for step in steps {
+    before = app.readings
     session.send_keys(keys_of(step), uses_alt: false)
     _ = session.render((edit provider) => with ui.View = edit provider {
       show(dictionary, edit app)
     })
 
     expect app.readings.value == readings.of(dictionary, dictionary.keyboard.letters(app.typed))
+    expect step is not :a or app.readings.all(reading => before.has(reading))
     expect app.readings.is_empty() or app.selected < app.readings.size
     expect app.pages.all(page => page.words.all(word => dictionary.words.has(word.stem)))
   }
