@@ -10,8 +10,9 @@ const no_reading_help = "No root, pattern or irregular form in the tables gives 
   + "Only the short vowels a, i and u may be left out. Check the long vowels, the doubled "
   + "consonants and the letters with marks."
 
-// On a short screen, a word's parts give way to the input and the first rows of the list.
-const rows_for_list = 10
+// On a short screen, a word's parts give way to the first rows of the list above them.
+const rows_for_readings = 6
+const rows_for_page = 10
 
 table shortcut(action: Action) -> (tui.Key, Str) {
   :open_family  => (:enter, "Enter root's family")
@@ -22,21 +23,23 @@ table shortcut(action: Action) -> (tui.Key, Str) {
 
 // This runs again after every key, so it changes the state only inside a handler.
 pub fn show(dictionary: Dictionary, edit app: App) {
-  ui.with_size((_, rows) => {
-    depth = app.pages.size
+  depth = app.pages.size
 
-    // Each page is a component of its own, so that it doesn't inherit another's scrolling.
-    ui.component("page {depth}", () => {
+  // Each page is a component of its own, so that it doesn't inherit another's scrolling.
+  ui.component("page {depth}", () => {
+    if depth == 0 { word_input(dictionary, edit app) }
+    ui.with_size((_, rows) => {
       if depth == 0 {
-        search_screen(dictionary, edit app)
+        search_results(dictionary, edit app)
       } else {
         page_list(dictionary, edit app.pages[depth - 1])
       }
-    })
 
-    if app.selected_word() is some(word) {
-      words_view.explain(dictionary, word, max_rows: max(rows - rows_for_list, 0))
-    }
+      if app.selected_word() is some(word) {
+        kept = if depth == 0 { rows_for_readings } else { rows_for_page }
+        words_view.explain(dictionary, word, max_rows: max(rows - kept, 0))
+      }
+    })
   })
 
   shortcuts(dictionary, edit app)
@@ -57,8 +60,7 @@ fn shortcuts(dictionary: Dictionary, edit app: App) {
   if ui.is_pressed(:char('q'), mods: :ctrl) { ui.quit() }
 }
 
-fn search_screen(dictionary: Dictionary, edit app: App) {
-  word_input(dictionary, edit app)
+fn search_results(dictionary: Dictionary, edit app: App) {
   if app.is_listing_roots() {
     root_list(dictionary, edit app)
   } else if app.readings.is_empty() {
@@ -67,7 +69,7 @@ fn search_screen(dictionary: Dictionary, edit app: App) {
     })
   } else {
     ui.panel(app.readings.size.with_noun("reading", "readings"), padding: (1, 0), () => {
-      app.selected = words_view.list(dictionary, app.readings.value, app.selected)
+      app.selected = words_view.list_readings(dictionary, app.readings.value, app.selected)
     })
   }
 }
@@ -144,7 +146,7 @@ fn page_list(dictionary: Dictionary, edit page: Page) {
     if page.words.is_empty() {
       ui.text("The dictionary has no words here yet.")
     } else {
-      page.selected = words_view.list(dictionary, page.words.value, page.selected)
+      page.selected = words_view.list_page(dictionary, page.words.value, page.selected)
     }
   })
 }

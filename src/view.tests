@@ -127,6 +127,38 @@ test "a possible form is labeled in the list, in its parts and on the pages that
   expect page.filter(line => line.contains("miktāb")) == ["miktāb: {label}"]
 }
 
+test "on a narrow screen, a reading's label goes under its word" {
+  lines = frame_after("wastktbthm", size: (60, 12)).text().lines().map(without_padding)
+  expect lines[5..10] == [
+    "wa-istaktab-at-hum k-t-b istafʿala",
+    "possible form, not in the dictionary · and · she · t…",
+    "wa-istaktab-tu-hum k-t-b istafʿala",
+    "possible form, not in the dictionary · and · I · them",
+    "",
+  ]
+}
+
+test "every possible form in sight has its whole label, on any screen from 45 by 12" {
+  size = (each(45..=80), each(12, 13, 24))
+  text = frame_after("wastktbthm" + down.repeat(each(0, 2, 3)), size).text()
+  (list, _) = text.cut_text("Parts")
+  expect list.count("wa-istaktab") > 0
+  expect list.count("wa-istaktab") == list.count("possible form, not in the dictionary")
+}
+
+test "the selected possible form has its whole label, on any screen from 30 by 12" {
+  // The last of these has had a wider word in the table before it.
+  keys = each("wastktbthm", "wastktbthm" + down + down, "miktAb", "wastktbthm" + "\x15miktAb")
+  size = (each(30..=80), each(12, 13, 15, 24))
+  selection = without_padding(ui.highlighted_text(frame_after(keys, size)))
+  expect selection.contains("possible form, not in the dictionary")
+}
+
+test "so has the page that it opens" {
+  frame = frame_after("wastktbthm" + each(enter, tab), size: (each(30, 45, 60), each(12, 13, 24)))
+  expect without_padding(frame.text()).contains("istaktab-a: possible form, not in the dictionary")
+}
+
 test "a word with no reading says so, and opens nothing" {
   expect lines_after("xyz").any(line => line.contains("No readings"))
   expect lines_after("xyz" + each(enter, tab)) == lines_after("xyz")

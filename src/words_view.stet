@@ -2,7 +2,7 @@
 import unicode
 import extra/term_ui as ui
 import extra/tui { Run, Style }
-import ./dictionary { Dictionary, Reading, Stem }
+import ./dictionary { Dictionary, Reading, Stem, unlisted_label }
 import ./parts { Role }
 
 // The root is underlined too, so that it stands out on a terminal with no colors.
@@ -14,12 +14,20 @@ table style_of(role: Role) -> Style {
   :suffix    => Style { color: :magenta }
 }
 
-const columns = [
-  ui.TableColumn { title: "Word", width: :fit },
-  ui.TableColumn { title: "Root", width: :fit },
-  ui.TableColumn { title: "Pattern", width: :fit },
-  ui.TableColumn { title: "Meaning" },
-]
+table Column | title: Str {
+  word       | "Word"
+  root       | "Root"
+  pattern    | "Pattern"
+  meaning    | "Meaning"
+}
+
+// The label may be followed by an ellipsis, and then a gap and a scrollbar.
+const room_for_label = unicode.display_width(unlisted_label) + 3
+
+const indent = Run { text: "  " }
+
+// A panel's borders, and one line between them.
+const min_panel_rows = 3
 
 const label_width = "irregular".size
 
@@ -48,31 +56,99 @@ fn gloss(dictionary: Dictionary, stem: Stem) -> Run {
 }
 
 // An inflected word has its affixes' meanings too, since nothing else may tell two rows apart.
-fn summary(dictionary: Dictionary, word: Reading) -> List<Run> {
-  var runs: List<Run> = [gloss(dictionary, word.stem)]
-  if word == dictionary.headword(word.stem) { return runs }
-  for id in word.prefixes + word.suffixes {
-    runs.push(Run { text: " · {dictionary.affixes[id].meaning}", style: ui.theme().muted })
-  }
-
-  runs
+fn affix_notes(dictionary: Dictionary, word: Reading) -> List<Run> {
+  if word == dictionary.headword(word.stem) { return [] }
+  muted = ui.theme().muted
+  (word.prefixes + word.suffixes).map(id => Run {
+    text: " · {dictionary.affixes[id].meaning}",
+    style: muted,
+  })
 }
+
+fn cell(dictionary: Dictionary, word: Reading, column: Column) -> List<Run> {
+  match column {
+    :word => colored(dictionary, word)
+    :root => [Run { text: dictionary.roots[dictionary.root_of(word.stem)].name() }]
+    :pattern => [Run { text: pattern_name(dictionary, word.stem) }]
+    :meaning => [gloss(dictionary, word.stem)] + affix_notes(dictionary, word)
+  }
+}
+
+fn width_of(runs: [Run]) -> Int { runs.sum(run => unicode.display_width(run.text)) }
 
 pub fn show_unlisted(dictionary: Dictionary, word: Reading) {
   ui.styled_text(colored(dictionary, word) + [Run { text: ": " }, gloss(dictionary, word.stem)])
 }
 
-// Returns the position that's selected now.
-pub fn list(dictionary: Dictionary, words: [Reading], selected: Size) -> Size {
-  ui.table_list("words", columns, words.size, selected, takes_focus: false, (row, column) => {
-    stem = words[row].stem
-    match column {
-      0 => ui.styled_text(colored(dictionary, words[row]), wraps: false)
-      1 => ui.label(dictionary.roots[dictionary.root_of(stem)].name())
-      2 => ui.label(pattern_name(dictionary, stem))
-      else => ui.styled_text(summary(dictionary, words[row]), wraps: false)
+// Lists dictionary words, and returns the position that's selected now.
+pub fn list_page(dictionary: Dictionary, words: [Reading], selected: Size) -> Size {
+  show_table(dictionary, words, [:fit, :fit, :fit], selected)
+}
+
+// Lists readings, and returns the position that's selected now. A table would cut the label of a
+// possible form short on a narrow screen, so there the meaning goes under the word.
+pub fn list_readings(dictionary: Dictionary, words: [Reading], selected: Size) -> Size {
+  // These are measured here, since a `:fit` column would stay as wide as an earlier word made it.
+  widths = [Column.word, :root, :pattern].map(column => column_width(dictionary, words, column))
+  needed = widths.sum() + widths.size + room_for_label
+  has_label = words.any(word => not dictionary.words.has(word.stem))
+  var now_selected = selected
+  ui.with_size((columns, rows) => {
+    now_selected = if has_label and columns < needed {
+      show_stacked(dictionary, words, selected, columns, rows)
+    } else {
+      show_table(dictionary, words, widths.map(width => ui.Length.fixed(width)), selected)
     }
   })
+
+  now_selected
+}
+
+fn column_width(dictionary: Dictionary, words: [Reading], column: Column) -> Size {
+  var width = column.title.size
+  for word in words { width = max(width, width_of(cell(dictionary, word, column))) }
+  width
+}
+
+// The meaning gets whatever room the other columns' `widths` leave.
+fn show_table(
+  dictionary: Dictionary,
+  words: [Reading],
+  widths: [ui.Length],
+  selected: Size,
+) -> Size {
+  columns = Column.all.map(column => ui.TableColumn {
+    title: column.title,
+    width: widths.get(Int(column)) else :fill,
+  })
+
+  ui.table_list("words", columns, words.size, selected, takes_focus: false, (row, column) => {
+    ui.styled_text(cell(dictionary, words[row], Column.all[column]), wraps: false)
+  })
+}
+
+// Gives each word two lines, or more if even a whole line is too short for the label.
+fn show_stacked(
+  dictionary: Dictionary,
+  words: [Reading],
+  selected: Size,
+  columns: Size,
+  rows: Size,
+) -> Size {
+  wraps = columns < indent.text.size + room_for_label
+
+  // An odd row at the bottom would show a word without its meaning.
+  height = if wraps { rows } else { rows - rows % 2 }
+  ui.list("stacked", words.size, selected, takes_focus: false, height: :fixed(height), row => {
+    show_stacked_word(dictionary, words[row], wraps)
+  })
+}
+
+fn show_stacked_word(dictionary: Dictionary, word: Reading, wraps: Bool) {
+  origin =
+    [Column.root, :pattern].flat_map(column => [Run { text: " " }] + cell(dictionary, word, column))
+  ui.styled_text(cell(dictionary, word, :word) + origin, wraps: false)
+  ui.styled_text([indent] + cell(dictionary, word, :meaning), wraps)
 }
 
 // A line of the panel that explains a word.
@@ -104,11 +180,10 @@ fn explanations(dictionary: Dictionary, word: Reading) -> List<Explanation> {
   lines + word.suffixes.map(id => Explanation(:suffix, id.text, id.meaning))
 }
 
-fn Explanation.subject_width(self) -> Int { @subject.sum(run => unicode.display_width(run.text)) }
-
 pub fn explain(dictionary: Dictionary, word: Reading, max_rows: Size) {
+  if max_rows < min_panel_rows { return }
   lines = explanations(dictionary, word)
-  width = lines.map(line => line.subject_width()).max() else panic("the word itself has a line")
+  width = lines.map(line => width_of(line.subject)).max() else panic("the word itself has a line")
   ui.panel("Parts", height: :at_most(max_rows), padding: (1, 0), () => {
     for line in lines {
       ui.row(gap: 2, () => {
