@@ -60,4 +60,4 @@ pub fn spelled(dictionary: Dictionary, reading: Reading) -> List<u8> {
   of(dictionary, reading).flat_map(part => copy part.text.bytes)
 }
 
-spec fn letters(parts: [Part]) -> [u8] { parts.flat_map(part => part.text.bytes) }
+pub spec fn letters(parts: [Part]) -> [u8] { parts.flat_map(part => part.text.bytes) }

@@ -1,25 +1,11 @@
 // Draws words in their colored parts: many in a list, or one with each part explained.
 import unicode
 import extra/term_ui as ui
-import extra/tui { Run, Style }
-import ./dictionary { Dictionary, Reading, Stem, unlisted_label }
+import extra/tui { Run }
+import ./cells { Column, colored, colored_letters, gloss, is_cell, is_gloss, style_of }
+import ./dictionary { Dictionary, Reading, unlisted_label }
+import ./forms { letters_of }
 import ./parts { Role }
-
-// The root is underlined too, so that it stands out on a terminal with no colors.
-table style_of(role: Role) -> Style {
-  :prefix    => Style { color: :cyan }
-  :root      => Style { color: :yellow, bold: true, underline: true }
-  :pattern   => Style { color: :green }
-  :irregular => Style { color: :red, bold: true }
-  :suffix    => Style { color: :magenta }
-}
-
-table Column | title: Str {
-  word       | "Word"
-  root       | "Root"
-  pattern    | "Pattern"
-  meaning    | "Meaning"
-}
 
 // The label may be followed by an ellipsis, and then a gap and a scrollbar.
 const room_for_label = unicode.display_width(unlisted_label) + 3
@@ -31,52 +17,16 @@ const min_panel_rows = 3
 
 const label_width = "irregular".size
 
-// Hyphens set the affixes apart, as in "wa-kitāb-ī".
-fn colored(dictionary: Dictionary, word: Reading) -> List<Run> {
-  hyphen = Run { text: "-", style: ui.theme().muted }
-  parts.of(dictionary, word).flat_map(part => {
-    run = Run { text: part.text, style: style_of(part.role) }
-    match part.role {
-      :prefix => [run, hyphen]
-      :root | :pattern | :irregular => [run]
-      :suffix => [hyphen, run]
-    }
-  })
-}
-
-fn pattern_name(dictionary: Dictionary, stem: Stem) -> Text {
-  pattern = dictionary.pattern_of(stem) else return "irregular"
-  name = dictionary.patterns[pattern].name
-  if stem is :irregular(_) { "{name}, irregular" } else { name }
-}
-
-fn gloss(dictionary: Dictionary, stem: Stem) -> Run {
-  is_unlisted = not dictionary.words.has(stem)
-  Run { text: dictionary.gloss(stem), style: Style { italic: is_unlisted, dim: is_unlisted } }
-}
-
-// An inflected word has its affixes' meanings too, since nothing else may tell two rows apart.
-fn affix_notes(dictionary: Dictionary, word: Reading) -> List<Run> {
-  if word == dictionary.headword(word.stem) { return [] }
-  muted = ui.theme().muted
-  (word.prefixes + word.suffixes).map(id => Run {
-    text: " · {dictionary.affixes[id].meaning}",
-    style: muted,
-  })
-}
-
-fn cell(dictionary: Dictionary, word: Reading, column: Column) -> List<Run> {
-  match column {
-    :word => colored(dictionary, word)
-    :root => [Run { text: dictionary.roots[dictionary.root_of(word.stem)].name() }]
-    :pattern => [Run { text: pattern_name(dictionary, word.stem) }]
-    :meaning => [gloss(dictionary, word.stem)] + affix_notes(dictionary, word)
-  }
-}
-
 fn width_of(runs: [Run]) -> Int { runs.sum(run => unicode.display_width(run.text)) }
 
 pub fn show_unlisted(dictionary: Dictionary, word: Reading) {
+  claim ui.styled_text.calls.size == 1
+  claim before ui.styled_text(runs, _, _, _, _) {
+    colored_letters(runs) == letters_of(dictionary, word)
+      and runs.last() is some(last)
+      and is_gloss(dictionary, word.stem, last)
+  }
+
   ui.styled_text(colored(dictionary, word) + [Run { text: ": " }, gloss(dictionary, word.stem)])
 }
 
@@ -106,7 +56,10 @@ pub fn list_readings(dictionary: Dictionary, words: [Reading], selected: Size) -
 
 fn column_width(dictionary: Dictionary, words: [Reading], column: Column) -> Size {
   var width = column.title.size
-  for word in words { width = max(width, width_of(cell(dictionary, word, column))) }
+  for word in words {
+    width = max(width, width_of(cells.of(dictionary, word, column)))
+  }
+
   width
 }
 
@@ -123,7 +76,14 @@ fn show_table(
   })
 
   ui.table_list("words", columns, words.size, selected, takes_focus: false, (row, column) => {
-    ui.styled_text(cell(dictionary, words[row], Column.all[column]), wraps: false)
+    // **Each row has its own word and meaning.** Every cell is drawn, once.
+    claim before ui.styled_text(runs, _, _, _, _) {
+      is_cell(dictionary, words[row], Column.all[column], runs)
+    }
+
+    claim ui.styled_text.calls.size == 1
+
+    ui.styled_text(cells.of(dictionary, words[row], Column.all[column]), wraps: false)
   })
 }
 
@@ -145,10 +105,21 @@ fn show_stacked(
 }
 
 fn show_stacked_word(dictionary: Dictionary, word: Reading, wraps: Bool) {
-  origin =
-    [Column.root, :pattern].flat_map(column => [Run { text: " " }] + cell(dictionary, word, column))
-  ui.styled_text(cell(dictionary, word, :word) + origin, wraps: false)
-  ui.styled_text([indent] + cell(dictionary, word, :meaning), wraps)
+  // **The line under a word has its own meaning.**
+  claim ui.styled_text.calls.size == 2
+  claim before ui.styled_text(runs, _, _, _, _) {
+    if ui.styled_text.calls.size == 0 {
+      is_cell(dictionary, word, :word, runs)
+    } else {
+      runs.size > 0 and runs[0].text == "  " and is_cell(dictionary, word, :meaning, runs[1..])
+    }
+  }
+
+  root = cells.of(dictionary, word, :root)
+  pattern = cells.of(dictionary, word, :pattern)
+  gap: List<Run> = [Run { text: " " }]
+  ui.styled_text(cells.of(dictionary, word, :word) + gap + root + gap + pattern, wraps: false)
+  ui.styled_text([indent] + cells.of(dictionary, word, :meaning), wraps)
 }
 
 // A line of the panel that explains a word.
@@ -161,6 +132,9 @@ fn Explanation.new(role: Role, text: Str, meaning: Str) -> Explanation {
 
 // The meaning stands beside the headword, and the affixes' meanings are never merged into it.
 fn explanations(dictionary: Dictionary, word: Reading) -> List<Explanation> {
+  claim result.size > 0 and is_gloss(dictionary, word.stem, result[0].meaning)
+  claim colored_letters(result[0].subject) == letters_of(dictionary, dictionary.headword(word.stem))
+
   stem = word.stem
   subject = colored(dictionary, dictionary.headword(stem))
   var lines: List<Explanation> = [
