@@ -26,8 +26,30 @@ pub type App {
   pub pages: List<Page> = [],
 }
 
+// The page lists every dictionary word with its root or pattern, and nothing else.
+spec fn Page.is_whole(self, dictionary: Dictionary) -> Bool {
+  every stem: Stem {
+    @words.value.any(word => word.stem == stem)
+      == (dictionary.words.has(stem) and dictionary.belongs_on(@topic, stem))
+  }
+}
+
+// A dictionary word is selected on the page, and a possible form is set apart to be labeled.
+spec fn Page.is_opened_at(self, dictionary: Dictionary, stem: Stem) -> Bool {
+  if dictionary.words.has(stem) {
+    @unlisted is none and @words.value.get(@selected)?.stem == stem
+  } else {
+    @unlisted?.stem == stem
+  }
+}
+
 // The page opens at the word that she came from, if it has that word.
 fn Page.new(dictionary: Dictionary, topic: Topic, origin: Stem?) -> Page {
+  claim result.topic == topic and result.is_whole(dictionary)
+  claim if origin is some(stem) and dictionary.belongs_on(topic, stem) {
+    result.is_opened_at(dictionary, stem)
+  }
+
   words = dictionary.words_on(topic).map(stem => dictionary.headword(stem))
   row = words.find_where(word => origin == word.stem)
   unlisted = if row is none { origin.map(stem => dictionary.headword(stem)) } else { none }
@@ -109,6 +131,18 @@ pub fn App.actions(self, dictionary: Dictionary) -> List<Action> {
 
 pub fn App.act(edit self, dictionary: Dictionary, action: Action) {
   claim if (old self).is_current(dictionary) { @is_current(dictionary) }
+
+  // **A page that opens is whole,** and it's the page of the word that was selected.
+  claim if @pages.size > (old @pages).size and @pages.last() is some(page) {
+    page.is_whole(dictionary) and (page.topic is :family(_)) == (action is :open_family)
+  }
+
+  claim if @pages.size > (old @pages).size
+      and not (old self).is_listing_roots()
+      and (old self).selected_word() is some(word)
+      and @pages.last() is some(page) {
+    dictionary.belongs_on(page.topic, word.stem) and page.is_opened_at(dictionary, word.stem)
+  }
 
   match action {
     :open_family => @open(dictionary, @family_link(dictionary))

@@ -175,10 +175,10 @@ fn Dictionary.is_about(self, topic: Topic, stem: Stem) -> Bool {
 }
 
 // This repeats `is_about` from the tables alone, so that a slip there can't change the claim too.
-spec fn Dictionary.belongs_on(self, topic: Topic, stem: Stem) -> Bool {
+pub spec fn Dictionary.belongs_on(self, topic: Topic, stem: Stem) -> Bool {
   match stem {
     :regular(root, pattern) => topic == :family(root) or topic == :pattern(pattern)
-    :irregular(id) => match topic {
+    :irregular(id) => Int(id) < @irregulars.size and match topic {
       :family(root) => @irregulars[id].root == root
       :pattern(pattern) => @irregulars[id].pattern == pattern
     }
