@@ -175,3 +175,18 @@ test "on made-up tables, the readings are exactly the words with that spelling" 
     }
   }
 }
+
+test "on made-up tables, dictionary words and then the plainest come first" (seed: u32) {
+  made = random_tables.make(seed)
+  dictionary = tables.read(made.text)
+  for word in made.words.first_items(20) {
+    order = readings.of(dictionary, spelling.skeleton(word.letters)).map(
+      reading => (
+        as_word(dictionary, reading).about.contains(unlisted),
+        reading != dictionary.headword(reading.stem),
+        reading.prefixes.size + reading.suffixes.size,
+      )
+    )
+    expect order.is_sorted()
+  }
+}

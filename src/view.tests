@@ -1,4 +1,5 @@
 import extra/tui
+import ./random_tables
 import ./readings
 import ./tables
 
@@ -191,6 +192,28 @@ test "the meanings of the parts line up" {
   lines = frame_after("wakitAbuhu").text().lines()
   expect lines[16].starts_with("│ word       kitāb  book")
   expect lines[17].starts_with("│ prefix     wa     and")
+}
+
+test "on made-up tables, a typed word has a row with its own root, pattern and meaning" (
+  seed: u32,
+  choice: u16,
+  is_narrow: Bool,
+) {
+  made = random_tables.make(seed)
+  word = made.words[choice % made.words.size]
+  dictionary = tables.read(made.text)
+  var app = App.new(dictionary), session = ui.Session.new((if is_narrow { 50 } else { 120 }, 200))
+  session.send_keys(word.letters, uses_alt: false)
+  frame =
+    session.render((edit provider) => with ui.View = edit provider { show(dictionary, edit app) })
+
+  // The affixes' meanings are in parentheses, and the rest is about the stem.
+  about =
+    word.about.split(')').map(piece => piece.cut('(').0).join("").replace(" - ", " irregular ")
+  (list, _) = frame.text().cut_text("Parts")
+  expect without_padding(list)
+    .replace("-", "")
+    .contains(" {word.letters} {about.replace("-", "")} ")
 }
 
 type Step =
