@@ -24,6 +24,12 @@ pub type Rows { by_table: Map<Table, List<Row>> }
 
 pub fn Rows.of(self, table: Table) -> [Row] { @by_table.get(table) else [] }
 
+const odd_line_break_help =
+  "this line has an unusual line break in it. Save the file with LF or CR LF"
+
+// An editor may show these as the end of a line, and then a comment would swallow the next rows.
+fn is_odd_line_break(letter: Char) -> Bool { letter is '\r' | '\u{85}' | '\u{2028}' | '\u{2029}' }
+
 pub fn split(text: Str) -> Rows {
   var by_table = Map<Table, List<Row>>(), current: Table? = none
 
@@ -31,6 +37,10 @@ pub fn split(text: Str) -> Rows {
   composed = unicode.nfc(text)
   for index, untrimmed in composed.lines() {
     line = unicode.trim(untrimmed)
+    if line.char_list().any(is_odd_line_break) {
+      fail Mistake { line: index + 1, message: odd_line_break_help }
+    }
+
     if line.is_empty() or line.starts_with("#") { continue }
     row = Row { line: index + 1, cells: line.split('|').map(cell => Text(unicode.trim(cell))) }
     if line.strip_prefix("[")?.strip_suffix("]") is some(name) and row.cells.size == 1 {

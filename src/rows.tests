@@ -22,3 +22,11 @@ test "a row with too few, too many or empty cells is refused" {
 
 expect split("k-t-b | writing") fails Mistake { line: 1, .. }
 expect split("\n[rots]") fails Mistake { line: 2, .. }
+
+test "a line break that isn't LF or CR LF can't hide rows in a comment" {
+  line_break = each("\r", "\u{85}", "\u{2028}", "\u{2029}")
+  expect split("[roots]\n# root | meaning{line_break}k-t-b | writing") fails Mistake {
+    line: 2,
+    message: "this line has an unusual line break in it. Save the file with LF or CR LF",
+  }
+}

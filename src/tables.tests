@@ -1,3 +1,5 @@
+import ./random_tables
+
 const valid = """
   [keys]
   A | ā
@@ -102,4 +104,57 @@ expect mistake_in("roots", "3-l-m | knowing") == "3 is the key for ʿ, so write 
 
 test "any text is either read or refused" (text: Text) {
   _ = read("{valid}\n{text}") catch _ {}
+}
+
+type Damage = drop_cell | add_cell | empty_cell | misspell_heading | repeat_row
+
+test "a row of made-up tables that's damaged is reported with its line" (
+  seed: u32,
+  choice: u8,
+  damage: Damage,
+) {
+  // Each row of these tables is on the line after its own heading.
+  var lines = random_tables.make(seed).text.lines().map(line => Text(line))
+  var at = 2 * (choice % (lines.size / 2)) + 1
+  row = copy lines[at]
+  match damage {
+    :drop_cell => lines[at] = row.cut_last('|').0
+    :add_cell => lines[at] = "{row} | more"
+    :empty_cell => lines[at] = "{row.cut_last('|').0}|"
+    :misspell_heading => {
+      at -= 1
+      lines[at] = lines[at].replace("]", "z]")
+    }
+    :repeat_row => {
+      if lines[at - 1] == "[kinds]" { return }  // A layout that's repeated changes nothing.
+      at += 1
+      lines.insert(at, row)
+    }
+  }
+
+  _ = read(lines.join("\n")) catch mistake {
+    expect mistake.line == at + 1
+    return
+  }
+
+  panic("{lines[at]} was accepted")
+}
+
+test "every row of made-up tables is in the dictionary, in the teacher's order" (seed: u32) {
+  text = random_tables.make(seed).text
+  dictionary = read(text)
+  expect dictionary.roots.map(root => root.name()) == column_of(text, "[roots]", 0)
+  expect dictionary.patterns.map(pattern => pattern.name) == column_of(text, "[patterns]", 0)
+  expect dictionary.words.values()
+    == column_of(text, "[words]", 2) + column_of(text, "[irregular]", 4)
+}
+
+fn column_of(text: Str, heading: Str, column: Size) -> List<Text> {
+  var cells = List<Text>()
+  lines = text.lines()
+  for at, line in lines {
+    if line == heading { cells.push(lines[at + 1].split('|').list()[column].trim()) }
+  }
+
+  cells
 }
