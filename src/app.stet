@@ -92,6 +92,8 @@ pub fn App.look_up(edit self, dictionary: Dictionary, typed: Str) {
     }
   } by {
     keyboard = dictionary.keyboard
+
+    // The key adds one vowel to the letters, and a vowel that's added to the letters narrows them.
     keyboard.vowel_adds_only_itself(@typed.char_list(), typed.char_list(), at)
     spelling.vowel_narrows(
       keyboard.letters_of(@typed.char_list()),

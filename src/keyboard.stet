@@ -68,11 +68,6 @@ pub proof fn Keyboard.vowel_adds_only_itself(self, shorter: [Char], longer: [Cha
   spec place = @letters_of(longer[..at]).size
   claim place < word.size and word[place] is 'a' | 'i' | 'u'
   claim @letters_of(shorter) == word[..place] + word[place + 1..]
-
-  prove @letter_of(longer[at]) is ['a' | 'i' | 'u']
-  prove longer == longer[..at] + [longer[at]] + longer[at + 1..]
-  prove word == @letters_of(longer[..at]) + @letter_of(longer[at]) + @letters_of(longer[at + 1..])
-  prove @letters_of(shorter) == @letters_of(longer[..at]) + @letters_of(longer[at + 1..])
 }
 
 // Returns the first letter of a word that's nowhere in the tables.

@@ -151,6 +151,7 @@ fn match_affixes(
 
   var matches: List<Match<List<AffixId>>> = [Match { found: [], rest: letters }]
   for at, slot in slots {
+    // The matches are the ways to fill the slots so far, and none is missing.
     invariant every each in matches { fills(slots[..at], each.found) }
     invariant has_all_affixes(matches, dictionary, slots[..at], letters)
 
@@ -270,6 +271,8 @@ fn match_shape(dictionary: Dictionary, shape: [Segment], letters: [u8]) -> List<
   var matches: List<Match<List<Text>>> = [Match { found: [], rest: letters }]
   for done, segment in shape {
     invariant every each in matches { radicals_in(shape[..done]) == each.found.size }
+
+    // No root that could still fit the shape has been dropped.
     invariant has_all_radicals(matches, dictionary, shape[..done], letters)
 
     spec shorter = matches

@@ -140,7 +140,6 @@ proof fn counted_radicals_fit(shape: [Segment], count: Size) {
 
   if shape.size > 0 {
     start = shape[..shape.size - 1]
-    prove shape == start + [shape[shape.size - 1]]
     if radicals_in(start) is some(before) { counted_radicals_fit(start, before) }
   }
 }
@@ -149,9 +148,6 @@ proof fn fits_one_count(shape: [Segment], a: Size, b: Size) {
   require fits(shape, a), fits(shape, b)
 
   claim a == b
-
-  prove shape.has(:radical(a)) == (a < b)
-  prove shape.has(:radical(b)) == (b < a)
 }
 
 // The matches have every stem on this pattern that the letters begin with.
