@@ -31,8 +31,8 @@
 - Hyphens and spaces in a typed word are ignored. A capital counts as a small letter, unless it's one
   of the teacher's keys or a letter in the tables.
 - Roots and words keep the teacher's order, and irregular forms come after the regular ones.
-- If the table of readings has no room for a possible form's whole label, each meaning goes on a line
-  under its word. On a short screen, the panel of parts gives way to the list.
+- If the table of readings would leave less room for meanings than the label needs, each meaning goes
+  on a line under its word. On a short screen, the panel of parts gives way to the list.
 - A page that's opened from a possible form says at its top that the form isn't in the dictionary.
 - Only the first mistake in the tables is reported, and the exit code is 1. Repeated roots, patterns,
   words, keys and affixes are mistakes, and so is a group of affixes that no kind uses.

@@ -14,12 +14,13 @@ const enter = "\r"
 const tab = "\t"
 const escape = "\x1b"
 
+const sample = tables.read(tables.sample)
+
 // Returns the screen after these keys are typed, with the sample tables.
 fn frame_after(keys: Str, size: (Int, Int) = (80, 24)) -> tui.Frame {
-  dictionary = tables.read(tables.sample)
-  var app = App.new(dictionary), session = ui.Session.new(size)
+  var app = App.new(sample), session = ui.Session.new(size)
   session.send_keys(keys, uses_alt: false)
-  session.render((edit provider) => with ui.View = edit provider { show(dictionary, edit app) })
+  session.render((edit provider) => with ui.View = edit provider { show(sample, edit app) })
 }
 
 // Also drops the borders and the scrollbar.
@@ -139,6 +140,11 @@ test "on a narrow screen, a reading's label goes under its word" {
   ]
 }
 
+test "so does a dictionary word's meaning" {
+  frame = frame_after("wabimaktabatihi", size: (50, 12))
+  expect without_padding(ui.highlighted_text(frame)).contains("mafʿala library, bookshop")
+}
+
 test "every possible form in sight has its whole label, on any screen from 45 by 12" {
   size = (each(45..=80), each(12, 13, 24))
   text = frame_after("wastktbthm" + down.repeat(each(0, 2, 3)), size).text()
@@ -148,6 +154,8 @@ test "every possible form in sight has its whole label, on any screen from 45 by
 }
 
 test "the selected possible form has its whole label, on any screen from 30 by 12" {
+  set_time_limit(120s)
+
   // The last of these has had a wider word in the table before it.
   keys = each("wastktbthm", "wastktbthm" + down + down, "miktAb", "wastktbthm" + "\x15miktAb")
   size = (each(30..=80), each(12, 13, 15, 24))

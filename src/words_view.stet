@@ -35,16 +35,15 @@ pub fn list_page(dictionary: Dictionary, words: [Reading], selected: Size) -> Si
   show_table(dictionary, words, [:fit, :fit, :fit], selected)
 }
 
-// Lists readings, and returns the position that's selected now. A table would cut the label of a
-// possible form short on a narrow screen, so there the meaning goes under the word.
+// Lists readings, and returns the position that's selected now. On a narrow screen a table would
+// cut a meaning or a possible form's label short, so there those go under the word.
 pub fn list_readings(dictionary: Dictionary, words: [Reading], selected: Size) -> Size {
   // These are measured here, since a `:fit` column would stay as wide as an earlier word made it.
   widths = [Column.word, :root, :pattern].map(column => column_width(dictionary, words, column))
   needed = widths.sum() + widths.size + room_for_label
-  has_label = words.any(word => not dictionary.words.has(word.stem))
   var now_selected = selected
   ui.with_size((columns, rows) => {
-    now_selected = if has_label and columns < needed {
+    now_selected = if columns < needed {
       show_stacked(dictionary, words, selected, columns, rows)
     } else {
       show_table(dictionary, words, widths.map(width => ui.Length.fixed(width)), selected)
