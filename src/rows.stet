@@ -37,7 +37,7 @@ pub fn split(text: Str) -> Rows {
   composed = unicode.nfc(text)
   for index, untrimmed in composed.lines() {
     line = unicode.trim(untrimmed)
-    if line.char_list().any(is_odd_line_break) {
+    if line.chars.any(is_odd_line_break) {
       fail Mistake { line: index + 1, message: odd_line_break_help }
     }
 
