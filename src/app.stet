@@ -134,6 +134,15 @@ pub fn App.actions(self, dictionary: Dictionary) -> List<Action> {
 pub fn App.act(edit self, dictionary: Dictionary, action: Action) {
   claim if (old self).is_current(dictionary) { @is_current(dictionary) }
 
+  // The family of any reading can be opened, and so can its pattern's page if it has a pattern.
+  claim if (old @pages).is_empty() and (old @readings).value.get(old @selected) is some(reading) {
+    match action {
+      :open_family => @pages.size == 1
+      :open_pattern => (@pages.size == 1) == (dictionary.pattern_of(reading.stem) is not none)
+      :go_back | :clear => @pages.is_empty()
+    }
+  }
+
   // **A page that opens is whole,** and it's the page of the word that was selected.
   claim if @pages.size > (old @pages).size and @pages.last() is some(page) {
     page.is_whole(dictionary) and (page.topic is :family(_)) == (action is :open_family)
