@@ -7,6 +7,9 @@
   spells ū and ī as w and y. The spec speaks only of short vowels, so all else has to be typed.
 - **Should a root that the teacher never listed be guessed?** It isn't, since a reading has to come
   from the teacher's tables. A "possible form" is a listed root on a listed pattern.
+- **What if a short vowel is put in front of a stray combining mark?** In Unicode, a and a macron are
+  ā, so rule 4 would show kitāb and rule 2 forbids it. Rule 2 wins, since the spec gives it: the two
+  stay apart until the next edit that isn't of short vowels, and the screen points to the mark.
 
 ## Rules that must always hold
 1. The colored parts of every reading spell the word that I typed, apart from short vowels that I
@@ -27,7 +30,7 @@
   only if the tables list it, and a first hamza has to be typed if the tables write it.
 - "aa" is two short vowels, and never ā. Otherwise a short vowel could bring up new readings.
 - A combining mark joins the letter before it as soon as it's typed or pasted, and the cursor then
-  goes to the end. A short vowel that's put in front of a stray mark doesn't join it, for rule 2.
+  goes to the end.
 - Hyphens and spaces in a typed word are ignored. A capital counts as a small letter, unless it's one
   of the teacher's keys or a letter in the tables.
 - Roots and words keep the teacher's order, and irregular forms come after the regular ones.

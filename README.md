@@ -78,17 +78,27 @@ to copy. If there's a mistake, the program names its line and doesn't start.
 
 ## What's proved, and what's tested
 These are proved for any tables and any word, in every lookup that finishes:
-- A reading's parts spell the word, apart from short vowels that were left out. Their letters are
-  those of the tables' affixes, around a root in a pattern or a listed irregular form.
-- Adding a short vowel anywhere in the word never brings up a new reading.
-- The meaning that's looked up for a form is the dictionary's own for that form. If it has none, the
-  answer is the label "possible form, not in the dictionary".
-- The list for a root's family or a pattern has all of its dictionary words, and nothing else.
+- The readings are exactly the words that the tables can build with the typed letters, apart from
+  short vowels that were left out. None is missed, and none is repeated. Such a word is a listed
+  irregular form, or a listed root on a pattern with a place for each of its consonants and no more,
+  with affixes that one of its kind's layouts allows. [src/forms.stet](src/forms.stet) defines this.
+- Pressing a short vowel never brings up a reading, wherever the cursor is and whatever else has been
+  typed, even a stray combining mark. That covers a, i, u and any other key that types one of them.
+- In each row of a list of words, the colored letters spell that row's word. Its meaning is the
+  dictionary's own for that word, or else the label "possible form, not in the dictionary", and only
+  the meanings of its own affixes may follow. The possible form at the top of a page is labeled too.
+- A reading's family and its pattern's page can be opened. A page has all of its dictionary words and
+  nothing else. It opens at the word that was selected, or sets that apart if it's a possible form.
 
-These are only tested:
-- That no reading is missed or repeated, that its affixes follow a layout, and that its pattern has
-  room for its whole root. The search is compared with a model that writes out every word.
-- Reading the teacher's file, turning keys into letters, the order of the readings, and the screen.
+The proofs start from the tables once they've been read, and from the text in the input. They stop
+at the text that's handed to the terminal's widgets. So these are only tested:
+- Reading the teacher's file: that each row means what it says, and that a mistake is reported with
+  its line. Made-up tables are compared with a model that writes out every word, and then damaged.
+- That each key reaches the lookup or the page that it should, and that the screen lists the result.
+- That the label fits on the screen. For the sample's words that are tried, the selected reading has
+  all of it on 30 columns by 12 rows or more, and every reading in sight does from 45 columns.
+- Joining a letter and its combining mark, the order of the readings, the affixes under which a word
+  is listed, which part gets which color, the root and pattern columns, and the panel of parts.
 - Speed, on tables of 22,000 roots and 240,000 words.
 
 That an id points to a row of its table is checked at run time.
