@@ -151,8 +151,10 @@ fn match_affixes(
 
   var matches: List<Match<List<AffixId>>> = [Match { found: [], rest: letters }]
   for at, slot in slots {
-    // The matches are the ways to fill the slots so far, and none is missing.
+    // The matches are the ways to fill the slots so far.
     invariant every each in matches { fills(slots[..at], each.found) }
+
+    // None of those ways has been dropped.
     invariant has_all_affixes(matches, dictionary, slots[..at], letters)
 
     spec shorter = matches
@@ -270,6 +272,7 @@ fn match_shape(dictionary: Dictionary, shape: [Segment], letters: [u8]) -> List<
 
   var matches: List<Match<List<Text>>> = [Match { found: [], rest: letters }]
   for done, segment in shape {
+    // Each match has a consonant for every radical so far.
     invariant every each in matches { radicals_in(shape[..done]) == each.found.size }
 
     // No root that could still fit the shape has been dropped.
