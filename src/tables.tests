@@ -158,3 +158,7 @@ fn column_of(text: Str, heading: Str, column: Size) -> List<Text> {
 
   cells
 }
+
+test "a kind that's misspelled in one of its rows is reported" {
+  expect mistake_in("kinds", "nuon | STEM") == "no pattern or irregular form has the kind nuon"
+}
