@@ -162,3 +162,51 @@ fn column_of(text: Str, heading: Str, column: Size) -> List<Text> {
 test "a kind that's misspelled in one of its rows is reported" {
   expect mistake_in("kinds", "nuon | STEM") == "no pattern or irregular form has the kind nuon"
 }
+
+// The columns that name something which another table has to name too.
+const linking_columns: Map<Text, List<Size>> = Map.of_pairs([
+  ("[prefixes]", [1]),
+  ("[suffixes]", [1]),
+  ("[kinds]", [0, 1]),
+  ("[patterns]", [2]),
+  ("[words]", [0, 1]),
+  ("[irregular]", [1, 2, 3]),
+])
+
+// Every way to misspell one of those names in a row.
+fn misspellings(heading: Str, row: Str) -> List<Text> {
+  cells = row.split('|').map(cell => Text(cell))
+  var all = List<Text>()
+  for column in linking_columns.get(heading) else [] {
+    names = cells[column].words().map(name => Text(name))
+    for at, name in names {
+      cell = (names[..at] + ["z{name}"] + names[at + 1..]).join(" ")
+      all.push((cells[..column] + [cell] + cells[column + 1..]).join("|"))
+    }
+  }
+
+  all
+}
+
+fn expect_misspellings_are_refused(text: Str) {
+  lines = text.lines().map(line => Text(line))
+  var heading = ""
+  for at, line in lines {
+    if line.starts_with("[") { heading = line }
+    if line.starts_with("#") or not line.contains("|") { continue }
+    for row in misspellings(heading, line) {
+      _ = read((lines[..at] + [row] + lines[at + 1..]).join("\n")) catch _ { continue }
+      panic("{row} was accepted")
+    }
+  }
+}
+
+test "the sample is refused if any name that links two tables is misspelled" {
+  expect_misspellings_are_refused(sample)
+}
+
+test "so are made-up tables" (seed: u32) {
+  text = random_tables.make(seed).text
+  _ = read(text)
+  expect_misspellings_are_refused(text)
+}
