@@ -38,5 +38,6 @@
   on a line under its word. On a short screen, the panel of parts gives way to the list.
 - A page that's opened from a possible form says at its top that the form isn't in the dictionary.
 - Only the first mistake in the tables is reported, and the exit code is 1. Repeated roots, patterns,
-  words, keys and affixes are mistakes, and so is a group of affixes that no kind uses.
+  words, keys and affixes are mistakes. So are a group of affixes that no kind uses and a kind that
+  no pattern or irregular form has, since those are most likely misspelled.
 - The tables' lines end in LF or CR LF. Any other line break, even in a comment, is a mistake.

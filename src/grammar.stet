@@ -13,10 +13,9 @@ type Group { first_row: Row, affixes: List<AffixId> = [], is_used: Bool = false 
 pub fn read(edit dictionary: Dictionary, all: Rows) -> Map<Text, KindId> {
   var groups = read_affixes(edit dictionary, all), kind_ids = Map<Text, KindId>()
   for row in all.of(:kinds) {
-    [names, layout_text] = row.cells else panic("a kind has two columns")
+    [_, layout_text] = row.cells else panic("a kind has two columns")
     layout = read_layout(row, layout_text, edit groups)
-    for untrimmed in names.split(',') {
-      name = unicode.trim(untrimmed)
+    for name in kind_names(row) {
       if name.is_empty() { fail row.mistake("a kind's name is missing beside a comma") }
       id = kind_ids.get_or_insert(name, KindId(dictionary.kinds.size))
       if Int(id) == dictionary.kinds.size { dictionary.kinds.push(Kind { layouts: [] }) }
@@ -32,6 +31,22 @@ pub fn read(edit dictionary: Dictionary, all: Rows) -> Map<Text, KindId> {
   }
 
   kind_ids
+}
+
+fn kind_names(row: Row) -> List<Text> {
+  row.cells[0].split(',').map(name => Text(unicode.trim(name)))
+}
+
+// An unused kind is most likely a misspelled one, whose layout the real kind would silently lack.
+pub fn check_kinds_are_used(dictionary: Dictionary, all: Rows, kind_ids: Map<Text, KindId>) {
+  var used = Set.of(dictionary.patterns.map(pattern => pattern.kind))
+  used.extend(dictionary.irregulars.map(form => form.kind))
+  for row in all.of(:kinds) {
+    for name in kind_names(row) {
+      if kind_ids.get(name) is some(id) and used.has(id) { continue }
+      fail row.mistake("no pattern or irregular form has the kind {name}")
+    }
+  }
 }
 
 fn read_affixes(edit dictionary: Dictionary, all: Rows) -> Map<GroupName, Group> {

@@ -19,7 +19,7 @@ type Slots = List<List<Word>>
 type Layout { kind: Text, prefixes: Slots, suffixes: Slots }
 type Stem { kind: Text, word: Word }
 
-type Maker { rng: Rng, lines: List<Text> = [] }
+type Maker { rng: Rng, lines: List<Text> = [], used_kinds: List<Text> = [] }
 
 pub fn make(seed: u32) -> Tables {
   var maker = Maker { rng: random.new(seed) }
@@ -52,6 +52,12 @@ fn Maker.between(edit self, low: Int, high: Int) -> Int { low + @rng.below(high 
 
 fn Maker.pick(edit self, texts: [Text]) -> Text { texts[@rng.below(texts.size)] }
 
+fn Maker.kind(edit self) -> Text {
+  kind = @pick(kinds)
+  @used_kinds.push_unique(kind)
+  kind
+}
+
 fn Maker.roots(edit self) -> List<List<Text>> {
   var roots = List<List<Text>>()
   for _ in 0..@between(2, 6) {
@@ -82,7 +88,7 @@ fn Maker.regular_stems(edit self, roots: [List<Text>]) -> List<Stem> {
   for pattern in 0..@between(2, 5) {
     radical_count = @between(2, 4)
     shape = @shape(radical_count)
-    kind = @pick(kinds)
+    kind = @kind()
     @add("patterns", "p{pattern} | {shape} | {kind} | a pattern")
     for radicals in roots.filter(each => each.size == radical_count) {
       root = radicals.join("-")
@@ -105,7 +111,7 @@ fn Maker.irregular_stems(edit self, roots: [List<Text>]) -> List<Stem> {
   for radicals in roots.first_items(@between(1, 2)) {
     root = radicals.join("-")
     letters = @pick(irregular_texts)
-    kind = @pick(kinds)
+    kind = @kind()
     meaning = "odd word {stems.size}"
     @add("irregular", "{letters} | {root} | - | {kind} | {meaning}")
     stems.push(Stem { kind, word: Word { letters, about: "{root} - {meaning}" } })
@@ -117,7 +123,7 @@ fn Maker.irregular_stems(edit self, roots: [List<Text>]) -> List<Stem> {
 fn Maker.layouts(edit self) -> List<Layout> {
   var layouts = List<Layout>()
   for at in 0..@between(2, 4) {
-    kind = if at < kinds.size { kinds[at] } else { @pick(kinds) }
+    kind = if at < @used_kinds.size { @used_kinds[at] } else { @pick(@used_kinds) }
     (before, prefixes) = @slots("prefixes")
     (after, suffixes) = @slots("suffixes")
     @add("kinds", "{kind} | {before} STEM {after}")

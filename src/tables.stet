@@ -28,6 +28,7 @@ pub fn read(text: Str) -> Dictionary {
   for row in all.of(:patterns) { builder.add_pattern(row) }
   for row in all.of(:words) { builder.add_word(row) }
   for row in all.of(:irregular) { builder.add_irregular(row) }
+  grammar.check_kinds_are_used(builder.dictionary, all, builder.kind_ids)
   builder.dictionary
 }
 

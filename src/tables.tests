@@ -195,8 +195,7 @@ fn expect_misspellings_are_refused(text: Str) {
     if line.starts_with("[") { heading = line }
     if line.starts_with("#") or not line.contains("|") { continue }
     for row in misspellings(heading, line) {
-      _ = read((lines[..at] + [row] + lines[at + 1..]).join("\n")) catch _ { continue }
-      panic("{row} was accepted")
+      expect read((lines[..at] + [row] + lines[at + 1..]).join("\n")) fails rows.Mistake { .. }
     }
   }
 }
