@@ -16,11 +16,15 @@ const escape = "\x1b"
 
 const sample = tables.read(tables.sample)
 
-// Returns the screen after these keys are typed, with the sample tables.
-fn frame_after(keys: Str, size: (Int, Int) = (80, 24)) -> tui.Frame {
-  var app = App.new(sample), session = ui.Session.new(size)
+// Returns the screen after these keys are typed.
+fn frame_with(dictionary: Dictionary, keys: Str, size: (Int, Int) = (80, 24)) -> tui.Frame {
+  var app = App.new(dictionary), session = ui.Session.new(size)
   session.send_keys(keys, uses_alt: false)
-  session.render((edit provider) => with ui.View = edit provider { show(sample, edit app) })
+  session.render((edit provider) => with ui.View = edit provider { show(dictionary, edit app) })
+}
+
+fn frame_after(keys: Str, size: (Int, Int) = (80, 24)) -> tui.Frame {
+  frame_with(sample, keys, size)
 }
 
 // Also drops the borders and the scrollbar.
@@ -290,4 +294,10 @@ test "a vowel that's put in front of a stray mark doesn't bring up readings" {
 test "a letter and its mark may be typed or pasted as two characters" {
   word = "mifta\u{304}h\u{323}"
   expect lines_after(each(word, "\x1b[200~{word}\x1b[201~")) == lines_after("miftāḥ")
+}
+
+test "a pattern's letter keeps a mark that Unicode can't join to it" {
+  dictionary = tables.read("{tables.sample}\n[patterns]\nstressed | 1i2ā\u{301}3 | noun | noun")
+  row = without_padding(ui.highlighted_text(frame_with(dictionary, "ktā\u{301}b")))
+  expect row == "kitā\u{301}b k-t-b stressed possible form, not in the dictionary"
 }
