@@ -1,6 +1,7 @@
 import extra/tui
 import ./random_tables
 import ./readings
+import ./rows
 import ./tables
 
 const down = "\x1b[B"
@@ -300,4 +301,39 @@ test "a pattern's letter keeps a mark that Unicode can't join to it" {
   dictionary = tables.read("{tables.sample}\n[patterns]\nstressed | 1i2ā\u{301}3 | noun | noun")
   row = without_padding(ui.highlighted_text(frame_with(dictionary, "ktā\u{301}b")))
   expect row == "kitā\u{301}b k-t-b stressed possible form, not in the dictionary"
+}
+
+test "wherever a mark follows a letter in the tables, the word is found and drawn with it" {
+  // These are a prefix, a radical, a shape, a suffix and an irregular form.
+  var pieces: List<Text> = ["wa", "sh", "m1ā2i", "un", "qāl"]
+  piece = each(0..pieces.size)
+  letters = pieces[piece].char_list().map(letter => "{letter}")
+  at = each(0..=letters.size)
+  pieces[piece] = (letters[..at] + [each("\u{301}", "\u{324}", "\u{331}")] + letters[at..]).join("")
+  [prefix, radical, shape, suffix, form] = pieces else panic("there are five")
+  text = """
+    [prefixes]
+    {prefix} | before | and
+    [suffixes]
+    {suffix} | after | a
+    [kinds]
+    noun | before STEM after
+    [roots]
+    {radical}-b | a root
+    [patterns]
+    p | {shape} | noun | a pattern
+    [irregular]
+    {form} | {radical}-b | - | noun | odd
+    """
+
+  // A mark with no letter of its own can't be drawn, or typed as the tables have it.
+  if at == 0 or letters[at - 1] is "1" | "2" {
+    expect tables.read(text) fails rows.Mistake { .. }
+    return
+  }
+
+  for stem in [shape.replace("1", radical).replace("2", "b"), form] {
+    row = ui.highlighted_text(frame_with(tables.read(text), prefix + stem + suffix))
+    expect row.trim().starts_with(unicode.nfc("{prefix}-{stem}-{suffix} "))
+  }
 }
