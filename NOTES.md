@@ -40,4 +40,5 @@
 - Only the first mistake in the tables is reported, and the exit code is 1. Repeated roots, patterns,
   words, keys and affixes are mistakes. So are a group of affixes that no kind uses and a kind that
   no pattern or irregular form has, since those are most likely misspelled.
+- In the tables, a combining mark needs a letter in front of it, so no key stands for a mark alone.
 - The tables' lines end in LF or CR LF. Any other line break, even in a comment, is a mistake.

@@ -1,5 +1,5 @@
 // Reads the teacher's keys, and checks that a student can type all that's in the other tables.
-import ./keyboard { Keyboard, is_separator }
+import ./keyboard { Keyboard, is_mark, is_separator }
 import ./rows { Row, Rows }
 
 // The keyboard has to know the keys before it's given any text to `include`.
@@ -10,6 +10,7 @@ pub fn read_keys(all: Rows) -> Keyboard {
     [key] = key_text.char_list() else fail row.mistake("a key has to be one character")
     if key is 'a' | 'i' | 'u' | '-' { fail row.mistake("{key} can't stand for another letter") }
     if keyboard.keys.has(key) { fail row.mistake("the key {key} is listed twice") }
+    check_letters(row, letter)
     keyboard.add_key(key, letter)
   }
 
@@ -18,6 +19,8 @@ pub fn read_keys(all: Rows) -> Keyboard {
 
 // Adds the letters of a radical, an affix, a shape or an irregular form to the alphabet.
 pub fn include(edit keyboard: Keyboard, row: Row, text: Str) {
+  check_letters(row, text)
+
   // These would pass for two short vowels, so that a long vowel could be left out.
   if ["aa", "ii", "uu"].any(doubled => text.contains(doubled)) {
     fail row.mistake("write a long vowel as one letter, such as ā")
@@ -30,5 +33,12 @@ pub fn include(edit keyboard: Keyboard, row: Row, text: Str) {
     }
 
     keyboard.alphabet.add(letter)
+  }
+}
+
+// Refuses what no typed word could match, in the tables' words or in a key's letter.
+fn check_letters(row: Row, text: Str) {
+  if text.char_list().first() is some(first) and is_mark(first) {
+    fail row.mistake("the mark ◌{first} needs a letter in front of it")
   }
 }

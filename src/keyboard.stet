@@ -21,6 +21,11 @@ pub fn Keyboard.add_key(edit self, key: Char, letter: Str) {
 // Books print words such as al-kitāb, but these marks aren't part of the word.
 pub fn is_separator(key: Char) -> Bool { key == '-' or key.is_space() }
 
+// A combining mark, such as a macron, is drawn on the letter before it.
+pub fn is_mark(key: Char) -> Bool {
+  unicode.category(key) is :nonspacing_mark | :spacing_mark | :enclosing_mark
+}
+
 // Each key is read by itself. If "aa" meant ā, then adding a short vowel could bring up readings.
 // The same goes for an a and a combining macron, so those are joined earlier, by `App.look_up`.
 pub fn Keyboard.letters(self, typed: Str) -> Text {

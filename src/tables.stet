@@ -55,11 +55,12 @@ fn Builder.add_root(edit self, row: Row) {
 fn read_shape(row: Row, text: Str) -> (List<Segment>, Size) {
   claim if succeeds { radicals_in(result.0) == result.1 }
 
+  // A letter stays with its marks, since a mark that's a part by itself wouldn't be drawn.
   var shape = List<Segment>(), radical_count: Size = 0
-  for letter in text.chars {
+  for letter in unicode.graphemes(text) {
     invariant radicals_in(shape) == radical_count
 
-    if letter.to_digit(10) is some(number) {
+    if letter.parse_digits(10) is some(number) {
       if not 1 <= number <= radical_count + 1 {
         fail row.mistake("a shape has to bring in its radicals in order: 1, 2, 3")
       }
@@ -67,7 +68,7 @@ fn read_shape(row: Row, text: Str) -> (List<Segment>, Size) {
       radical_count = max(radical_count, number)
       shape.push(:radical(number - 1))
     } else {
-      shape.push(:letter("{letter}"))
+      shape.push(:letter(letter))
     }
   }
 
@@ -80,13 +81,13 @@ fn read_shape(row: Row, text: Str) -> (List<Segment>, Size) {
 
 fn Builder.add_pattern(edit self, row: Row) {
   [name, shape_text, kind_name, description] = row.cells else panic("a pattern has four columns")
-  (shape, radical_count) = read_shape(row, shape_text)
-  kind = @find_kind(row, kind_name)
-  if @pattern_ids.has(name) { fail row.mistake("the pattern {name} is listed twice") }
-
   for letters in unicode.split_where(shape_text, letter => letter.is_digit()) {
     alphabet.include(edit @dictionary.keyboard, row, letters)
   }
+
+  (shape, radical_count) = read_shape(row, shape_text)
+  kind = @find_kind(row, kind_name)
+  if @pattern_ids.has(name) { fail row.mistake("the pattern {name} is listed twice") }
 
   @dictionary.patterns.push(Pattern(name, shape, radical_count, kind, description))
   @pattern_ids[name] = PatternId.at(@dictionary.patterns, @dictionary.patterns.size - 1)

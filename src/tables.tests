@@ -86,6 +86,7 @@ test "mistakes in keys" {
   expect mistake_in("keys", "aa | ā") == "a key has to be one character"
   expect mistake_in("keys", "{each("a", "i", "u", "-")} | ā").contains("can't stand for")
   expect mistake_in("keys", "A | â") == "the key A is listed twice"
+  expect mistake_in("keys", "_ | \u{304}") == "the mark ◌\u{304} needs a letter in front of it"
 }
 
 test "letters that a student couldn't type as they're written are refused in every table" {

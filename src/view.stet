@@ -1,9 +1,9 @@
 // What the screen shows, and what each key does.
-import unicode
 import extra/term_ui as ui
 import extra/tui
 import ./app { Action, App, Page }
 import ./dictionary { Dictionary, Topic }
+import ./keyboard { is_mark }
 import ./words_view
 
 const no_reading_help = "No root, pattern or irregular form in the tables gives this word.\n\n"
@@ -76,7 +76,7 @@ fn search_results(dictionary: Dictionary, edit app: App) {
 
 fn no_reading_hint(dictionary: Dictionary, word: Str) -> Text {
   letter = dictionary.keyboard.unknown_letter(word) else return no_reading_help
-  if unicode.category(letter) is :nonspacing_mark {
+  if is_mark(letter) {
     "The mark ◌{letter} isn't part of a letter in the tables.\n\nType a mark just after its letter."
   } else {
     "No word in the tables has the letter {letter}."

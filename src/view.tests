@@ -1,3 +1,4 @@
+import unicode
 import extra/tui
 import ./random_tables
 import ./readings
