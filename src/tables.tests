@@ -210,3 +210,8 @@ test "so are made-up tables" (seed: u32) {
   _ = read(text)
   expect_misspellings_are_refused(text)
 }
+
+test "an invisible character in a form is reported by its code" {
+  expect mistake_in("irregular", "kitāb\u{200e} | k-t-b | - | noun | book")
+    == "take the invisible character U+200E out of kitāb"
+}

@@ -338,3 +338,9 @@ test "wherever a mark follows a letter in the tables, the word is found and draw
     expect row.trim().starts_with(unicode.nfc("{prefix}-{stem}-{suffix} "))
   }
 }
+
+test "a word that's pasted from a book or a web page is found" {
+  // These have a typeset hyphen, a soft hyphen and a left-to-right mark.
+  word = each("al\u{2010}kitāb", "al-ki\u{ad}tāb", "al-kitāb\u{200e}")
+  expect selection_after("\x1b[200~{word}\x1b[201~") == "al-kitāb k-t-b fiʿāl book · the"
+}
