@@ -1,3 +1,4 @@
+import ./characters
 import ./readings
 import ./tables
 
@@ -27,5 +28,11 @@ test "pressing a short vowel anywhere never brings up a reading" {
       after = readings.of(dictionary, sample.letters("{typed[..at]}{vowel}{typed[at..]}"))
       expect after == before.filter(reading => after.has(reading))
     }
+  }
+}
+
+test "no hyphen, space or invisible character is part of a typed word" {
+  for key in characters.non_letters() {
+    expect sample.letters("{key}al{key}kitAb{key}") == "alkitāb"
   }
 }

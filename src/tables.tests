@@ -1,3 +1,4 @@
+import ./characters
 import ./random_tables
 
 const valid = """
@@ -214,4 +215,20 @@ test "so are made-up tables" (seed: u32) {
 test "an invisible character in a form is reported by its code" {
   expect mistake_in("irregular", "kitāb\u{200e} | k-t-b | - | noun | book")
     == "take the invisible character U+200E out of kitāb"
+}
+
+test "no hyphen, space or invisible character is accepted as a letter, in any table" {
+  (table, before, after) = each(
+    ("keys", "X | k", "h"),
+    ("roots", "k", "h-r-j | x"),
+    ("patterns", "x | 1a", "2i3 | noun | x"),
+    ("prefixes", "w", "a | group | x\n[kinds]\nnoun | group STEM"),
+    ("suffixes", "h", "u | group | x\n[kinds]\nnoun | STEM group"),
+    ("irregular", "k", "t | k-t-b | - | noun | x"),
+  )
+  _ = read("{valid}\n[{table}]\n{before}{after}")
+  for letter in characters.non_letters() {
+    if table == "roots" and letter == '-' { continue }  // This one separates the radicals.
+    expect read("{valid}\n[{table}]\n{before}{letter}{after}") fails rows.Mistake { .. }
+  }
 }
