@@ -31,8 +31,9 @@
 - "aa" is two short vowels, and never ā. Otherwise a short vowel could bring up new readings.
 - A combining mark joins the letter before it as soon as it's typed or pasted, and the cursor then
   goes to the end.
-- Hyphens and spaces in a typed word are ignored. A capital counts as a small letter, unless it's one
-  of the teacher's keys or a letter in the tables.
+- Hyphens and spaces of every kind, and invisible characters, are ignored in a typed word. They're
+  mistakes in a key's letter, a consonant, a shape, an affix or an irregular form.
+- A capital counts as a small letter, unless it's a teacher's key or a letter in the tables.
 - Roots and words keep the teacher's order, and irregular forms come after the regular ones.
 - If the table of readings would leave less room for meanings than the label needs, each meaning goes
   on a line under its word. On a short screen, the panel of parts gives way to the list.

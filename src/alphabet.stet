@@ -1,5 +1,6 @@
 // Reads the teacher's keys, and checks that a student can type all that's in the other tables.
-import ./keyboard { Keyboard, is_mark, is_separator }
+import unicode
+import ./keyboard { Keyboard, is_ignored, is_mark }
 import ./rows { Row, Rows }
 
 // The keyboard has to know the keys before it's given any text to `include`.
@@ -27,7 +28,6 @@ pub fn include(edit keyboard: Keyboard, row: Row, text: Str) {
   }
 
   for letter in text.chars {
-    if is_separator(letter) { fail row.mistake("write {text} with no hyphens or spaces") }
     if keyboard.keys.get(letter) is some(meant) and meant != "{letter}" {
       fail row.mistake("{letter} is the key for {meant}, so write {meant} here")
     }
@@ -38,6 +38,14 @@ pub fn include(edit keyboard: Keyboard, row: Row, text: Str) {
 
 // Refuses what no typed word could match, in the tables' words or in a key's letter.
 fn check_letters(row: Row, text: Str) {
+  for letter in text.chars {
+    if unicode.is_default_ignorable(letter) {
+      fail row.mistake("take out the invisible character U+{Int(letter).hex(4).upper_ascii()}")
+    }
+
+    if is_ignored(letter) { fail row.mistake("write {text} with no hyphens or spaces") }
+  }
+
   if text.char_list().first() is some(first) and is_mark(first) {
     fail row.mistake("the mark ◌{first} needs a letter in front of it")
   }

@@ -18,8 +18,11 @@ pub fn Keyboard.add_key(edit self, key: Char, letter: Str) {
   @keys[key] = letter
 }
 
-// Books print words such as al-kitāb, but these marks aren't part of the word.
-pub fn is_separator(key: Char) -> Bool { key == '-' or key.is_space() }
+// Books print words such as al-kitāb, with any kind of hyphen, and a word that's pasted may bring
+// invisible characters with it. None of those is part of the word.
+pub fn is_ignored(key: Char) -> Bool {
+  key.is_space() or unicode.category(key) is :dash_punctuation or unicode.is_default_ignorable(key)
+}
 
 // A combining mark, such as a macron, is drawn on the letter before it.
 pub fn is_mark(key: Char) -> Bool {
@@ -40,7 +43,7 @@ pub fn Keyboard.letters(self, typed: Str) -> Text {
       word.add(letter)
     } else if @alphabet.has(key) {
       word.push_char(key)
-    } else if not is_separator(key) {
+    } else if not is_ignored(key) {
       word.push_char(unicode.lower_char(key))
     }
   }
@@ -55,7 +58,8 @@ pub spec fn Keyboard.letters_of(self, pressed: [Char]) -> [u8] {
 spec fn Keyboard.letter_of(self, key: Char) -> [u8] {
   if @keys.get(key) is some(letter) { return letter.bytes }
   if @alphabet.has(key) { return "{key}".bytes }
-  if key == '-' or key.is_space() { [] } else { "{unicode.lower_char(key)}".bytes }
+  if key.is_space() or unicode.is_default_ignorable(key) { return [] }
+  if unicode.category(key) is :dash_punctuation { [] } else { "{unicode.lower_char(key)}".bytes }
 }
 
 // `longer` is `shorter` with one more key at `at`, which is a, i, u or another key for one of them.

@@ -214,7 +214,7 @@ test "so are made-up tables" (seed: u32) {
 
 test "an invisible character in a form is reported by its code" {
   expect mistake_in("irregular", "kitāb\u{200e} | k-t-b | - | noun | book")
-    == "take the invisible character U+200E out of kitāb"
+    == "take out the invisible character U+200E"
 }
 
 test "no hyphen, space or invisible character is accepted as a letter, in any table" {
