@@ -344,3 +344,10 @@ test "a word that's pasted from a book or a web page is found" {
   word = each("al\u{2010}kitāb", "al-ki\u{ad}tāb", "al-kitāb\u{200e}")
   expect selection_after("\x1b[200~{word}\x1b[201~") == "al-kitāb k-t-b fiʿāl book · the"
 }
+
+test "a capital counts as a small letter, when that's a key or has a mark" {
+  // Unicode has one character for a small h with a line below, but none for the capital.
+  dictionary = tables.read("{tables.sample}\n[keys]\nx | kh\n[roots]\nẖ-b-r | news")
+  (typed, row) = each(("Xaraja", "kharaj-a kh-r-j"), ("H\u{331}abar", "ẖabar ẖ-b-r"))
+  expect without_padding(ui.highlighted_text(frame_with(dictionary, typed))).starts_with(row)
+}
