@@ -1,3 +1,4 @@
+import ./characters
 import ./tables
 
 const sample = tables.read(tables.sample)
@@ -42,4 +43,28 @@ test "pressing a short vowel anywhere, even beside a mark, never brings up a rea
       expect after.value == before.readings.filter(reading => after.has(reading))
     }
   }
+}
+
+test "every Latin letter can be typed as its capital, whether it's in the tables or is a key" {
+  is_key = each(false, true)
+  for letter in characters.with_property("Latin") {
+    capital = unicode.upper("{letter}")
+
+    // The capital of ß is two letters, and that of a dotless ı belongs to i.
+    if unicode.nfc(unicode.lower(capital)) != "{letter}" or letter is 'a' | 'i' | 'u' { continue }
+    (table, meant) = if is_key { ("[keys]\n{letter} | ʿ", "ʿ") } else { ("", "{letter}") }
+    dictionary = tables.read("{table}\n[roots]\n{meant}-ʾ | a root")
+    for typed in [unicode.nfc(capital), unicode.nfd(capital)] {
+      var app = App.new(dictionary)
+      app.look_up(dictionary, typed)
+      expect app.word == meant
+    }
+  }
+}
+
+test "a capital with a mark stays as it is if the tables have it" {
+  dictionary = tables.read("[roots]\nH\u{331}-ẖ | a root")
+  var app = App.new(dictionary)
+  app.look_up(dictionary, "H\u{331}h\u{331}")
+  expect app.word == "H\u{331}ẖ"
 }
