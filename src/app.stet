@@ -1,5 +1,4 @@
 // Where the student is, and what she can do from there. This module knows nothing of the screen.
-import unicode
 import ./dictionary { Dictionary, Reading, RootId, Stem, Topic }
 import ./readings
 import ./spelling
@@ -73,7 +72,7 @@ pub fn App.new(dictionary: Dictionary) -> App {
 // Takes what the input holds after an edit.
 pub fn App.look_up(edit self, dictionary: Dictionary, typed: Str) {
   claim @is_current(dictionary)
-  claim @typed == typed or @typed == unicode.nfc(typed)
+  claim @typed == typed or @typed == dictionary.keyboard.join_marks(typed)
 
   // **Pressing a short vowel only narrows,** wherever the cursor is.
   claim every at: Size {
@@ -105,7 +104,7 @@ pub fn App.look_up(edit self, dictionary: Dictionary, typed: Str) {
   // A letter and its mark may arrive as two characters, which are then joined. But not when she has
   // only changed short vowels, since an a in front of a stray macron would turn into a long vowel.
   is_vowel_edit = spelling.skeleton(dictionary.keyboard.letters(typed)) == spelling.skeleton(@word)
-  @typed = if is_vowel_edit { typed } else { unicode.nfc(typed) }
+  @typed = if is_vowel_edit { typed } else { dictionary.keyboard.join_marks(typed) }
   @word = dictionary.keyboard.letters(@typed)
   @readings = Frozen.of(readings.of(dictionary, @word))
   @selected = 0

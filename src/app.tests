@@ -1,3 +1,4 @@
+import unicode
 import ./characters
 import ./tables
 

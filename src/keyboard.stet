@@ -29,6 +29,30 @@ pub fn is_mark(key: Char) -> Bool {
   unicode.category(key) is :nonspacing_mark | :spacing_mark | :enclosing_mark
 }
 
+fn Keyboard.knows(self, key: Char) -> Bool { @keys.has(key) or @alphabet.has(key) }
+
+// Makes one character of each letter and its marks, as they are in the tables.
+pub fn Keyboard.join_marks(self, typed: Str) -> Text {
+  var joined = ""
+  composed = unicode.nfc(typed)
+  for letter in unicode.graphemes(composed) {
+    if @small_letter_for(letter) is some(small) {
+      joined.push_char(small)
+    } else {
+      joined.add(letter)
+    }
+  }
+
+  joined
+}
+
+// A few letters, such as ẖ and ǰ, have no capital that's one character.
+fn Keyboard.small_letter_for(self, letter: Str) -> Char? {
+  if letter.char_count() == 1 or letter.chars.all(key => @alphabet.has(key)) { return none }
+  [small] = unicode.nfc(unicode.lower_simple(letter)).char_list() else return none
+  if @knows(small) { small } else { none }
+}
+
 // Each key is read by itself. If "aa" meant ā, then adding a short vowel could bring up readings.
 // The same goes for an a and a combining macron, so those are joined earlier, by `App.look_up`.
 pub fn Keyboard.letters(self, typed: Str) -> Text {
@@ -39,13 +63,9 @@ pub fn Keyboard.letters(self, typed: Str) -> Text {
   for at, key in pressed {
     invariant word.bytes == @letters_of(pressed[..at])
 
-    if @keys.get(key) is some(letter) {
-      word.add(letter)
-    } else if @alphabet.has(key) {
-      word.push_char(key)
-    } else if not is_ignored(key) {
-      word.push_char(unicode.lower_char(key))
-    }
+    if is_ignored(key) and not @knows(key) { continue }
+    meant = if @knows(key) { key } else { unicode.lower_char(key) }
+    if @keys.get(meant) is some(letter) { word.add(letter) } else { word.push_char(meant) }
   }
 
   word
@@ -59,7 +79,9 @@ spec fn Keyboard.letter_of(self, key: Char) -> [u8] {
   if @keys.get(key) is some(letter) { return letter.bytes }
   if @alphabet.has(key) { return "{key}".bytes }
   if key.is_space() or unicode.is_default_ignorable(key) { return [] }
-  if unicode.category(key) is :dash_punctuation { [] } else { "{unicode.lower_char(key)}".bytes }
+  if unicode.category(key) is :dash_punctuation { return [] }
+  small = unicode.lower_char(key)
+  if @keys.get(small) is some(letter) { letter.bytes } else { "{small}".bytes }
 }
 
 // `longer` is `shorter` with one more key at `at`, which is a, i, u or another key for one of them.
