@@ -30,3 +30,7 @@ test "a line break that isn't LF or CR LF can't hide rows in a comment" {
     message: "this line has an unusual line break in it. Save the file with LF or CR LF",
   }
 }
+
+test "nor can a word processor's manual line break" {
+  expect split("[roots]\n# root | meaning\u{b}k-t-b | writing") fails Mistake { line: 2, .. }
+}
