@@ -1,3 +1,5 @@
+import ./characters
+
 test "comments, blank lines, a byte-order mark and CR LF are passed over" {
   rows = split("\u{feff}# Term 1\r\n\r\n[roots]\r\n  k-t-b |writing  \r\n")
   expect rows.of(:roots) == [Row { line: 4, cells: ["k-t-b", "writing"] }]
@@ -24,7 +26,9 @@ expect split("k-t-b | writing") fails Mistake { line: 1, .. }
 expect split("\n[rots]") fails Mistake { line: 2, .. }
 
 test "a line break that isn't LF or CR LF can't hide rows in a comment" {
-  line_break = each("\r", "\u{85}", "\u{2028}", "\u{2029}")
+  // All white space breaks a line, apart from the spaces and the tab.
+  harmless = characters.with_property("Space_Separator") + ['\t', '\n']
+  line_break = each(characters.with_property("White_Space").filter(c => not harmless.has(c)))
   expect split("[roots]\n# root | meaning{line_break}k-t-b | writing") fails Mistake {
     line: 2,
     message: "this line has an unusual line break in it. Save the file with LF or CR LF",
