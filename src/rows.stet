@@ -28,7 +28,9 @@ const odd_line_break_help =
   "this line has an unusual line break in it. Save the file with LF or CR LF"
 
 // An editor may show these as the end of a line, and then a comment would swallow the next rows.
-fn is_odd_line_break(letter: Char) -> Bool { letter is '\r' | '\u{85}' | '\u{2028}' | '\u{2029}' }
+fn is_odd_line_break(letter: Char) -> Bool {
+  letter is '\u{b}' | '\u{c}' | '\r' | '\u{85}' | '\u{2028}' | '\u{2029}'
+}
 
 pub fn split(text: Str) -> Rows {
   var by_table = Map<Table, List<Row>>(), current: Table? = none
