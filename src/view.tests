@@ -351,3 +351,8 @@ test "a capital counts as a small letter, when that's a key or has a mark" {
   (typed, row) = each(("Xaraja", "kharaj-a kh-r-j"), ("H\u{331}abar", "ẖabar ẖ-b-r"))
   expect without_padding(ui.highlighted_text(frame_with(dictionary, typed))).starts_with(row)
 }
+
+test "on a narrow screen, a family still has its meanings" {
+  frame = frame_after("istakhraja" + enter, size: (30, 12))
+  expect without_padding(ui.highlighted_text(frame)).contains("to extract")
+}
