@@ -1,5 +1,6 @@
 import unicode
 import extra/tui
+import ./parts
 import ./random_tables
 import ./readings
 import ./rows
@@ -355,4 +356,23 @@ test "a capital counts as a small letter, when that's a key or has a mark" {
 test "on a narrow screen, a family still has its meanings" {
   frame = frame_after("istakhraja" + enter, size: (30, 12))
   expect without_padding(ui.highlighted_text(frame)).contains("to extract")
+}
+
+test "every word of the sample is whole on its pages, with its meaning, from 30 by 12" {
+  set_time_limit(120s)
+
+  action = each(Action.open_family, Action.open_pattern)
+  columns = each(30, 36, 44, 45, 52, 60, 80)
+  for stem, meaning in sample.words {
+    word = sample.headword(stem)
+    letters = parts.spelled(sample, word).utf8_lossy()
+    var app = App.new(sample), session = ui.Session.new((columns, 12))
+    app.look_up(sample, letters)
+    app.selected = app.readings.find(word) else panic("{letters} has no reading")
+    app.act(sample, action)
+    frame =
+      session.render((edit provider) => with ui.View = edit provider { show(sample, edit app) })
+    selection = without_padding(ui.highlighted_text(frame))
+    expect selection.replace("-", "").starts_with("{letters} ") and selection.ends_with(meaning)
+  }
 }
