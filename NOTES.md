@@ -35,8 +35,8 @@
   mistakes in a key's letter, a consonant, a shape, an affix or an irregular form.
 - A capital counts as a small letter, unless it's a teacher's key or a letter in the tables.
 - Roots and words keep the teacher's order, and irregular forms come after the regular ones.
-- If the table of readings would leave less room for meanings than the label needs, each meaning goes
-  on a line under its word. On a short screen, the panel of parts gives way to the list.
+- If a table of words would cut a meaning short, and has less room for it than the label needs, each
+  meaning goes under its word. On a short screen, the panel of parts gives way to the list.
 - A page that's opened from a possible form says at its top that the form isn't in the dictionary.
 - Only the first mistake in the tables is reported, and the exit code is 1. Repeated roots, patterns,
   words, keys and affixes are mistakes. So are a group of affixes that no kind uses and a kind that

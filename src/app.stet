@@ -1,4 +1,5 @@
-// Where the student is, and what she can do from there. This module knows nothing of the screen.
+// Where the student is, and what she can do from there. This module draws nothing.
+import ./cells { Widths }
 import ./dictionary { Dictionary, Reading, RootId, Stem, Topic }
 import ./readings
 import ./spelling
@@ -7,6 +8,8 @@ import ./spelling
 pub data Page {
   topic: Topic,
   words: Frozen<List<Reading>>,
+  // There may be thousands of words, which is too many to measure for each key.
+  widths: Widths,
   selected: Size,
   // The possible form that she came from. It has no row here, so the page has to say why.
   unlisted: Reading?,
@@ -52,7 +55,8 @@ fn Page.new(dictionary: Dictionary, topic: Topic, origin: Stem?) -> Page {
   words = dictionary.words_on(topic).map(stem => dictionary.headword(stem))
   row = words.find_where(word => origin == word.stem)
   unlisted = if row is none { origin.map(stem => dictionary.headword(stem)) } else { none }
-  Page { topic, words: Frozen.of(words), selected: row else 0, unlisted }
+  widths = Widths(dictionary, words)
+  Page { topic, words: Frozen.of(words), widths, selected: row else 0, unlisted }
 }
 
 // The readings are those of the keys that are in the input.

@@ -1,4 +1,5 @@
 // What a word's row says, as styled text. This module draws nothing, so claims can use all of it.
+import unicode
 import extra/tui { Run, Style }
 import ./dictionary { Dictionary, Reading, Stem }
 import ./forms { letters_of }
@@ -102,4 +103,24 @@ fn affix_notes(dictionary: Dictionary, word: Reading) -> List<Run> {
   if word == dictionary.headword(word.stem) { return [] }
   affixes = word.prefixes + word.suffixes
   affixes.map(id => Run { text: " · {dictionary.affixes[id].meaning}", style: muted })
+}
+
+pub fn width_of(runs: [Run]) -> Int { runs.sum(run => unicode.display_width(run.text)) }
+
+// The room that each column needs for its title, and for every cell of a list of words.
+pub data Widths { word: Size, root: Size, pattern: Size, meaning: Size }
+
+pub fn Widths.new(dictionary: Dictionary, words: [Reading]) -> Widths {
+  Widths {
+    word: column_width(dictionary, words, :word),
+    root: column_width(dictionary, words, :root),
+    pattern: column_width(dictionary, words, :pattern),
+    meaning: column_width(dictionary, words, :meaning),
+  }
+}
+
+fn column_width(dictionary: Dictionary, words: [Reading], column: Column) -> Size {
+  var width = column.title.size
+  for word in words { width = max(width, width_of(of(dictionary, word, column))) }
+  width
 }

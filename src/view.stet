@@ -2,6 +2,7 @@
 import extra/term_ui as ui
 import extra/tui
 import ./app { Action, App, Page }
+import ./cells { Widths }
 import ./dictionary { Dictionary, Topic }
 import ./keyboard { is_mark }
 import ./words_view
@@ -69,7 +70,8 @@ fn search_results(dictionary: Dictionary, edit app: App) {
     })
   } else {
     ui.panel(app.readings.size.with_noun("reading", "readings"), padding: (1, 0), () => {
-      app.selected = words_view.list_readings(dictionary, app.readings.value, app.selected)
+      widths = Widths(dictionary, app.readings.value)
+      app.selected = words_view.list(dictionary, app.readings.value, widths, app.selected)
     })
   }
 }
@@ -146,7 +148,7 @@ fn page_list(dictionary: Dictionary, edit page: Page) {
     if page.words.is_empty() {
       ui.text("The dictionary has no words here yet.")
     } else {
-      page.selected = words_view.list_page(dictionary, page.words.value, page.selected)
+      page.selected = words_view.list(dictionary, page.words.value, page.widths, page.selected)
     }
   })
 }

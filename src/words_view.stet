@@ -2,13 +2,16 @@
 import unicode
 import extra/term_ui as ui
 import extra/tui { Run }
-import ./cells { Column, colored, colored_letters, gloss, is_cell, is_gloss, style_of }
+import ./cells {
+  Column, Widths, colored, colored_letters, gloss, is_cell, is_gloss, style_of, width_of,
+}
 import ./dictionary { Dictionary, Reading, unlisted_label }
 import ./forms { letters_of }
 import ./parts { Role }
 
-// The label may be followed by an ellipsis, and then a gap and a scrollbar.
-const room_for_label = unicode.display_width(unlisted_label) + 3
+// A meaning may be followed by an ellipsis, and then a gap and a scrollbar.
+const margin = 3
+const room_for_label = unicode.display_width(unlisted_label) + margin
 
 const indent = Run { text: "  " }
 
@@ -16,8 +19,6 @@ const indent = Run { text: "  " }
 const min_panel_rows = 3
 
 const label_width = "irregular".size
-
-fn width_of(runs: [Run]) -> Int { runs.sum(run => unicode.display_width(run.text)) }
 
 pub fn show_unlisted(dictionary: Dictionary, word: Reading) {
   claim ui.styled_text.calls.size == 1
@@ -30,36 +31,22 @@ pub fn show_unlisted(dictionary: Dictionary, word: Reading) {
   ui.styled_text(colored(dictionary, word) + [Run { text: ": " }, gloss(dictionary, word.stem)])
 }
 
-// Lists dictionary words, and returns the position that's selected now.
-pub fn list_page(dictionary: Dictionary, words: [Reading], selected: Size) -> Size {
-  show_table(dictionary, words, [:fit, :fit, :fit], selected)
-}
-
-// Lists readings, and returns the position that's selected now. On a narrow screen a table would
-// cut a meaning or a possible form's label short, so there those go under the word.
-pub fn list_readings(dictionary: Dictionary, words: [Reading], selected: Size) -> Size {
-  // These are measured here, since a `:fit` column would stay as wide as an earlier word made it.
-  widths = [Column.word, :root, :pattern].map(column => column_width(dictionary, words, column))
-  needed = widths.sum() + widths.size + room_for_label
+// Lists words, and returns the position that's selected now. On a narrow screen a table would cut a
+// meaning or a possible form's label short, so there those go under the word.
+pub fn list(dictionary: Dictionary, words: [Reading], widths: Widths, selected: Size) -> Size {
+  // These are fixed, since a `:fit` column would stay as wide as an earlier word made it.
+  fixed = [widths.word, widths.root, widths.pattern]
+  room = min(widths.meaning + margin, room_for_label)
   var now_selected = selected
   ui.with_size((columns, rows) => {
-    now_selected = if columns < needed {
-      show_stacked(dictionary, words, selected, columns, rows)
+    now_selected = if columns < fixed.sum() + fixed.size + room {
+      show_stacked(dictionary, words, selected, rows, wraps: columns < indent.text.size + room)
     } else {
-      show_table(dictionary, words, widths.map(width => ui.Length.fixed(width)), selected)
+      show_table(dictionary, words, fixed.map(width => ui.Length.fixed(width)), selected)
     }
   })
 
   now_selected
-}
-
-fn column_width(dictionary: Dictionary, words: [Reading], column: Column) -> Size {
-  var width = column.title.size
-  for word in words {
-    width = max(width, width_of(cells.of(dictionary, word, column)))
-  }
-
-  width
 }
 
 // The meaning gets whatever room the other columns' `widths` leave.
@@ -86,16 +73,14 @@ fn show_table(
   })
 }
 
-// Gives each word two lines, or more if even a whole line is too short for the label.
+// Gives each word two lines, or more if its meaning `wraps` because a whole line is too short.
 fn show_stacked(
   dictionary: Dictionary,
   words: [Reading],
   selected: Size,
-  columns: Size,
   rows: Size,
+  wraps: Bool,
 ) -> Size {
-  wraps = columns < indent.text.size + room_for_label
-
   // An odd row at the bottom would show a word without its meaning.
   height = if wraps { rows } else { rows - rows % 2 }
   ui.list("stacked", words.size, selected, takes_focus: false, height: :fixed(height), row => {
