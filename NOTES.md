@@ -9,7 +9,15 @@
   from the teacher's tables. A "possible form" is a listed root on a listed pattern.
 - **What if a short vowel is put in front of a stray combining mark?** In Unicode, a and a macron are
   ā, so rule 4 would show kitāb and rule 2 forbids it. Rule 2 wins, since the spec gives it: the two
-  stay apart until the next edit that isn't of short vowels, and the screen points to the mark.
+  stay apart until a letter other than a short vowel changes, and the screen points to the mark.
+- **May the cursor go to the end when a mark is joined?** It does, so after a and a macron are typed
+  in the middle of a word, the next letter lands at the end. The teacher's keys and letters that are
+  one character don't move it. Keeping it in place would take an input of the program's own.
+- **May the a, i or u of a long vowel that's written with two signs be left out?** It may, so kbyr
+  finds kabiyr, as in unvowelled Arabic, but kt:b finds kita:b too. The tables would have to list
+  their long vowels to tell these from short ones.
+- **May a kind be declared before any pattern has it?** It may not, since it can't be told from a
+  misspelled one, and rule 6 comes first. The teacher can put a # before its rows until then.
 
 ## Rules that must always hold
 1. The colored parts of every reading spell the word that I typed, apart from short vowels that I
@@ -29,8 +37,7 @@
 - No sound changes are applied. An assimilated article (ash-shams) or a weak root's form is found
   only if the tables list it, and a first hamza has to be typed if the tables write it.
 - "aa" is two short vowels, and never ā. Otherwise a short vowel could bring up new readings.
-- A combining mark joins the letter before it as soon as it's typed or pasted, and the cursor then
-  goes to the end.
+- A combining mark joins the letter before it as soon as it's typed or pasted.
 - Hyphens and spaces of every kind, and invisible characters, are ignored in a typed word. They're
   mistakes in a key's letter, a consonant, a shape, an affix or an irregular form.
 - A capital counts as a small letter, unless it's a teacher's key or a letter in the tables.
@@ -42,4 +49,5 @@
   words, keys and affixes are mistakes. So are a group of affixes that no kind uses and a kind that
   no pattern or irregular form has, since those are most likely misspelled.
 - In the tables, a combining mark needs a letter in front of it, so no key stands for a mark alone.
-- The tables' lines end in LF or CR LF. Any other line break, even in a comment, is a mistake.
+- The tables' lines end in LF or CR LF. Any other line break inside a line, even in a comment, is a
+  mistake. A file that isn't UTF-8 is refused as a whole, with no line named.

@@ -69,7 +69,8 @@ to copy. If there's a mistake, the program names its line and doesn't start.
 - A **shape** has digits where the root's consonants go. Repeat a digit to double one: `1a22a3`.
 - A **layout** puts groups of affixes in order around `STEM`. A word takes one affix from each
   group, or may skip a group that has a `?`. A kind can have several rows, and a row can name several
-  kinds, with commas between them.
+  kinds, with commas between them. Every group and every kind has to be used, so that a misspelled
+  one is noticed.
 - A word is listed under its kind's first layout, with the first affix of each group that it can't
   skip. So katab is listed as katab-a.
 - An **irregular** form takes its kind's affixes. Write `-` for its pattern if it has none.
@@ -94,11 +95,14 @@ The proofs start from the tables once they've been read, and from the text in th
 at the text that's handed to the terminal's widgets. So these are only tested:
 - Reading the teacher's file: that each row means what it says, and that a mistake is reported with
   its line. Made-up tables are compared with a model that writes out every word, and then damaged.
+- That what's typed becomes the letters that were meant: joining a letter and its combining mark,
+  reading a capital as a small letter, and ignoring hyphens, spaces and invisible characters.
 - That each key reaches the lookup or the page that it should, and that the screen lists the result.
-- That the label fits on the screen. For the sample's words that are tried, the selected reading has
-  all of it on 30 columns by 12 rows or more, and every reading in sight does from 45 columns.
-- Joining a letter and its combining mark, the order of the readings, the affixes under which a word
-  is listed, which part gets which color, the root and pattern columns, and the panel of parts.
+- That the text fits on the screen, with every letter's marks. For the sample's words that are
+  tried, the selected reading has its whole label on 30 columns by 12 rows or more, and every one in
+  sight does from 45 columns. On a page, the selected word has its whole meaning from 30 by 12.
+- The order of the readings, the affixes under which a word is listed, which part gets which color,
+  the root and pattern columns, and the panel of parts.
 - Speed, on tables of 22,000 roots and 240,000 words.
 
 That an id points to a row of its table is checked at run time.
