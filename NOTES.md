@@ -1,45 +1,54 @@
 # Notes
 
 ## Open questions about the spec
-- **Which transliteration?** The spec names none, so the teacher's tables decide. Only the short
-  vowels are fixed, as a, i and u.
-- **May a student leave out more than short vowels?** Unvowelled Arabic also hides doubling, and
-  spells ū and ī as w and y. The spec speaks only of short vowels, so all else has to be typed.
-- **Should a root that the teacher never listed be guessed?** It isn't, since a reading has to come
-  from the teacher's tables. A "possible form" is a listed root on a listed pattern.
-- **What if a short vowel is put in front of a stray combining mark?** In Unicode, a and a macron are
-  ā, so rule 4 would show kitāb and rule 2 forbids it. Rule 2 wins, since the spec gives it: the two
-  stay apart until a letter other than a short vowel changes, and the screen points to the mark.
-- **May the cursor go to the end when a mark is joined?** It does, so after a and a macron are typed
-  in the middle of a word, the next letter lands at the end. The teacher's keys and letters that are
-  one character don't move it. Keeping it in place would take an input of the program's own.
-- **May the a, i or u of a long vowel that's written with two signs be left out?** It may, so kbyr
-  finds kabiyr, as in unvowelled Arabic, but kt:b finds kita:b too. The tables would have to list
-  their long vowels to tell these from short ones.
-- **May a kind be declared before any pattern has it?** It may not, since it can't be told from a
-  misspelled one, and rule 6 comes first. The teacher can put a # before its rows until then.
+- **Is a plain letter with a combining mark still that letter?** It isn't, so `before s` doesn't fit
+  s̱, just as it doesn't fit ṣ. It does fit sh, since sounds are compared as plain letters.
+- **May a sound be one that no word could ever have?** A key, a hyphen, an invisible character or a
+  mark with no letter is a mistake there, as in the other tables. Anything else is accepted, since a
+  sound needn't occur. So `before d, t` isn't reported, though its first sound has a comma in it.
+- **May a weak shape have only short vowels?** It may not, as an irregular form may not, since its
+  word would be a reading of an empty input.
+- **Are `1a22` and `1a23` the same shape for `1-2-2`?** Shapes are compared as they're written, so
+  both are accepted, and each gives a stem and a reading of its own.
 
 ## Rules that must always hold
 1. The colored parts of every reading spell the word that I typed, apart from short vowels that I
    left out, and every part comes from my teacher's tables.
 2. Adding a short vowel never brings up a reading that wasn't there before.
 3. A form that isn't in the dictionary says so, and never gets a meaning.
-4. If the tables can produce my word, I see that reading, once.
+4. If the tables can produce my word, with its sound changes, I see that reading, once.
 5. A root's family and a pattern's page have all of their dictionary words, and nothing else.
 6. A mistake in the tables is reported with its line, and never quietly skipped.
+7. A spelling that a sound change has replaced is never offered, as a reading or on a page.
+8. The input alters what I type only by joining marks to their letters, which may take making a
+   capital small.
 
 ## Other rules
+- The teacher's tables decide the transliteration. Only the short vowels are fixed, as a, i and u,
+  and all else has to be typed: doubling, long vowels, and a first hamza if the tables write it.
+- The a, i or u of a long vowel that's written with two signs may be left out, so kbyr finds kabiyr
+  and kt:b finds kita:b.
+- A root that the teacher never listed isn't guessed.
 - Dictionary words come before possible forms. Within each, headwords come before inflected forms,
   and those with fewer affixes first.
 - "In the dictionary" is about the stem. An inflected word shows its headword's meaning and each
   affix's meaning side by side, and they're never merged into a translation.
 - An irregular form doesn't hide the regular one, which still appears as a possible form.
-- No sound changes are applied. An assimilated article (ash-shams) or a weak root's form is found
-  only if the tables list it, and a first hamza has to be typed if the tables write it.
+- Only the sound changes in [weak] and [joins] are applied. A weak row replaces the regular stem on
+  its own pattern, and leaves irregular forms as they are. Which `roots` is earliest is decided for
+  each pattern by itself.
+- A weak stem's pattern is shown as "faʿala, weak", and the panel of parts gives its regular stem. A
+  changed affix keeps its color and meaning, and the panel gives its listed spelling.
+- A prefix never meets the suffixes, nor a suffix the prefixes, even if a sound is longer than the
+  stem. If a prefix and a suffix share their letters and group name, "before" or "after" picks one.
+- A word's headword is the spelling that its pages list: its first weak row, and for each affix the
+  first row of [joins] that applies. Any other is shown as inflected, with its affixes' meanings.
 - "aa" is two short vowels, and never ā. Otherwise a short vowel could bring up new readings.
-- A combining mark joins the letter before it as soon as it's typed or pasted.
+- A combining mark joins the letter before it as soon as it's typed or pasted, and the cursor then
+  goes to the end. But a short vowel that's put in front of a stray mark stays apart from it until
+  a letter other than a short vowel changes, by rule 2, and the screen points to the mark.
 - Hyphens and spaces of every kind, and invisible characters, are ignored in a typed word. They're
-  mistakes in a key's letter, a consonant, a shape, an affix or an irregular form.
+  mistakes in a key's letter, a consonant, a shape, an affix, a sound or an irregular form.
 - A capital counts as a small letter, unless it's a teacher's key or a letter in the tables.
 - Roots and words keep the teacher's order, and irregular forms come after the regular ones.
 - If a table of words would cut a meaning short, and has less room for it than the label needs, each
@@ -47,7 +56,11 @@
 - A page that's opened from a possible form says at its top that the form isn't in the dictionary.
 - Only the first mistake in the tables is reported, and the exit code is 1. Repeated roots, patterns,
   words, keys and affixes are mistakes. So are a group of affixes that no kind uses and a kind that
-  no pattern or irregular form has, since those are most likely misspelled.
+  no pattern, weak row or irregular form has, since those are most likely misspelled.
+- In [weak] and [joins], these are mistakes: an unknown pattern, kind, group or affix; the wrong
+  number of places; a misplaced or missing digit; a weak row that no listed root takes; the same
+  shape twice for one `roots` and pattern; the wrong one of "before" and "after"; an empty column or
+  no sounds; and the same spelling twice for one affix and sound, even within a row.
 - In the tables, a combining mark needs a letter in front of it, so no key stands for a mark alone.
 - The tables' lines end in LF or CR LF. Any other line break inside a line, even in a comment, is a
   mistake. A file that isn't UTF-8 is refused as a whole, with no line named.
