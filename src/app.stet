@@ -1,6 +1,7 @@
 // Where the student is, and what she can do from there. This module draws nothing.
 import ./cells { Widths }
 import ./dictionary { Dictionary, Reading, RootId, Stem, Topic }
+import ./keyboard { only_joins_marks }
 import ./readings
 import ./spelling
 
@@ -76,7 +77,9 @@ pub fn App.new(dictionary: Dictionary) -> App {
 // Takes what the input holds after an edit.
 pub fn App.look_up(edit self, dictionary: Dictionary, typed: Str) {
   claim @is_current(dictionary)
-  claim @typed == typed or @typed == dictionary.keyboard.join_marks(typed)
+
+  // **What she typed is kept,** except that marks may be joined to their letters.
+  claim @typed == typed or only_joins_marks(typed, @typed)
 
   // **Pressing a short vowel only narrows,** wherever the cursor is.
   claim every at: Size {

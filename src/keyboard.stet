@@ -33,24 +33,67 @@ fn Keyboard.knows(self, key: Char) -> Bool { @keys.has(key) or @alphabet.has(key
 
 // Makes one character of each letter and its marks, as they are in the tables.
 pub fn Keyboard.join_marks(self, typed: Str) -> Text {
-  var joined = ""
+  claim only_joins_marks(typed, result)
+
   composed = unicode.nfc(typed)
-  for letter in unicode.graphemes(composed) {
-    if @small_letter_for(letter) is some(small) {
-      joined.push_char(small)
-    } else {
-      joined.add(letter)
-    }
+  var joined = "", rest: Str = composed
+  spec var done: [u8] = []
+  while not rest.is_empty() {
+    invariant composed.bytes == done + rest.bytes and has_same_letters(done, joined)
+
+    letter = unicode.first_graphemes(rest, 1)
+    shown = @small_letter_for(letter) else letter
+    proof letter_may_follow(done, joined, letter, shown)
+    joined.add(shown)
+    rest = rest[letter.size..]
+    spec done = done + letter.bytes
   }
 
   joined
 }
 
 // A few letters, such as ẖ and ǰ, have no capital that's one character.
-fn Keyboard.small_letter_for(self, letter: Str) -> Char? {
+fn Keyboard.small_letter_for(self, letter: Str) -> Text? {
+  claim if result is some(small) { is_small_letter_for(letter, small) }
+
   if letter.char_count() == 1 or letter.chars.all(key => @alphabet.has(key)) { return none }
-  [small] = unicode.nfc(unicode.lower_simple(letter)).char_list() else return none
-  if @knows(small) { small } else { none }
+  small = unicode.nfc(unicode.lower_simple(letter))
+  [key] = small.char_list() else return none
+  if @knows(key) { small } else { none }
+}
+
+// `shown` is Unicode's composed form of `typed`, except where a capital has become its small
+// letter.
+pub spec fn only_joins_marks(typed: [u8], shown: [u8]) -> Bool {
+  has_same_letters(unicode.nfc_spec(typed), shown)
+}
+
+// The two can be cut into pieces that are the same, or are a capital and its small letter.
+spec fn has_same_letters(composed: [u8], shown: [u8]) -> Bool {
+  composed == shown or any at in 0..composed.size {
+    any shown_at in 0..shown.size {
+      has_same_letters(composed[..at], shown[..shown_at])
+        and (composed[at..] == shown[shown_at..]
+          or is_small_letter_for(composed[at..], shown[shown_at..]))
+    }
+  }
+}
+
+// A capital only becomes small if that joins its marks to it, so the key A can't turn into an a.
+spec fn is_small_letter_for(capital: [u8], small: [u8]) -> Bool {
+  utf8_chars(capital).size > 1
+    and utf8_chars(small).size == 1
+    and small == unicode.nfc_spec(unicode.lower_simple_spec(utf8_chars(capital)))
+}
+
+proof fn letter_may_follow(composed: [u8], joined: [u8], letter: [u8], shown: [u8]) {
+  require has_same_letters(composed, joined), letter == shown or is_small_letter_for(letter, shown)
+
+  claim has_same_letters(composed + letter, joined + shown)
+
+  prove (composed + letter)[..composed.size] == composed
+    and (composed + letter)[composed.size..] == letter
+  prove (joined + shown)[..joined.size] == joined and (joined + shown)[joined.size..] == shown
 }
 
 // Each key is read by itself. If "aa" meant ā, then adding a short vowel could bring up readings.
