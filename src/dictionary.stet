@@ -26,6 +26,20 @@ pub data Kind { layouts: List<Layout> }
 // A piece of a pattern: one of its own letters, or the place for a radical, counted from 0.
 pub type Segment = letter(Text) | radical(Size)
 
+pub fn Segment.text(self, radicals: [Text]) -> Str {
+  match self {
+    :letter(text) => text
+    :radical(at) => radicals[at]
+  }
+}
+
+// Each of the shape's digits is a place in a root with this many radicals.
+pub spec fn stays_within(shape: [Segment], radical_count: Int) -> Bool {
+  every segment in shape {
+    if segment is :radical(at) { at < radical_count }
+  }
+}
+
 pub type Pattern {
   pub name: Text,
   pub readonly shape: List<Segment>,

@@ -7,7 +7,7 @@ part proofs/search
 
 import ./dictionary {
   AffixId, Dictionary, IrregularId, KindId, Layout, PatternId, Reading, RootId, Segment, Slot, Stem,
-  radicals_in,
+  radicals_in, stays_within,
 }
 import ./forms {
   affix_letters, affix_text, fills, fits, follows, is_form, is_stem, letters_of, segment_letters,
@@ -234,7 +234,7 @@ fn match_pattern(dictionary: Dictionary, id: PatternId, letters: [u8]) -> List<M
   pattern = dictionary.patterns[id]
   proof counted_radicals_fit(pattern.shape, pattern.radical_count)
   var matches = List<Match<Stem>>()
-  fillings = match_shape(dictionary, pattern.shape, letters)
+  fillings = match_shape(dictionary, pattern.shape, pattern.radical_count, letters)
   for at, radicals in fillings {
     invariant every done in fillings[..at] {
       if dictionary.root_ids.get(done.found) is some(root) {
@@ -257,66 +257,91 @@ fn match_pattern(dictionary: Dictionary, id: PatternId, letters: [u8]) -> List<M
       has_radicals(fillings, root.radicals, shape_letters(pattern.shape, root.radicals), letters)
     }
   } by {
-    prove root.radicals[..pattern.radical_count] == root.radicals
+    prove shown_radicals(pattern.shape, root.radicals) == root.radicals
   }
 
   matches
 }
 
-// Finds the radicals that would fill a shape. There can be several answers, since "sh" may be one
-// consonant or two.
-fn match_shape(dictionary: Dictionary, shape: [Segment], letters: [u8]) -> List<Match<List<Text>>> {
-  proved require radicals_in(shape) is not none
-  claim every each in result { radicals_in(shape) == each.found.size }
-  claim has_all_radicals(result, dictionary, shape, letters)
+// Finds the radicals that would fill a shape, and leaves empty any that it doesn't show. There can
+// be several answers, since "sh" may be one consonant or two.
+fn match_shape(
+  dictionary: Dictionary,
+  shape: [Segment],
+  radical_count: Size,
+  letters: [u8],
+) -> List<Match<List<Text>>> {
+  proved require stays_within(shape, radical_count)
+  claim every each in result { each.found.size == radical_count }
+  claim has_all_radicals(result, dictionary, shape, radical_count, letters)
 
-  var matches: List<Match<List<Text>>> = [Match { found: [], rest: letters }]
+  blank = List.filled(radical_count, Text(""))
+  var matches: List<Match<List<Text>>> = [Match { found: blank, rest: letters }]
   for done, segment in shape {
-    // Each match has a consonant for every radical so far.
-    invariant every each in matches { radicals_in(shape[..done]) == each.found.size }
+    // Each match has a place for every radical.
+    invariant every each in matches { each.found.size == radical_count }
 
     // No root that could still fit the shape has been dropped.
-    invariant has_all_radicals(matches, dictionary, shape[..done], letters)
+    invariant has_all_radicals(matches, dictionary, shape[..done], radical_count, letters)
 
     spec shorter = matches
-    matches = match_segment(dictionary, segment, matches)
-    proof start_is_in_order(shape, done + 1)
-    proof segment_loses_none(shorter, matches, dictionary, shape[..done + 1], letters)
+    matches = match segment {
+      :radical(at) if not shape[..done].has(segment) => match_new_radical(dictionary, at, matches)
+      else => match_known(segment, matches)
+    }
+
+    proof segment_loses_none(
+      shorter,
+      matches,
+      dictionary,
+      shape[..done + 1],
+      radical_count,
+      letters,
+    )
   }
 
   matches
 }
 
-// Takes each match one segment further. A radical that's new to it may be any consonant.
-fn match_segment(
+// Takes each match past a radical that the shape hasn't shown before, which may be any consonant.
+fn match_new_radical(
   dictionary: Dictionary,
-  segment: Segment,
+  at: Size,
   take matches: List<Match<List<Text>>>,
 ) -> List<Match<List<Text>>> {
   claim every each in result {
-    any so_far in old matches {
-      each.found.size == so_far.found.size + Int(is_new_radical(segment, so_far.found))
-    }
+    any so_far in old matches { each.found.size == so_far.found.size }
   }
 
-  claim every so_far in old matches { has_segment_steps(result, dictionary, segment, so_far) }
+  claim every so_far in old matches { has_radical_steps(result, dictionary, at, so_far) }
 
   var longer = List<Match<List<Text>>>()
   for so_far in matches {
-    known: Str? = match segment {
-      :letter(text) => text
-      :radical(at) => so_far.found.get(at)
+    for consonant in dictionary.consonants {
+      rest = so_far.rest.strip_prefix(consonant) else continue
+      var found = so_far.found
+      found[at] = consonant
+      longer.push(Match { found, rest })
     }
+  }
 
-    if known is some(text) {
-      rest = after(so_far.rest, text) else continue
-      longer.push(Match { found: so_far.found, rest })
-    } else {
-      for consonant in dictionary.consonants {
-        rest = so_far.rest.strip_prefix(consonant) else continue
-        longer.push(Match { found: so_far.found + [consonant], rest })
-      }
-    }
+  longer
+}
+
+// Takes each match past one of the shape's own letters, or a radical that it has shown before.
+fn match_known(segment: Segment, take matches: List<Match<List<Text>>>) -> List<Match<List<Text>>> {
+  claim every each in result {
+    any so_far in old matches { each.found == so_far.found }
+  }
+
+  claim every so_far in old matches {
+    has_radicals(result, so_far.found, segment_letters(segment, so_far.found), so_far.rest)
+  }
+
+  var longer = List<Match<List<Text>>>()
+  for so_far in take matches {
+    rest = after(so_far.rest, segment.text(so_far.found)) else continue
+    longer.push(Match { found: so_far.found, rest })
   }
 
   longer

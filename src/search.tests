@@ -126,6 +126,13 @@ test "so has a word with any one letter added" (choice: u16, place: u8, letter: 
   expect_as_modeled(tables.read(awkward), letters.map(each => "{each}").join(""))
 }
 
+test "a shape may show its radicals in any order, and leave some out" {
+  dictionary = tables.read(awkward)
+  shape: List<Segment> = [:radical(2), :letter("ā"), :radical(0), :radical(2)]
+  matches = match_shape(dictionary, shape, 3, "bāshbs")
+  expect matches.map(each => (each.found.join("-"), each.rest.utf8_lossy())) == [("sh--b", "s")]
+}
+
 test "every word of the sample is found, with its vowels and without" {
   dictionary = tables.read(tables.sample)
   for stem, _ in dictionary.words {

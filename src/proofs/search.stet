@@ -76,36 +76,61 @@ proof fn slot_loses_none(
   claim has_all_affixes(longer, dictionary, slots, letters)
 }
 
-// The matches have every root whose first radicals, in this much of a shape, begin the letters.
+// A root's radicals, as far as a shape shows them. The others are empty.
+spec fn shown_radicals(shape: [Segment], radicals: [Text]) -> [Text] {
+  claim result.size == radicals.size
+  claim every at in 0..radicals.size {
+    if shape.has(:radical(at)) { result[at] == radicals[at] }
+  }
+
+  last = shape.last() else return radicals.map(_ => Text(""))
+  earlier = shown_radicals(shape[..shape.size - 1], radicals)
+  :radical(at) = last else return earlier
+  if at < radicals.size { earlier.with_item_at(at, radicals[at]) } else { earlier }
+}
+
+// The matches have every root whose radicals, in this much of a shape, begin the letters.
 spec fn has_all_radicals(
   matches: [Match<List<Text>>],
   dictionary: Dictionary,
   shape: [Segment],
+  radical_count: Size,
   letters: [u8],
 ) -> Bool {
-  count = radicals_in(shape) else return false
   every root in dictionary.roots {
-    if count <= root.radicals.size {
-      has_radicals(matches, root.radicals[..count], shape_letters(shape, root.radicals), letters)
+    if root.radicals.size == radical_count {
+      has_radicals(
+        matches,
+        shown_radicals(shape, root.radicals),
+        shape_letters(shape, root.radicals),
+        letters,
+      )
     }
   }
 }
 
-spec fn is_new_radical(segment: Segment, found: [Text]) -> Bool {
-  segment is :radical(at) and at >= found.size
+// `longer` has every way to take one match past a new radical.
+spec fn has_radical_steps(
+  longer: [Match<List<Text>>],
+  dictionary: Dictionary,
+  at: Size,
+  so_far: Match<List<Text>>,
+) -> Bool {
+  at >= so_far.found.size or every consonant in dictionary.consonants {
+    has_radicals(longer, so_far.found.with_item_at(at, consonant), consonant, so_far.rest)
+  }
 }
 
-// `longer` has every way to take one match through one more segment.
+// `longer` has every way to take one match through the last segment of a shape.
 spec fn has_segment_steps(
   longer: [Match<List<Text>>],
   dictionary: Dictionary,
-  segment: Segment,
+  shape: [Segment],
   so_far: Match<List<Text>>,
 ) -> Bool {
-  if is_new_radical(segment, so_far.found) {
-    every consonant in dictionary.consonants {
-      has_radicals(longer, so_far.found + [consonant], consonant, so_far.rest)
-    }
+  segment = shape.last() else return false
+  if segment is :radical(at) and not shape[..shape.size - 1].has(segment) {
+    has_radical_steps(longer, dictionary, at, so_far)
   } else {
     has_radicals(longer, so_far.found, segment_letters(segment, so_far.found), so_far.rest)
   }
@@ -116,21 +141,14 @@ proof fn segment_loses_none(
   longer: [Match<List<Text>>],
   dictionary: Dictionary,
   shape: [Segment],
+  radical_count: Size,
   letters: [u8],
 ) {
-  require shape.size > 0, radicals_in(shape) is not none
-  require has_all_radicals(matches, dictionary, shape[..shape.size - 1], letters)
-  require every so_far in matches {
-    has_segment_steps(longer, dictionary, shape[shape.size - 1], so_far)
-  }
+  require shape.size > 0, stays_within(shape, radical_count)
+  require has_all_radicals(matches, dictionary, shape[..shape.size - 1], radical_count, letters)
+  require every so_far in matches { has_segment_steps(longer, dictionary, shape, so_far) }
 
-  claim has_all_radicals(longer, dictionary, shape, letters)
-}
-
-proof fn start_is_in_order(shape: [Segment], size: Int) {
-  require 0 <= size <= shape.size, radicals_in(shape) is not none
-
-  claim radicals_in(shape[..size]) is not none
+  claim has_all_radicals(longer, dictionary, shape, radical_count, letters)
 }
 
 proof fn counted_radicals_fit(shape: [Segment], count: Size) {
