@@ -40,14 +40,37 @@ pub spec fn stays_within(shape: [Segment], radical_count: Int) -> Bool {
   }
 }
 
+// A row of [weak]: a shape and a kind that some roots take in place of their pattern's own.
+// `roots` has a segment for each place, and a root fits if its own radicals would fill those.
+pub data Weak { roots: List<Segment>, shape: List<Segment>, kind: KindId }
+
+pub fn Weak.fits(self, radicals: [Text]) -> Bool {
+  if radicals.size != @roots.size { return false }
+  for at, place in @roots {
+    if place.text(radicals) != radicals[at] { return false }
+  }
+
+  true
+}
+
+// The row has a place for each radical, and its shape shows every one that `roots` leaves open.
+pub spec fn is_weak_row(row: Weak, radical_count: Int) -> Bool {
+  row.roots.size == radical_count
+    and stays_within(row.roots, radical_count)
+    and stays_within(row.shape, radical_count)
+    and every place in row.roots { place is :letter(_) or row.shape.has(place) }
+}
+
 pub type Pattern {
   pub name: Text,
   pub readonly shape: List<Segment>,
   pub readonly radical_count: Size,
   pub kind: KindId,
   pub description: Text,
+  pub readonly weak: List<Weak> = [],
 }
   claim radicals_in(@shape) == @radical_count
+  claim every row in @weak { is_weak_row(row, @radical_count) }
 
 // How many radicals a shape has. It's none unless they first appear in order, with none left out.
 pub spec fn radicals_in(shape: [Segment]) -> Int? {
@@ -69,6 +92,24 @@ pub fn Pattern.new(
   proved require radicals_in(shape) == radical_count
 
   Pattern { name, shape, radical_count, kind, description }
+}
+
+pub fn Pattern.add_weak(edit self, take row: Weak) {
+  proved require is_weak_row(row, @radical_count)
+
+  @weak.push(row)
+}
+
+// It's none for a root that's regular on this pattern.
+pub fn Pattern.first_weak_row(self, radicals: [Text]) -> Size? {
+  @weak.find_where(row => row.fits(radicals))
+}
+
+// A root takes the earliest row that it fits, and every other with the same `roots`.
+pub fn Pattern.gives(self, row: Size, radicals: [Text]) -> Bool {
+  @weak[row].fits(radicals)
+    and @first_weak_row(radicals) is some(first)
+    and @weak[first].roots == @weak[row].roots
 }
 
 // A stem that's spelled out, because its pattern doesn't produce it, or because it has none.

@@ -40,6 +40,7 @@ fn kind_names(row: Row) -> List<Text> {
 // An unused kind is most likely a misspelled one, whose layout the real kind would silently lack.
 pub fn check_kinds_are_used(dictionary: Dictionary, all: Rows, kind_ids: Map<Text, KindId>) {
   var used = Set.of(dictionary.patterns.map(pattern => pattern.kind))
+  for pattern in dictionary.patterns { used.extend(pattern.weak.map(weak => weak.kind)) }
   used.extend(dictionary.irregulars.map(form => form.kind))
   for row in all.of(:kinds) {
     for name in kind_names(row) {

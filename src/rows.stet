@@ -11,6 +11,7 @@ pub table Table | columns: Str {
   patterns      | "name | shape | kind | description"
   words         | "root | pattern | meaning"
   irregular     | "form | root | pattern | kind | meaning"
+  weak          | "roots | pattern | shape | kind"
 }
 
 // It has a cell for each of its table's columns, and none of them is empty.

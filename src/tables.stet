@@ -8,6 +8,7 @@ import ./dictionary {
 import ./grammar
 import ./rows { Row }
 import ./spelling
+import ./weak
 
 // The tables that are used when the teacher gives none.
 pub const sample: Str = embed "sample.txt"
@@ -26,6 +27,7 @@ pub fn read(text: Str) -> Dictionary {
   builder.kind_ids = grammar.read(edit builder.dictionary, all)
   for row in all.of(:roots) { builder.add_root(row) }
   for row in all.of(:patterns) { builder.add_pattern(row) }
+  for row in all.of(:weak) { builder.add_weak(row) }
   for row in all.of(:words) { builder.add_word(row) }
   for row in all.of(:irregular) { builder.add_irregular(row) }
   grammar.check_kinds_are_used(builder.dictionary, all, builder.kind_ids)
@@ -81,16 +83,27 @@ fn read_shape(row: Row, text: Str) -> (List<Segment>, Size) {
 
 fn Builder.add_pattern(edit self, row: Row) {
   [name, shape_text, kind_name, description] = row.cells else panic("a pattern has four columns")
-  for letters in unicode.split_where(shape_text, letter => letter.is_digit()) {
-    alphabet.include(edit @dictionary.keyboard, row, letters)
-  }
-
+  @include_shape(row, shape_text)
   (shape, radical_count) = read_shape(row, shape_text)
   kind = @find_kind(row, kind_name)
   if @pattern_ids.has(name) { fail row.mistake("the pattern {name} is listed twice") }
 
   @dictionary.patterns.push(Pattern(name, shape, radical_count, kind, description))
   @pattern_ids[name] = PatternId.at(@dictionary.patterns, @dictionary.patterns.size - 1)
+}
+
+fn Builder.add_weak(edit self, row: Row) {
+  [_, pattern_name, shape_text, kind_name] = row.cells else panic("a weak row has four columns")
+  pattern = @find_pattern(row, pattern_name)
+  kind = @find_kind(row, kind_name)
+  @include_shape(row, shape_text)
+  weak.add_row(edit @dictionary.patterns[pattern], row, kind, @dictionary.roots)
+}
+
+fn Builder.include_shape(edit self, row: Row, text: Str) {
+  for letters in unicode.split_where(text, letter => letter.is_digit()) {
+    alphabet.include(edit @dictionary.keyboard, row, letters)
+  }
 }
 
 fn Builder.find_kind(self, row: Row, name: Str) -> KindId {
@@ -101,9 +114,13 @@ fn Builder.find_root(self, row: Row, name: Str) -> RootId {
   @dictionary.root_ids.get(radicals_of(name)) else fail row.mistake("{name} isn't in [roots]")
 }
 
+fn Builder.find_pattern(self, row: Row, name: Str) -> PatternId {
+  @pattern_ids.get(name) else fail row.mistake("{name} isn't in [patterns]")
+}
+
 // Finds a pattern, and checks that it has a place for each of the root's radicals.
-fn Builder.find_pattern(self, row: Row, name: Str, root: RootId) -> PatternId {
-  pattern = @pattern_ids.get(name) else fail row.mistake("{name} isn't in [patterns]")
+fn Builder.pattern_for(self, row: Row, name: Str, root: RootId) -> PatternId {
+  pattern = @find_pattern(row, name)
   needed = @dictionary.patterns[pattern].radical_count
   if needed != @dictionary.roots[root].radicals.size {
     fail row.mistake("the pattern {name} needs a root with {needed} consonants")
@@ -115,7 +132,7 @@ fn Builder.find_pattern(self, row: Row, name: Str, root: RootId) -> PatternId {
 fn Builder.add_word(edit self, row: Row) {
   [root_name, pattern_name, meaning] = row.cells else panic("a word has three columns")
   root = @find_root(row, root_name)
-  @define(row, :regular(root, @find_pattern(row, pattern_name, root)), meaning)
+  @define(row, :regular(root, @pattern_for(row, pattern_name, root)), meaning)
 }
 
 fn Builder.add_irregular(edit self, row: Row) {
@@ -123,7 +140,7 @@ fn Builder.add_irregular(edit self, row: Row) {
     row.cells else panic("an irregular form has five columns")
   if spelling.skeleton(text).is_empty() { fail row.mistake("a form needs more than short vowels") }
   root = @find_root(row, root_name)
-  pattern = if pattern_name == "-" { none } else { some(@find_pattern(row, pattern_name, root)) }
+  pattern = if pattern_name == "-" { none } else { some(@pattern_for(row, pattern_name, root)) }
   alphabet.include(edit @dictionary.keyboard, row, text)
   form = Irregular { text, root, pattern, kind: @find_kind(row, kind_name) }
   id = @irregular_ids.get_or_insert(form, IrregularId(@dictionary.irregulars.size))
