@@ -1,6 +1,7 @@
 // Where the student is, and what she can do from there. This module draws nothing.
 import ./cells { Widths }
 import ./dictionary { Dictionary, Reading, RootId, Stem, Topic }
+import ./forms { entry_of, is_first_stem }
 import ./keyboard { only_joins_marks }
 import ./readings
 import ./spelling
@@ -29,20 +30,25 @@ pub type App {
   pub pages: List<Page> = [],
 }
 
-// The page lists every dictionary word with its root or pattern, and nothing else.
+// The page lists every dictionary word with its root or pattern, and nothing else. A weak word is
+// there by its first stem.
 spec fn Page.is_whole(self, dictionary: Dictionary) -> Bool {
   every stem: Stem {
-    @words.value.any(word => word.stem == stem)
+    @words.value.any(word => entry_of(word.stem) == stem)
       == (dictionary.words.has(stem) and dictionary.belongs_on(@topic, stem))
-  }
+  } and every word in @words.value { is_first_stem(dictionary, word.stem) }
 }
 
 // A dictionary word is selected on the page, and a possible form is set apart to be labeled.
 spec fn Page.is_opened_at(self, dictionary: Dictionary, stem: Stem) -> Bool {
-  if dictionary.words.has(stem) {
-    @unlisted is none and @words.value.get(@selected)?.stem == stem
+  if dictionary.words.has(entry_of(stem)) {
+    @unlisted is none
+      and @words.value.get(@selected) is some(word)
+      and entry_of(word.stem) == entry_of(stem)
   } else {
-    @unlisted?.stem == stem
+    @unlisted is some(word)
+      and entry_of(word.stem) == entry_of(stem)
+      and is_first_stem(dictionary, word.stem)
   }
 }
 
@@ -54,7 +60,8 @@ fn Page.new(dictionary: Dictionary, topic: Topic, origin: Stem?) -> Page {
   }
 
   words = dictionary.words_on(topic).map(stem => dictionary.headword(stem))
-  row = words.find_where(word => origin == word.stem)
+  entry = origin.map(stem => stem.entry())
+  row = words.find_where(word => entry == word.stem.entry())
   unlisted = if row is none { origin.map(stem => dictionary.headword(stem)) } else { none }
   widths = Widths(dictionary, words)
   Page { topic, words: Frozen.of(words), widths, selected: row else 0, unlisted }

@@ -2,7 +2,7 @@
 import unicode
 import extra/tui { Run, Style }
 import ./dictionary { Dictionary, Reading, Stem }
-import ./forms { letters_of }
+import ./forms { entry_of, letters_of }
 import ./parts { Role }
 
 // The root is underlined too, so that it stands out on a terminal with no colors.
@@ -51,7 +51,7 @@ pub spec fn colored_letters(runs: [Run]) -> [u8] {
 
 // The label is written out here, so that a slip in the constant can't change the claim too.
 pub spec fn is_gloss(dictionary: Dictionary, stem: Stem, run: Run) -> Bool {
-  if dictionary.words.get(stem) is some(meaning) {
+  if dictionary.words.get(entry_of(stem)) is some(meaning) {
     run.text == meaning
   } else {
     run.text == "possible form, not in the dictionary"
@@ -86,13 +86,17 @@ pub fn colored(dictionary: Dictionary, word: Reading) -> List<Run> {
 fn pattern_name(dictionary: Dictionary, stem: Stem) -> Text {
   pattern = dictionary.pattern_of(stem) else return "irregular"
   name = dictionary.patterns[pattern].name
-  if stem is :irregular(_) { "{name}, irregular" } else { name }
+  match stem {
+    :regular(_, _) => name
+    :weak(_, _, _) => "{name}, weak"
+    :irregular(_) => "{name}, irregular"
+  }
 }
 
 pub fn gloss(dictionary: Dictionary, stem: Stem) -> Run {
   claim is_gloss(dictionary, stem, result)
 
-  is_unlisted = not dictionary.words.has(stem)
+  is_unlisted = not dictionary.is_listed(stem)
   Run { text: dictionary.gloss(stem), style: Style { italic: is_unlisted, dim: is_unlisted } }
 }
 

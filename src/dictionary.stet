@@ -1,4 +1,5 @@
 // The teacher's tables, once they've been read and checked. Nothing changes them after that.
+import ./forms { entry_of, is_first_stem }
 import ./keyboard { Keyboard }
 import ./spelling
 
@@ -116,7 +117,17 @@ pub fn Pattern.gives(self, row: Size, radicals: [Text]) -> Bool {
 pub data Irregular { text: Text, root: RootId, pattern: PatternId?, kind: KindId }
 
 // A word without its prefixes and suffixes. It may or may not be in the dictionary.
-pub type Stem = regular(RootId, PatternId) | irregular(IrregularId)
+pub type Stem =
+  | regular(RootId, PatternId)
+  | weak(RootId, PatternId, row: Size)  // by one of the pattern's weak rows
+  | irregular(IrregularId)
+
+// What a stem is looked up by. All the weak stems of a root and pattern are one dictionary word.
+pub fn Stem.entry(self) -> Stem {
+  claim result == entry_of(self)
+
+  if self is :weak(root, pattern, _) { :regular(root, pattern) } else { self }
+}
 
 // A whole word. It holds only ids, so it has no letters or meanings but those in the tables.
 pub data Reading { prefixes: List<AffixId>, stem: Stem, suffixes: List<AffixId> }
@@ -136,7 +147,7 @@ pub type Dictionary {
   pub affixes: List<Affix> = [],
   pub kinds: List<Kind> = [],
   pub irregulars: List<Irregular> = [],
-  // The dictionary's words and their meanings, in the teacher's order.
+  // The dictionary's words and their meanings, in the teacher's order. See `Stem.entry`.
   pub words: Map<Stem, Text> = Map(),
 }
   // The search only sees the roots through `root_ids` and `consonants`, so those have to be exact.
@@ -165,14 +176,14 @@ pub fn Root.name(self) -> Text { @radicals.join("-") }
 
 pub fn Dictionary.root_of(self, stem: Stem) -> RootId {
   match stem {
-    :regular(root, _) => root
+    :regular(root, _) | :weak(root, _, _) => root
     :irregular(id) => @irregulars[id].root
   }
 }
 
 pub fn Dictionary.pattern_of(self, stem: Stem) -> PatternId? {
   match stem {
-    :regular(_, pattern) => pattern
+    :regular(_, pattern) | :weak(_, pattern, _) => pattern
     :irregular(id) => @irregulars[id].pattern
   }
 }
@@ -180,17 +191,30 @@ pub fn Dictionary.pattern_of(self, stem: Stem) -> PatternId? {
 fn Dictionary.kind_of(self, stem: Stem) -> KindId {
   match stem {
     :regular(_, pattern) => @patterns[pattern].kind
+    :weak(_, pattern, row) => @patterns[pattern].weak[row].kind
     :irregular(id) => @irregulars[id].kind
   }
 }
 
-// The form under which a stem is listed, such as "kataba" for "katab". It follows the first layout
-// of the stem's kind, with the first affix of each slot that can't be left empty.
+// The stem under which a word is listed, such as qāl for qul, or for the regular qawal.
+fn Dictionary.first_stem(self, stem: Stem) -> Stem {
+  claim entry_of(result) == entry_of(stem) and is_first_stem(self, result)
+
+  :regular(root, pattern) = stem.entry() else return stem
+  row = @patterns[pattern].first_weak_row(@roots[root].radicals) else return stem.entry()
+  :weak(root, pattern, row)
+}
+
+// The form under which a word is listed, such as "kataba" for "katab". It follows the first layout
+// of its first stem's kind, with the first affix of each slot that can't be left empty.
 pub fn Dictionary.headword(self, stem: Stem) -> Reading {
-  layout = @kinds[@kind_of(stem)].layouts[0]
+  claim entry_of(result.stem) == entry_of(stem) and is_first_stem(self, result.stem)
+
+  first = @first_stem(stem)
+  layout = @kinds[@kind_of(first)].layouts[0]
   Reading {
     prefixes: first_choices(layout.prefixes),
-    stem,
+    stem: first,
     suffixes: first_choices(layout.suffixes),
   }
 }
@@ -199,12 +223,18 @@ fn first_choices(slots: [Slot]) -> List<AffixId> {
   slots.filter(slot => not slot.is_optional).map(slot => slot.choices[0])
 }
 
+pub fn Dictionary.is_listed(self, stem: Stem) -> Bool { @words.has(stem.entry()) }
+
 // What's shown as a stem's meaning.
 pub fn Dictionary.gloss(self, stem: Stem) -> Str {
   // **No invented meanings.** It's the teacher's own for this very word, or else just the label.
-  claim if @words.has(stem) { @words.get(stem) == result } else { result == unlisted_label }
+  claim if @words.get(entry_of(stem)) is some(meaning) {
+    result == meaning
+  } else {
+    result == unlisted_label
+  }
 
-  @words.get(stem) else unlisted_label
+  @words.get(stem.entry()) else unlisted_label
 }
 
 pub fn Dictionary.words_on(self, topic: Topic) -> List<Stem> {
@@ -232,7 +262,8 @@ fn Dictionary.is_about(self, topic: Topic, stem: Stem) -> Bool {
 // This repeats `is_about` from the tables alone, so that a slip there can't change the claim too.
 pub spec fn Dictionary.belongs_on(self, topic: Topic, stem: Stem) -> Bool {
   match stem {
-    :regular(root, pattern) => topic == :family(root) or topic == :pattern(pattern)
+    :regular(root, pattern) | :weak(root, pattern, _) =>
+      topic == :family(root) or topic == :pattern(pattern)
     :irregular(id) => Int(id) < @irregulars.size and match topic {
       :family(root) => @irregulars[id].root == root
       :pattern(pattern) => @irregulars[id].pattern == pattern

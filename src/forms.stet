@@ -1,6 +1,8 @@
 // Says which words the teacher's tables can build. This is what the claims measure the search
 // against, so it must not use the search, its indexes or any of its helpers.
-import ./dictionary { AffixId, Dictionary, KindId, Layout, Reading, Segment, Slot, Stem }
+import ./dictionary {
+  AffixId, Dictionary, KindId, Layout, PatternId, Reading, RootId, Segment, Slot, Stem, Weak,
+}
 
 // A form is a stem, with affixes as one of the layouts of its kind allows them.
 pub spec fn is_form(dictionary: Dictionary, reading: Reading) -> Bool {
@@ -10,15 +12,68 @@ pub spec fn is_form(dictionary: Dictionary, reading: Reading) -> Bool {
   }
 }
 
-// A stem is a listed irregular form, or a listed root on a listed pattern that fits it.
+// A stem is a listed irregular form, or a listed root on a listed pattern that fits it. The root
+// has the pattern's own shape and kind only if it takes none of the pattern's weak rows.
 pub spec fn is_stem(dictionary: Dictionary, kind: KindId, stem: Stem) -> Bool {
+  match stem {
+    :regular(root, pattern) => is_on_pattern(dictionary, root, pattern)
+      and dictionary.patterns[pattern].kind == kind
+      and fits_none(dictionary.patterns[pattern].weak, dictionary.roots[root].radicals)
+    :weak(root, pattern, row) => is_on_pattern(dictionary, root, pattern)
+      and takes(dictionary.patterns[pattern].weak, row, dictionary.roots[root].radicals)
+      and dictionary.patterns[pattern].weak[row].kind == kind
+    :irregular(id) =>
+      Int(id) < dictionary.irregulars.size and dictionary.irregulars[id].kind == kind
+  }
+}
+
+pub spec fn is_on_pattern(dictionary: Dictionary, root: RootId, pattern: PatternId) -> Bool {
+  Int(root) < dictionary.roots.size
+    and Int(pattern) < dictionary.patterns.size
+    and fits(dictionary.patterns[pattern].shape, dictionary.roots[root].radicals.size)
+}
+
+// The row has the same `roots` as the earliest one that the root fits.
+pub spec fn takes(rows: [Weak], row: Size, radicals: [Text]) -> Bool {
+  row < rows.size and any first in 0..rows.size {
+    is_first_fit(rows, first, radicals) and rows[first].roots == rows[row].roots
+  }
+}
+
+pub spec fn is_first_fit(rows: [Weak], row: Int, radicals: [Text]) -> Bool {
+  0 <= row < rows.size
+    and fits_places(rows[row].roots, radicals)
+    and every earlier in 0..row { not fits_places(rows[earlier].roots, radicals) }
+}
+
+pub spec fn fits_none(rows: [Weak], radicals: [Text]) -> Bool {
+  every row in rows { not fits_places(row.roots, radicals) }
+}
+
+// A consonant stands for itself, and a digit for the root's consonant in that digit's place.
+pub spec fn fits_places(places: [Segment], radicals: [Text]) -> Bool {
+  places.size == radicals.size
+    and every at, place in places { radicals[at].bytes == segment_letters(place, radicals) }
+}
+
+// A weak stem has the meaning that the dictionary gives for its root and pattern.
+pub spec fn entry_of(stem: Stem) -> Stem {
+  match stem {
+    :regular(root, pattern) | :weak(root, pattern, _) => :regular(root, pattern)
+    :irregular(id) => :irregular(id)
+  }
+}
+
+// It's the only stem that its word has, or the one that the word's first weak row gives.
+pub spec fn is_first_stem(dictionary: Dictionary, stem: Stem) -> Bool {
   match stem {
     :regular(root, pattern) => Int(root) < dictionary.roots.size
       and Int(pattern) < dictionary.patterns.size
-      and dictionary.patterns[pattern].kind == kind
-      and fits(dictionary.patterns[pattern].shape, dictionary.roots[root].radicals.size)
-    :irregular(id) =>
-      Int(id) < dictionary.irregulars.size and dictionary.irregulars[id].kind == kind
+      and fits_none(dictionary.patterns[pattern].weak, dictionary.roots[root].radicals)
+    :weak(root, pattern, row) => Int(root) < dictionary.roots.size
+      and Int(pattern) < dictionary.patterns.size
+      and is_first_fit(dictionary.patterns[pattern].weak, row, dictionary.roots[root].radicals)
+    :irregular(_) => true
   }
 }
 
@@ -65,6 +120,14 @@ pub spec fn stem_letters(dictionary: Dictionary, stem: Stem) -> [u8] {
       }
 
       shape_letters(dictionary.patterns[pattern].shape, dictionary.roots[root].radicals)
+    }
+    :weak(root, pattern, row) => {
+      if Int(root) >= dictionary.roots.size or Int(pattern) >= dictionary.patterns.size {
+        return []
+      }
+
+      weak = dictionary.patterns[pattern].weak.get(row) else return []
+      shape_letters(weak.shape, dictionary.roots[root].radicals)
     }
     :irregular(id) => {
       if Int(id) < dictionary.irregulars.size { dictionary.irregulars[id].text.bytes } else { [] }

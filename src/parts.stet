@@ -1,5 +1,5 @@
 // Splits a word into the parts that are shown in different colors.
-import ./dictionary { AffixId, Dictionary, Reading, Stem }
+import ./dictionary { AffixId, Dictionary, Reading, Segment, Stem }
 import ./forms { affix_letters, letters_of, stem_letters }
 
 pub type Role = prefix | root | pattern | irregular | suffix
@@ -33,24 +33,29 @@ fn of_stem(dictionary: Dictionary, stem: Stem) -> List<Part> {
   claim letters(result) == stem_letters(dictionary, stem)
 
   match stem {
-    :regular(root, pattern) => {
-      shape = dictionary.patterns[pattern].shape
-      radicals = dictionary.roots[root].radicals
-      parts = shape.map(segment => match segment {
-        :letter(text) => Part { text, role: :pattern }
-        :radical(at) => Part { text: radicals[at], role: :root }
-      })
-
-      proof flat_map_same(
-        parts,
-        part => part.text.bytes,
-        shape,
-        segment => forms.segment_letters(segment, radicals),
-      )
-      parts
-    }
+    :regular(root, pattern) =>
+      of_shape(dictionary.patterns[pattern].shape, dictionary.roots[root].radicals)
+    :weak(root, pattern, row) =>
+      of_shape(dictionary.patterns[pattern].weak[row].shape, dictionary.roots[root].radicals)
     :irregular(id) => [Part { text: dictionary.irregulars[id].text, role: :irregular }]
   }
+}
+
+fn of_shape(shape: [Segment], radicals: [Text]) -> List<Part> {
+  claim letters(result) == forms.shape_letters(shape, radicals)
+
+  parts = shape.map(segment => match segment {
+    :letter(text) => Part { text, role: :pattern }
+    :radical(at) => Part { text: radicals[at], role: :root }
+  })
+
+  proof flat_map_same(
+    parts,
+    part => part.text.bytes,
+    shape,
+    segment => forms.segment_letters(segment, radicals),
+  )
+  parts
 }
 
 // The whole word, with all of its vowels.

@@ -10,8 +10,8 @@ import ./dictionary {
   radicals_in, stays_within,
 }
 import ./forms {
-  affix_letters, affix_text, fills, fits, follows, is_form, is_stem, letters_of, segment_letters,
-  shape_letters, stem_letters,
+  affix_letters, affix_text, fills, fits, fits_none, follows, is_form, is_stem, letters_of,
+  segment_letters, shape_letters, stem_letters,
 }
 import ./spelling { skeleton_of }
 
@@ -127,7 +127,7 @@ fn match_endings(
 
 // Dictionary words come before possible forms, and within each, the plainest come first.
 fn rank(dictionary: Dictionary, reading: Reading) -> (Bool, Bool, Int) {
-  is_unlisted = not dictionary.words.has(reading.stem)
+  is_unlisted = not dictionary.is_listed(reading.stem)
   is_inflected = reading != dictionary.headword(reading.stem)
   (is_unlisted, is_inflected, reading.prefixes.size + reading.suffixes.size)
 }
@@ -207,6 +207,7 @@ fn match_stems(dictionary: Dictionary, kind: KindId, letters: [u8]) -> List<Matc
     if pattern.kind == kind { matches += match_pattern(dictionary, id, letters) }
   }
 
+  matches += match_weak_stems(dictionary, kind, letters)
   spec regular = matches
   for id: IrregularId, irregular in dictionary.irregulars {
     invariant every each in regular { matches.has(each) }
@@ -237,12 +238,13 @@ fn match_pattern(dictionary: Dictionary, id: PatternId, letters: [u8]) -> List<M
   fillings = match_shape(dictionary, pattern.shape, pattern.radical_count, letters)
   for at, radicals in fillings {
     invariant every done in fillings[..at] {
-      if dictionary.root_ids.get(done.found) is some(root) {
+      if dictionary.root_ids.get(done.found) is some(root) and fits_none(pattern.weak, done.found) {
         any each in matches { each.found == :regular(root, id) and each.rest == done.rest }
       }
     }
 
     root = dictionary.root_ids.get(radicals.found) else continue
+    if pattern.first_weak_row(radicals.found) is not none { continue }
     matches.push(Match { found: :regular(root, id), rest: radicals.rest })
   }
 
@@ -258,6 +260,40 @@ fn match_pattern(dictionary: Dictionary, id: PatternId, letters: [u8]) -> List<M
     }
   } by {
     prove shown_radicals(pattern.shape, root.radicals) == root.radicals
+  }
+
+  matches
+}
+
+fn match_weak_stems(dictionary: Dictionary, kind: KindId, letters: [u8]) -> List<Match<Stem>> {
+  var matches = List<Match<Stem>>()
+  for id: PatternId, pattern in dictionary.patterns {
+    for row, weak in pattern.weak {
+      if weak.kind == kind { matches += match_weak_row(dictionary, id, row, letters) }
+    }
+  }
+
+  matches
+}
+
+fn match_weak_row(
+  dictionary: Dictionary,
+  id: PatternId,
+  row: Size,
+  letters: [u8],
+) -> List<Match<Stem>> {
+  pattern = dictionary.patterns[id]
+  weak = pattern.weak[row]
+  var matches = List<Match<Stem>>()
+  for shown in match_shape(dictionary, weak.shape, pattern.radical_count, letters) {
+    // The row's places give the radicals that its shape leaves out. One that's in both has to
+    // agree.
+    radicals = weak.roots.map(place => Text(place.text(shown.found)))
+    root = dictionary.root_ids.get(radicals) else continue
+    is_agreed = weak.shape.all(segment => segment.text(shown.found) == segment.text(radicals))
+    if is_agreed and pattern.gives(row, radicals) {
+      matches.push(Match { found: :weak(root, id, row), rest: shown.rest })
+    }
   }
 
   matches

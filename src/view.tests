@@ -1,5 +1,6 @@
 import unicode
 import extra/tui
+import ./changed_sounds
 import ./parts
 import ./random_tables
 import ./readings
@@ -282,7 +283,7 @@ test "whatever is pressed, on any screen, the readings are those of the typed wo
     expect app.readings.value == readings.of(dictionary, dictionary.keyboard.letters(app.typed))
     expect step is not :a or app.readings.all(reading => before.has(reading))
     expect app.readings.is_empty() or app.selected < app.readings.size
-    expect app.pages.all(page => page.words.all(word => dictionary.words.has(word.stem)))
+    expect app.pages.all(page => page.words.all(word => dictionary.is_listed(word.stem)))
   }
 }
 
@@ -375,4 +376,52 @@ test "every word of the sample is whole on its pages, with its meaning, from 30 
     selection = without_padding(ui.highlighted_text(frame))
     expect selection.replace("-", "").starts_with("{letters} ") and selection.ends_with(meaning)
   }
+}
+
+const changed = tables.read(changed_sounds.text)
+
+fn changed_lines(keys: Str) -> List<Text> {
+  frame_with(changed, keys, (100, 24)).text().lines().map(without_padding)
+}
+
+// Returns the rows of the list of readings, or of a page.
+fn changed_rows(keys: Str) -> List<Text> {
+  lines = changed_lines(keys)
+  titles = lines.find("Word Root Pattern Meaning") else return []
+  lines[titles + 1..].split_where(line => line.is_empty())[0]
+}
+
+fn changed_selection(keys: Str) -> Text {
+  without_padding(ui.highlighted_text(frame_with(changed, keys, (100, 24))))
+}
+
+test "a weak root has its rows' stems, with their kinds, and not the regular one" {
+  expect changed_rows("qāla") == ["qāl-a q-w-l faʿala, weak to say"]
+  expect changed_rows("qultu") == ["qul-tu q-w-l faʿala, weak to say · I"]
+  expect changed_rows("marartu") == ["marar-tu m-r-r faʿala, weak to pass · I"]
+  expect changed_rows(each("qawala", "qawaltu", "qāltu", "marara")).is_empty()
+}
+
+test "a weak stem that isn't in the dictionary is labeled, and the earliest roots win" {
+  label = "possible form, not in the dictionary"
+  expect changed_rows("zurtu") == ["zur-tu z-w-r faʿala, weak {label} · I"]
+  expect changed_rows("ʿawira") == ["ʿawir-a ʿ-w-r faʿala, weak {label}"]
+  expect changed_rows("ʿāra").is_empty()
+  expect changed_lines("zurtu" + each(enter, tab)).has("zār-a: {label}")
+}
+
+test "a weak shape's digits have the root's color" {
+  runs = frame_with(changed, "qāla").runs()[5].filter(run => run.style.color != :usual)
+  expect runs.map(run => (run.text, run.style.color))
+    == [("q", :yellow), ("ā", :green), ("l", :yellow), ("a", :magenta)]
+}
+
+test "pages list a weak word once, by its first row, and open there from any of its stems" {
+  say = "qāl-a q-w-l faʿala, weak to say"
+  pass = "marr-a m-r-r faʿala, weak to pass"
+  word = each("qultu", "qāla")
+  expect changed_rows(word + enter) == [say, "qawl q-w-l faʿl a saying"]
+  expect changed_rows(word + tab) == [say, "katab-a k-t-b faʿala to write", pass]
+  expect changed_selection(word + each(enter, tab)) == say
+  expect changed_selection("marartu" + tab) == pass
 }

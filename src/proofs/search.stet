@@ -177,7 +177,7 @@ spec fn has_all_roots(
 ) -> Bool {
   pattern = dictionary.patterns.get(Int(id)) else return true
   every root_id: RootId, root in dictionary.roots {
-    if fits(pattern.shape, root.radicals.size) {
+    if fits(pattern.shape, root.radicals.size) and fits_none(pattern.weak, root.radicals) {
       has_stem(matches, :regular(root_id, id), shape_letters(pattern.shape, root.radicals), letters)
     }
   }
