@@ -83,7 +83,7 @@ pub fn colored(dictionary: Dictionary, word: Reading) -> List<Run> {
   runs
 }
 
-fn pattern_name(dictionary: Dictionary, stem: Stem) -> Text {
+pub fn pattern_name(dictionary: Dictionary, stem: Stem) -> Text {
   pattern = dictionary.pattern_of(stem) else return "irregular"
   name = dictionary.patterns[pattern].name
   match stem {

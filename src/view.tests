@@ -425,3 +425,15 @@ test "pages list a weak word once, by its first row, and open there from any of 
   expect changed_selection(word + each(enter, tab)) == say
   expect changed_selection("marartu" + tab) == pass
 }
+
+test "the parts of a weak word include its regular stem" {
+  expect changed_lines("qultu")[17..22] == [
+    "word qāl-a to say",
+    "root q-w-l saying",
+    "pattern faʿala, weak past verb",
+    "regular qawal the stem before its sounds change",
+    "suffix tu I",
+  ]
+  expect changed_lines("qāla").any(line => line.starts_with("regular qawal "))
+  expect not changed_lines("kataba").any(line => line.starts_with("regular"))
+}

@@ -5,7 +5,7 @@ import extra/tui { Run }
 import ./cells {
   Column, Widths, colored, colored_letters, gloss, is_cell, is_gloss, style_of, width_of,
 }
-import ./dictionary { Dictionary, Reading, unlisted_label }
+import ./dictionary { Dictionary, Reading, Stem, unlisted_label }
 import ./forms { letters_of }
 import ./parts { Role }
 
@@ -114,6 +114,16 @@ fn Explanation.new(role: Role, text: Str, meaning: Str) -> Explanation {
   Explanation { label: role.name, subject, meaning: Run { text: meaning } }
 }
 
+// This has no colors, since it isn't a part of the word.
+fn regular_stem(dictionary: Dictionary, stem: Stem) -> Explanation {
+  letters = parts.spelled(dictionary, Reading { prefixes: [], stem: stem.entry(), suffixes: [] })
+  Explanation {
+    label: "regular",
+    subject: [Run { text: letters.utf8_lossy() }],
+    meaning: Run { text: "the stem before its sounds change" },
+  }
+}
+
 // The meaning stands beside the headword, and the affixes' meanings are never merged into it.
 fn explanations(dictionary: Dictionary, word: Reading) -> List<Explanation> {
   claim result.size > 0 and is_gloss(dictionary, word.stem, result[0].meaning)
@@ -132,7 +142,15 @@ fn explanations(dictionary: Dictionary, word: Reading) -> List<Explanation> {
   root = dictionary.root_of(stem)
   lines.push(Explanation(:root, dictionary.roots[root].name(), root.meaning))
   if dictionary.pattern_of(stem) is some(pattern) {
-    lines.push(Explanation(:pattern, dictionary.patterns[pattern].name, pattern.description))
+    is_weak = stem is :weak(_, _, _)
+    name = if is_weak {
+      cells.pattern_name(dictionary, stem)
+    } else {
+      dictionary.patterns[pattern].name
+    }
+
+    lines.push(Explanation(:pattern, name, pattern.description))
+    if is_weak { lines.push(regular_stem(dictionary, stem)) }
   }
 
   lines + word.suffixes.map(id => Explanation(:suffix, id.text, id.meaning))
