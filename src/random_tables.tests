@@ -18,6 +18,7 @@ type Slots = List<List<Word>>
 
 type Layout { kind: Text, prefixes: Slots, suffixes: Slots }
 type Stem { kind: Text, word: Word }
+type WeakRow { places: List<Text>, shape: Text, kind: Text }
 
 type Maker { rng: Rng, lines: List<Text> = [], used_kinds: List<Text> = [] }
 
@@ -26,14 +27,19 @@ pub fn make(seed: u32) -> Tables {
   roots = maker.roots()
   stems = maker.regular_stems(roots) + maker.irregular_stems(roots)
 
-  // Two layouts may build the same word, which is then still one word.
-  var words = Set<Word>()
-  for layout in maker.layouts() {
-    of_kind = stems.filter(stem => stem.kind == layout.kind).map(stem => stem.word)
-    words.extend(combinations(layout.prefixes + [of_kind] + layout.suffixes))
+  layouts = maker.layouts()
+  var words = List<Word>()
+  for stem in stems {
+    // Two layouts may build the same word, which is then still one word.
+    var built = Set<Word>()
+    for layout in layouts.filter(layout => layout.kind == stem.kind) {
+      built.extend(combinations(layout.prefixes + [[stem.word]] + layout.suffixes))
+    }
+
+    words += built.keys()
   }
 
-  Tables { text: maker.lines.join("\n"), words: words.keys() }
+  Tables { text: maker.lines.join("\n"), words }
 }
 
 // Every way to pick one piece from each list.
@@ -90,20 +96,99 @@ fn Maker.regular_stems(edit self, roots: [List<Text>]) -> List<Stem> {
     shape = @shape(radical_count)
     kind = @kind()
     @add("patterns", "p{pattern} | {shape} | {kind} | a pattern")
-    for radicals in roots.filter(each => each.size == radical_count) {
+    fitting = roots.filter(each => each.size == radical_count)
+    weak_rows = @weak_rows("p{pattern}", fitting)
+    for radicals in fitting {
       root = radicals.join("-")
-      var letters = copy shape, meaning = "possible form, not in the dictionary"
-      for at, radical in radicals { letters = letters.replace("{at + 1}", radical) }
+      var meaning = "possible form, not in the dictionary"
       if @rng.below(2) == 0 {
         meaning = "word {stems.size}"
         @add("words", "{root} | p{pattern} | {meaning}")
       }
 
-      stems.push(Stem { kind, word: Word { letters, about: "{root} p{pattern} {meaning}" } })
+      taken = rows_taken(weak_rows, radicals)
+      for row in taken {
+        about = "{root} p{pattern}, weak {meaning}"
+        stems.push(Stem {
+          kind: row.kind,
+          word: Word { letters: filled(row.shape, radicals), about },
+        })
+      }
+
+      if taken.is_empty() {
+        about = "{root} p{pattern} {meaning}"
+        stems.push(Stem { kind, word: Word { letters: filled(shape, radicals), about } })
+      }
     }
   }
 
   stems
+}
+
+// Puts each radical in place of its digit.
+fn filled(shape: Str, radicals: [Text]) -> Text {
+  var letters = Text(shape)
+  for at, radical in radicals { letters = letters.replace("{at + 1}", radical) }
+  letters
+}
+
+// If several `roots` fit, the earliest wins, with all its rows.
+fn rows_taken(rows: [WeakRow], radicals: [Text]) -> List<WeakRow> {
+  first = rows.first_where(row => filled(row.places.join("-"), radicals) == radicals.join("-"))
+    else return []
+  rows.filter(row => row.places == first.places)
+}
+
+// Rows with the same `roots` needn't be next to each other.
+fn Maker.weak_rows(edit self, pattern: Str, roots: [List<Text>]) -> List<WeakRow> {
+  var rows = List<WeakRow>()
+  if roots.is_empty() { return rows }
+  for _ in 0..@between(-2, 4) {
+    is_repeat = not rows.is_empty() and @rng.below(2) == 0
+    places = if is_repeat { rows[0].places } else { @places(roots[@rng.below(roots.size)]) }
+    shape = @weak_shape(places)
+    is_taken = roots.any(radicals => {
+      longer = rows + [WeakRow { places, shape, kind: "" }]
+      rows_taken(longer, radicals).any(row => row.places == places)
+    })
+
+    if not is_taken or rows.any(row => row.places == places and row.shape == shape) { continue }
+    kind = @kind()
+    @add("weak", "{places.join("-")} | {pattern} | {shape} | {kind}")
+    rows.push(WeakRow { places, shape, kind })
+  }
+
+  rows
+}
+
+// Places that this root fits: its consonant, or the digit of a place so far that has it.
+fn Maker.places(edit self, radicals: [Text]) -> List<Text> {
+  var places = List<Text>()
+  for at, radical in radicals {
+    var choices: List<Text> = [radical, "{at + 1}"]
+    for earlier in 0..=at {
+      if radicals[earlier] == radical { choices.push("{earlier + 1}") }
+    }
+
+    places.push(@pick(choices))
+  }
+
+  places
+}
+
+// It has each digit of the places and may have others, in any order.
+fn Maker.weak_shape(edit self, places: [Text]) -> Text {
+  var pieces = places.filter(place => place.to_int() is not none)
+  if @rng.below(2) == 0 { pieces.push("{@between(1, places.size)}") }
+  if pieces.is_empty() { pieces.push(@pick(consonants)) }
+  if @rng.below(3) == 0 { @rng.shuffle(edit pieces) }
+  var shape = ""
+  for piece in pieces {
+    shape.add(piece)
+    if @rng.below(2) == 0 { shape.add(@pick(shape_letters)) }
+  }
+
+  shape
 }
 
 fn Maker.irregular_stems(edit self, roots: [List<Text>]) -> List<Stem> {

@@ -149,9 +149,10 @@ fn as_word(dictionary: Dictionary, reading: Reading) -> Word {
   suffixes = reading.suffixes.map(id => "({dictionary.affixes[id].meaning})").join("")
   root = dictionary.roots[dictionary.root_of(reading.stem)].name()
   pattern = dictionary.pattern_of(reading.stem).map(id => dictionary.patterns[id].name) else "-"
+  weak = if reading.stem is :weak(_, _, _) { ", weak" } else { "" }
   Word {
     letters: parts.spelled(dictionary, reading).utf8_lossy(),
-    about: "{prefixes}{root} {pattern} {dictionary.gloss(reading.stem)}{suffixes}",
+    about: "{prefixes}{root} {pattern}{weak} {dictionary.gloss(reading.stem)}{suffixes}",
   }
 }
 
@@ -177,8 +178,8 @@ test "on made-up tables, the readings are exactly the words with that spelling" 
   for _ in 0..20 {
     for typed in near_spellings(made.words[rng.below(made.words.size)].letters, edit rng) {
       words = readings.of(dictionary, typed).map(reading => as_word(dictionary, reading))
-      expect words.sorted_by(word => word.about)
-        == (by_spelling.get(typed) else []).sorted_by(word => word.about)
+      expect words.sorted_by(word => "{word}")
+        == (by_spelling.get(typed) else []).sorted_by(word => "{word}")
     }
   }
 }
@@ -195,5 +196,13 @@ test "on made-up tables, dictionary words and then the plainest come first" (see
       )
     )
     expect order.is_sorted()
+  }
+}
+
+test "on made-up tables, a page lists each word in a spelling that the tables build" (seed: u32) {
+  made = random_tables.make(seed)
+  dictionary = tables.read(made.text)
+  for stem, _ in dictionary.words {
+    expect made.words.has(as_word(dictionary, dictionary.headword(stem)))
   }
 }

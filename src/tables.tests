@@ -173,6 +173,7 @@ const linking_columns: Map<Text, List<Size>> = Map.of_pairs([
   ("[patterns]", [2]),
   ("[words]", [0, 1]),
   ("[irregular]", [1, 2, 3]),
+  ("[weak]", [0, 1, 3]),
 ])
 
 // Every way to misspell one of those names in a row.
