@@ -27,12 +27,22 @@ pub fn include(edit keyboard: Keyboard, row: Row, text: Str) {
     fail row.mistake("write a long vowel as one letter, such as ā")
   }
 
+  check_keys(keyboard, row, text)
+  for letter in text.chars { keyboard.alphabet.add(letter) }
+}
+
+// A join's sound needn't occur in any word, so its letters aren't added to the alphabet. It may
+// have a doubled vowel, since a word can have one where two of its parts meet.
+pub fn check_sound(keyboard: Keyboard, row: Row, sound: Str) {
+  check_letters(row, sound)
+  check_keys(keyboard, row, sound)
+}
+
+fn check_keys(keyboard: Keyboard, row: Row, text: Str) {
   for letter in text.chars {
     if keyboard.keys.get(letter) is some(meant) and meant != "{letter}" {
       fail row.mistake("{letter} is the key for {meant}, so write {meant} here")
     }
-
-    keyboard.alphabet.add(letter)
   }
 }
 

@@ -40,6 +40,11 @@ pub const text = """
   1-w-3 | faʿala | 1u3 | past-short
   1-2-2 | faʿala | 1a22 | past-long
   1-2-2 | faʿala | 1a2a2 | past-short
+  [joins]
+  al | article | ad | before d
+  al | article | adh | before dh
+  al | article | al | before d
+  hu | owner | hi | after i
   """
 
 // Returns what's wrong with rows that are added to these tables, which has to name the last line.

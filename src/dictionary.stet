@@ -12,11 +12,18 @@ pub type IrregularId = index of Dictionary.irregulars
 // A radical is one of a root's consonants. It may be written with several letters, as "sh" is.
 pub data Root { radicals: List<Text>, meaning: Text }
 
-// A prefix or a suffix.
-pub data Affix { text: Text, meaning: Text }
+// A prefix or a suffix. Each spelling that [joins] changes one to is an Affix of its own, with the
+// same meaning, and with the text that the teacher listed in `changed_from`.
+pub data Affix { text: Text, meaning: Text, changed_from: Text? = none }
+
+// What an affix becomes beside one sound.
+pub data Join { sound: Text, becomes: AffixId }
+
+// An affix of a group, with its joins in the teacher's order. In another group it may have others.
+pub data Choice { affix: AffixId, joins: List<Join> = [] }
 
 // A place beside a stem, which holds one of these affixes.
-pub data Slot { choices: List<AffixId>, is_optional: Bool } where choices.size > 0
+pub data Slot { choices: List<Choice>, is_optional: Bool } where choices.size > 0
 
 // One way to put affixes around a stem. Both lists are in the order that the word is written.
 pub data Layout { prefixes: List<Slot>, suffixes: List<Slot> }
@@ -220,7 +227,7 @@ pub fn Dictionary.headword(self, stem: Stem) -> Reading {
 }
 
 fn first_choices(slots: [Slot]) -> List<AffixId> {
-  slots.filter(slot => not slot.is_optional).map(slot => slot.choices[0])
+  slots.filter(slot => not slot.is_optional).map(slot => slot.choices[0].affix)
 }
 
 pub fn Dictionary.is_listed(self, stem: Stem) -> Bool { @words.has(stem.entry()) }

@@ -92,7 +92,7 @@ pub spec fn fills(slots: [Slot], affixes: [AffixId]) -> Bool {
   earlier = slots[..slots.size - 1]
   is_skipped = slot.is_optional and fills(earlier, affixes)
   is_filled = affixes.last() is some(id)
-    and slot.choices.has(id)
+    and slot.choices.any(choice => choice.affix == id)
     and fills(earlier, affixes[..affixes.size - 1])
   is_skipped or is_filled
 }

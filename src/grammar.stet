@@ -1,13 +1,14 @@
-// Reads the tables that say which prefixes and suffixes each kind of word takes.
+// Reads the tables that say which prefixes and suffixes each kind of word takes, and how they
+// change beside a sound.
 import unicode
 import ./alphabet
-import ./dictionary { Affix, AffixId, Dictionary, Kind, KindId, Layout, Slot }
+import ./dictionary { Affix, AffixId, Choice, Dictionary, Join, Kind, KindId, Layout, Slot }
 import ./rows { Row, Rows, Table }
 
 // A group is named within its table, so prefixes and suffixes may use the same name.
 type GroupName = (Table, Text)
 
-type Group { first_row: Row, affixes: List<AffixId> = [], is_used: Bool = false }
+type Group { first_row: Row, choices: List<Choice> = [], is_used: Bool = false }
 
 // Adds the affixes and the kinds to the dictionary, and returns the kinds by their names.
 pub fn read(edit dictionary: Dictionary, all: Rows) -> Map<Text, KindId> {
@@ -59,13 +60,82 @@ fn read_affixes(edit dictionary: Dictionary, all: Rows) -> Map<GroupName, Group>
       alphabet.include(edit dictionary.keyboard, row, text)
       id = ids.get_or_insert(Affix { text, meaning }, AffixId(ids.size))
       edit group = groups.get_or_insert((table, group_name), Group { first_row: row })
-      if group.affixes.has(id) { fail row.mistake("{text} is listed twice") }
-      group.affixes.push(id)
+      if group.choices.any(choice => choice.affix == id) {
+        fail row.mistake("{text} is listed twice")
+      }
+
+      group.choices.push(Choice { affix: id })
     }
   }
 
   dictionary.affixes = ids.keys()
+  for row in all.of(:joins) { read_join(edit dictionary, row, edit groups, edit ids) }
   groups
+}
+
+// Adds a row's joins to every meaning of its affix in its group.
+fn read_join(
+  edit dictionary: Dictionary,
+  row: Row,
+  edit groups: Map<GroupName, Group>,
+  edit ids: Map<Affix, AffixId>,
+) {
+  [text, group_name, becomes, sounds_text] = row.cells else panic("a join has four columns")
+  (table, sounds) = read_sounds(dictionary, row, sounds_text)
+  check_affix(dictionary, row, groups, table)
+  alphabet.include(edit dictionary.keyboard, row, becomes)
+  edit group = groups.get((table, group_name)) else panic("the affix was found in this group")
+  for edit choice in group.choices {
+    listed = dictionary.affixes[choice.affix]
+    if listed.text != text { continue }
+    spelling = if becomes == text {
+      listed
+    } else {
+      Affix { ..listed, text: becomes, changed_from: text }
+    }
+
+    id = ids.get_or_insert(spelling, AffixId(ids.size))
+    if Int(id) == dictionary.affixes.size { dictionary.affixes.push(spelling) }
+    for sound in sounds {
+      join = Join { sound, becomes: id }
+      if choice.joins.has(join) {
+        fail row.mistake("{becomes} is listed twice for {text} and {sound}")
+      }
+
+      choice.joins.push(join)
+    }
+  }
+}
+
+// Reads a column such as "after i ī y", whose first word says which table the affix is in.
+fn read_sounds(dictionary: Dictionary, row: Row, text: Str) -> (Table, List<Text>) {
+  words = unicode.words(text)
+  table = match words {
+    ["before", _, ..] => Table.prefixes
+    ["after", _, ..] => Table.suffixes
+    else => fail row.mistake("write before or after, and then the sounds, as in: after i ī y")
+  }
+
+  for sound in words[1..] { alphabet.check_sound(dictionary.keyboard, row, sound) }
+  (table, words[1..].map(sound => Text(sound)))
+}
+
+// Checks that a join's affix is in its group, and in the table that its sounds are written for.
+fn check_affix(dictionary: Dictionary, row: Row, groups: Map<GroupName, Group>, table: Table) {
+  [text, group_name, _, _] = row.cells else panic("a join has four columns")
+  with_group = [Table.prefixes, Table.suffixes].filter(side => groups.has((side, group_name)))
+  with_affix = with_group.filter(side => {
+    groups[(side, group_name)].choices.any(choice => dictionary.affixes[choice.affix].text == text)
+  })
+
+  if with_group.is_empty() {
+    fail row.mistake("no prefix or suffix has the group {group_name}")
+  }
+
+  if with_affix.is_empty() { fail row.mistake("{text} isn't in the group {group_name}") }
+  if with_affix.has(table) { return }
+  advice = if table is :suffixes { "prefix, so write before" } else { "suffix, so write after" }
+  fail row.mistake("{text} is a {advice}")
 }
 
 // Reads a layout such as "conjunction? STEM subject object?".
@@ -85,7 +155,7 @@ fn read_layout(row: Row, text: Str, edit groups: Map<GroupName, Group>) -> Layou
       groups.get((table, name)) else fail row.mistake("[{table.name}] has no group {name}")
     group.is_used = true
     edit slots = if table is :prefixes { layout.prefixes } else { layout.suffixes }
-    slots.push(Slot { choices: group.affixes, is_optional: marked.ends_with("?") })
+    slots.push(Slot { choices: group.choices, is_optional: marked.ends_with("?") })
   }
 
   layout

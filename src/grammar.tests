@@ -1,3 +1,5 @@
+import ./changed_sounds
+
 const valid = """
   [prefixes]
   wa | conjunction | and
@@ -27,10 +29,12 @@ fn mistake_in(table: Str, row: Str) -> Text {
   "nothing"
 }
 
+fn choice(id: Size) -> Choice { Choice { affix: AffixId(id) } }
+
 test "a row may serve several kinds, and a kind may have several rows" {
-  conjunction = Slot { choices: [AffixId(0), AffixId(1)], is_optional: true }
-  subject = Slot { choices: [AffixId(2)], is_optional: false }
-  object = Slot { choices: [AffixId(3)], is_optional: true }
+  conjunction = Slot { choices: [choice(0), choice(1)], is_optional: true }
+  subject = Slot { choices: [choice(2)], is_optional: false }
+  object = Slot { choices: [choice(3)], is_optional: true }
   bare = Layout { prefixes: [conjunction], suffixes: [] }
   expect dictionary_of(valid).kinds == [
     Kind { layouts: [bare] },
@@ -49,4 +53,43 @@ test "mistakes in kinds" {
   expect mistake_in("kinds", "x | subject STEM") == "[prefixes] has no group subject"
   expect mistake_in("kinds", "x | STEM conjunction?") == "[suffixes] has no group conjunction"
   expect mistake_in("kinds", "x, | STEM") == "a kind's name is missing beside a comma"
+}
+
+fn mistake_in_join(rows: Str) -> Text { changed_sounds.mistake_in("joins", rows) }
+
+test "a join's affix has to be in its group, and on the side that it says" {
+  expect mistake_in_join("al | artcle | as | before s")
+    == "no prefix or suffix has the group artcle"
+  expect mistake_in_join("hum | owner | him | after i") == "hum isn't in the group owner"
+  expect mistake_in_join("hi | owner | hī | after ī") == "hi isn't in the group owner"
+  expect mistake_in_join("hu | case | hi | after i") == "hu isn't in the group case"
+  expect mistake_in_join("al | article | as | after s") == "al is a prefix, so write before"
+  expect mistake_in_join("hu | owner | hi | before y") == "hu is a suffix, so write after"
+}
+
+test "a join needs every column, and at least one sound" {
+  expect mistake_in_join("al | article | | before s").contains("needs exactly these columns")
+  expect mistake_in_join("al | article | as | {each("before", "s", "beside s")}")
+    .contains("write before or after, and then the sounds")
+}
+
+test "the same spelling twice for one affix and sound" {
+  expect mistake_in_join("hu | owner | hi | after ī i") == "hi is listed twice for hu and i"
+  expect mistake_in_join("hu | owner | hi | after y y") == "hi is listed twice for hu and y"
+  expect mistake_in_join("al | article | al | before d") == "al is listed twice for al and d"
+  expect mistake_in_join(each("hu | owner | hi | after ī", "hu | owner | hī | after i"))
+    == "nothing"
+}
+
+test "a new spelling's letters can be typed, and a sound needn't occur in any word" {
+  alphabet = dictionary_of("{valid}\n[joins]\nhu | object | hē | after X ii").keyboard.alphabet
+  expect alphabet.has('ē') and not alphabet.has('X')
+}
+
+test "letters that no word could have are refused in a join" {
+  expect mistake_in_join("hu | owner | hii | after y").contains("long vowel as one letter")
+  expect mistake_in_join("hu | owner | -hi | after y").contains("no hyphens or spaces")
+  expect mistake_in_join("hu | owner | hi | after y-").contains("no hyphens or spaces")
+  expect mistake_in_join("[keys]\nI | ī\n[joins]\nhu | owner | hi | after I")
+    == "I is the key for ī, so write ī here"
 }

@@ -12,6 +12,7 @@ pub table Table | columns: Str {
   words         | "root | pattern | meaning"
   irregular     | "form | root | pattern | kind | meaning"
   weak          | "roots | pattern | shape | kind"
+  joins         | "affix | group | becomes | sounds"
 }
 
 // It has a cell for each of its table's columns, and none of them is empty.

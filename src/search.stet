@@ -174,7 +174,7 @@ fn match_slot(
   claim every each in result {
     any so_far in old matches {
       (slot.is_optional and each.found == so_far.found)
-        or any id in slot.choices { each.found == so_far.found + [id] }
+        or any choice in slot.choices { each.found == so_far.found + [choice.affix] }
     }
   }
 
@@ -183,7 +183,7 @@ fn match_slot(
   var longer = List<Match<List<AffixId>>>()
   for so_far in matches {
     if slot.is_optional { longer.push(so_far) }
-    for id in slot.choices {
+    for id in slot.choices.map(choice => choice.affix) {
       rest = after(so_far.rest, dictionary.affixes[id].text) else continue
       longer.push(Match { found: so_far.found + [id], rest })
     }

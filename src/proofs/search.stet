@@ -56,7 +56,7 @@ spec fn has_slot_steps(
   so_far: Match<List<AffixId>>,
 ) -> Bool {
   (not slot.is_optional or has_affixes(longer, so_far.found, [], so_far.rest))
-    and every id in slot.choices {
+    and every id in slot.choices.map(choice => choice.affix) {
       has_affixes(longer, so_far.found + [id], affix_text(dictionary, id), so_far.rest)
     }
 }
