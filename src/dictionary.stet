@@ -16,6 +16,9 @@ pub data Root { radicals: List<Text>, meaning: Text }
 // same meaning, and with the text that the teacher listed in `changed_from`.
 pub data Affix { text: Text, meaning: Text, changed_from: Text? = none }
 
+// Which side of the stem an affix is on.
+pub type Side = before | after
+
 // What an affix becomes beside one sound.
 pub data Join { sound: Text, becomes: AffixId }
 

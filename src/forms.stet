@@ -1,14 +1,16 @@
 // Says which words the teacher's tables can build. This is what the claims measure the search
 // against, so it must not use the search, its indexes or any of its helpers.
 import ./dictionary {
-  AffixId, Dictionary, KindId, Layout, PatternId, Reading, RootId, Segment, Slot, Stem, Weak,
+  AffixId, Choice, Dictionary, Side, KindId, Layout, PatternId, Reading, RootId, Segment, Slot,
+  Stem, Weak,
 }
+import ./keyboard { starts_with_mark }
 
 // A form is a stem, with affixes as one of the layouts of its kind allows them.
 pub spec fn is_form(dictionary: Dictionary, reading: Reading) -> Bool {
   any kind: KindId, grammar in dictionary.kinds {
     is_stem(dictionary, kind, reading.stem)
-      and any layout in grammar.layouts { follows(layout, reading) }
+      and any layout in grammar.layouts { follows(dictionary, layout, reading) }
   }
 }
 
@@ -82,19 +84,71 @@ pub spec fn fits(shape: [Segment], radical_count: Size) -> Bool {
   every at: Size { shape.has(:radical(at)) == (at < radical_count) }
 }
 
-pub spec fn follows(layout: Layout, reading: Reading) -> Bool {
-  fills(layout.prefixes, reading.prefixes) and fills(layout.suffixes, reading.suffixes)
+pub spec fn follows(dictionary: Dictionary, layout: Layout, reading: Reading) -> Bool {
+  stem = stem_letters(dictionary, reading.stem)
+  fills_before(dictionary, layout.prefixes, reading.prefixes, stem)
+    and fills_after(dictionary, layout.suffixes, reading.suffixes, stem)
 }
 
-// The affixes are one from each slot, in order, except that an optional slot may be skipped.
-pub spec fn fills(slots: [Slot], affixes: [AffixId]) -> Bool {
-  slot = slots.last() else return affixes.size == 0
-  earlier = slots[..slots.size - 1]
-  is_skipped = slot.is_optional and fills(earlier, affixes)
-  is_filled = affixes.last() is some(id)
-    and slot.choices.any(choice => choice.affix == id)
-    and fills(earlier, affixes[..affixes.size - 1])
+// The prefixes are one from each slot, in order, except that an optional slot may be skipped. The
+// last is spelled as it is before `inner`, and each of the others before all that follows it.
+pub spec fn fills_before(
+  dictionary: Dictionary,
+  slots: [Slot],
+  prefixes: [AffixId],
+  inner: [u8],
+) -> Bool {
+  slot = slots.last() else return prefixes.size == 0
+  outer = slots[..slots.size - 1]
+  is_skipped = slot.is_optional and fills_before(dictionary, outer, prefixes, inner)
+  is_filled = prefixes.last() is some(id)
+    and (any choice in slot.choices { is_spelled(choice, :before, inner, id) })
+    and fills_before(
+      dictionary,
+      outer,
+      prefixes[..prefixes.size - 1],
+      affix_text(dictionary, id) + inner,
+    )
   is_skipped or is_filled
+}
+
+// The same for suffixes, which go outward from the first.
+pub spec fn fills_after(
+  dictionary: Dictionary,
+  slots: [Slot],
+  suffixes: [AffixId],
+  inner: [u8],
+) -> Bool {
+  slot = slots.first() else return suffixes.size == 0
+  is_skipped = slot.is_optional and fills_after(dictionary, slots[1..], suffixes, inner)
+  is_filled = suffixes.first() is some(id)
+    and (any choice in slot.choices { is_spelled(choice, :after, inner, id) })
+    and fills_after(dictionary, slots[1..], suffixes[1..], inner + affix_text(dictionary, id))
+  is_skipped or is_filled
+}
+
+// An affix has the spellings that are listed for the longest sound that fits, and no others. If no
+// sound fits, it's unchanged.
+pub spec fn is_spelled(choice: Choice, side: Side, inner: [u8], id: AffixId) -> Bool {
+  if every join in choice.joins { not is_beside(side, join.sound, inner) } {
+    return id == choice.affix
+  }
+
+  any join in choice.joins {
+    join.becomes == id and is_beside(side, join.sound, inner) and every other in choice.joins {
+      if is_beside(side, other.sound, inner) { other.sound.size <= join.sound.size }
+    }
+  }
+}
+
+// Sounds are plain letters, so s fits sh. But it doesn't fit an s that has a combining mark, which
+// would be in the next four bytes.
+pub spec fn is_beside(side: Side, sound: [u8], inner: [u8]) -> Bool {
+  sound.size <= inner.size and match side {
+    :before => inner[..sound.size] == sound
+      and not starts_with_mark(inner[sound.size..min(sound.size + 4, inner.size)])
+    :after => inner[inner.size - sound.size..] == sound
+  }
 }
 
 // A form's letters, with all of its vowels. An id that isn't in the tables has none.

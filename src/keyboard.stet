@@ -29,6 +29,10 @@ pub fn is_mark(key: Char) -> Bool {
   unicode.category(key) is :nonspacing_mark | :spacing_mark | :enclosing_mark
 }
 
+pub fn starts_with_mark(letters: [u8]) -> Bool {
+  letters.decode_char(0) is some((first, _)) and is_mark(first)
+}
+
 fn Keyboard.knows(self, key: Char) -> Bool { @keys.has(key) or @alphabet.has(key) }
 
 // Makes one character of each letter and its marks, as they are in the tables.

@@ -65,4 +65,10 @@ pub fn spelled(dictionary: Dictionary, reading: Reading) -> List<u8> {
   of(dictionary, reading).flat_map(part => copy part.text.bytes)
 }
 
+pub fn spelled_stem(dictionary: Dictionary, stem: Stem) -> List<u8> {
+  claim result == stem_letters(dictionary, stem)
+
+  of_stem(dictionary, stem).flat_map(part => copy part.text.bytes)
+}
+
 pub spec fn letters(parts: [Part]) -> [u8] { parts.flat_map(part => part.text.bytes) }

@@ -1,5 +1,7 @@
 // Finds every word that the tables can build on a skeleton, which is a word without its short
-// vowels. It reads the skeleton from left to right: prefixes, then a stem, then suffixes.
+// vowels. It reads the skeleton from left to right: prefixes, then a stem, then suffixes. A
+// prefix is read before the stem that decides its spelling, so every spelling of an affix is tried,
+// and the wrong ones are dropped once the word is whole.
 //
 // The typed vowels are kept out of this module on purpose. They only filter what it finds, which is
 // why adding one can't bring up anything new.
@@ -10,9 +12,10 @@ import ./dictionary {
   radicals_in, stays_within,
 }
 import ./forms {
-  affix_letters, affix_text, fills, fits, fits_none, follows, is_form, is_stem, letters_of,
+  affix_letters, affix_text, fits, fits_none, follows, is_form, is_stem, letters_of,
   segment_letters, shape_letters, stem_letters,
 }
+import ./joins
 import ./spelling { skeleton_of }
 
 // One way to read the start of a skeleton, and the letters that it leaves.
@@ -45,7 +48,8 @@ pub fn candidates(dictionary: Dictionary, skeleton: [u8]) -> List<Reading> {
         has_all_words(readings, dictionary, kind, done, skeleton)
       }
 
-      readings.extend(match_layout(dictionary, kind, layout, skeleton))
+      words = match_layout(dictionary, kind, layout, skeleton)
+      readings.extend(words.filter(word => joins.allows(dictionary, layout, word)))
     }
   }
 
@@ -59,7 +63,7 @@ fn match_layout(
   skeleton: [u8],
 ) -> List<Reading> {
   claim every reading in result {
-    is_stem(dictionary, kind, reading.stem) and follows(layout, reading)
+    is_stem(dictionary, kind, reading.stem) and may_follow(layout, reading)
   }
 
   claim every reading: Reading {
@@ -99,7 +103,7 @@ fn match_endings(
   claim every reading in result {
     reading.prefixes == prefixes
       and reading.stem == stem.found
-      and fills(layout.suffixes, reading.suffixes)
+      and may_fill(layout.suffixes, reading.suffixes)
   }
 
   claim has_all_endings(result, dictionary, layout, prefixes, stem)
@@ -146,13 +150,13 @@ fn match_affixes(
   slots: [Slot],
   letters: [u8],
 ) -> List<Match<List<AffixId>>> {
-  claim every each in result { fills(slots, each.found) }
+  claim every each in result { may_fill(slots, each.found) }
   claim has_all_affixes(result, dictionary, slots, letters)
 
   var matches: List<Match<List<AffixId>>> = [Match { found: [], rest: letters }]
   for at, slot in slots {
     // The matches are the ways to fill the slots so far.
-    invariant every each in matches { fills(slots[..at], each.found) }
+    invariant every each in matches { may_fill(slots[..at], each.found) }
 
     // None of those ways has been dropped.
     invariant has_all_affixes(matches, dictionary, slots[..at], letters)
@@ -174,22 +178,36 @@ fn match_slot(
   claim every each in result {
     any so_far in old matches {
       (slot.is_optional and each.found == so_far.found)
-        or any choice in slot.choices { each.found == so_far.found + [choice.affix] }
+        or any id: AffixId { may_hold(slot, id) and each.found == so_far.found + [id] }
     }
   }
 
   claim every so_far in old matches { has_slot_steps(result, dictionary, slot, so_far) }
 
+  ids = every_spelling(slot)
   var longer = List<Match<List<AffixId>>>()
   for so_far in matches {
     if slot.is_optional { longer.push(so_far) }
-    for id in slot.choices.map(choice => choice.affix) {
+    for id in ids {
       rest = after(so_far.rest, dictionary.affixes[id].text) else continue
       longer.push(Match { found: so_far.found + [id], rest })
     }
   }
 
   longer
+}
+
+// Many sounds may give the same spelling, which is only tried once.
+fn every_spelling(slot: Slot) -> List<AffixId> {
+  claim every id: AffixId { result.has(id) == may_hold(slot, id) }
+
+  var ids = Set<AffixId>()
+  for choice in slot.choices {
+    ids.add(choice.affix)
+    ids.extend(choice.joins.map(join => join.becomes))
+  }
+
+  ids.keys()
 }
 
 fn match_stems(dictionary: Dictionary, kind: KindId, letters: [u8]) -> List<Match<Stem>> {

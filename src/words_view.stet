@@ -116,7 +116,7 @@ fn Explanation.new(role: Role, text: Str, meaning: Str) -> Explanation {
 
 // This has no colors, since it isn't a part of the word.
 fn regular_stem(dictionary: Dictionary, stem: Stem) -> Explanation {
-  letters = parts.spelled(dictionary, Reading { prefixes: [], stem: stem.entry(), suffixes: [] })
+  letters = parts.spelled_stem(dictionary, stem.entry())
   Explanation {
     label: "regular",
     subject: [Run { text: letters.utf8_lossy() }],

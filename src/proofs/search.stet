@@ -2,6 +2,27 @@
 // that it has kept every match that could still become one: affixes, then stems, then whole words.
 part of search
 
+// The word would follow the layout if an affix could have any of its spellings beside any sound.
+spec fn may_follow(layout: Layout, reading: Reading) -> Bool {
+  may_fill(layout.prefixes, reading.prefixes) and may_fill(layout.suffixes, reading.suffixes)
+}
+
+spec fn may_fill(slots: [Slot], affixes: [AffixId]) -> Bool {
+  slot = slots.last() else return affixes.size == 0
+  earlier = slots[..slots.size - 1]
+  is_skipped = slot.is_optional and may_fill(earlier, affixes)
+  is_filled = affixes.last() is some(id)
+    and may_hold(slot, id)
+    and may_fill(earlier, affixes[..affixes.size - 1])
+  is_skipped or is_filled
+}
+
+spec fn may_hold(slot: Slot, id: AffixId) -> Bool {
+  any choice in slot.choices {
+    choice.affix == id or any join in choice.joins { join.becomes == id }
+  }
+}
+
 spec fn begins(letters: [u8], text: [u8]) -> Bool { skeleton_of(text).is_prefix_of(letters) }
 
 // If the letters begin with `text`, one of the matches has found this, and leaves what follows. The
@@ -42,7 +63,7 @@ spec fn has_all_affixes(
   letters: [u8],
 ) -> Bool {
   every affixes: List<AffixId> {
-    if fills(slots, affixes) {
+    if may_fill(slots, affixes) {
       has_affixes(matches, affixes, affix_letters(dictionary, affixes), letters)
     }
   }
@@ -56,8 +77,10 @@ spec fn has_slot_steps(
   so_far: Match<List<AffixId>>,
 ) -> Bool {
   (not slot.is_optional or has_affixes(longer, so_far.found, [], so_far.rest))
-    and every id in slot.choices.map(choice => choice.affix) {
-      has_affixes(longer, so_far.found + [id], affix_text(dictionary, id), so_far.rest)
+    and every id: AffixId {
+      if may_hold(slot, id) {
+        has_affixes(longer, so_far.found + [id], affix_text(dictionary, id), so_far.rest)
+      }
     }
 }
 
@@ -208,7 +231,7 @@ spec fn has_all_endings(
   every reading: Reading {
     if reading.prefixes == prefixes
         and reading.stem == stem.found
-        and fills(layout.suffixes, reading.suffixes)
+        and may_fill(layout.suffixes, reading.suffixes)
         and stem.rest == skeleton_of(affix_letters(dictionary, reading.suffixes)) {
       readings.has(reading)
     }
@@ -226,7 +249,7 @@ spec fn has_all_after(
   every reading: Reading {
     if reading.prefixes == prefixes.found
         and is_stem(dictionary, kind, reading.stem)
-        and fills(layout.suffixes, reading.suffixes)
+        and may_fill(layout.suffixes, reading.suffixes)
         and prefixes.rest
           == skeleton_of(stem_letters(dictionary, reading.stem))
             + skeleton_of(affix_letters(dictionary, reading.suffixes)) {
@@ -260,7 +283,7 @@ spec fn is_wanted(
   reading: Reading,
 ) -> Bool {
   is_stem(dictionary, kind, reading.stem)
-    and follows(layout, reading)
+    and may_follow(layout, reading)
     and skeleton_of(letters_of(dictionary, reading)) == skeleton
 }
 
@@ -272,7 +295,10 @@ spec fn has_all_words(
   skeleton: [u8],
 ) -> Bool {
   every reading: Reading {
-    if is_wanted(dictionary, kind, layout, skeleton, reading) { readings.has(reading) }
+    if is_wanted(dictionary, kind, layout, skeleton, reading)
+        and follows(dictionary, layout, reading) {
+      readings.has(reading)
+    }
   }
 }
 
