@@ -1,5 +1,6 @@
 // The teacher's tables, once they've been read and checked. Nothing changes them after that.
 import ./forms { entry_of, is_first_stem }
+import ./joins
 import ./keyboard { Keyboard }
 import ./spelling
 
@@ -216,21 +217,12 @@ fn Dictionary.first_stem(self, stem: Stem) -> Stem {
 }
 
 // The form under which a word is listed, such as "kataba" for "katab". It follows the first layout
-// of its first stem's kind, with the first affix of each slot that can't be left empty.
+// of its first stem's kind.
 pub fn Dictionary.headword(self, stem: Stem) -> Reading {
   claim entry_of(result.stem) == entry_of(stem) and is_first_stem(self, result.stem)
 
   first = @first_stem(stem)
-  layout = @kinds[@kind_of(first)].layouts[0]
-  Reading {
-    prefixes: first_choices(layout.prefixes),
-    stem: first,
-    suffixes: first_choices(layout.suffixes),
-  }
-}
-
-fn first_choices(slots: [Slot]) -> List<AffixId> {
-  slots.filter(slot => not slot.is_optional).map(slot => slot.choices[0].affix)
+  joins.first_word(self, @kinds[@kind_of(first)].layouts[0], first)
 }
 
 pub fn Dictionary.is_listed(self, stem: Stem) -> Bool { @words.has(stem.entry()) }

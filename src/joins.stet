@@ -1,5 +1,5 @@
 // Works out how affixes are spelled beside the rest of a word, outward from its stem.
-import ./dictionary { AffixId, Choice, Dictionary, Layout, Reading, Side, Slot }
+import ./dictionary { AffixId, Choice, Dictionary, Layout, Reading, Side, Slot, Stem }
 import ./forms { affix_letters, fills_after, fills_before, follows, is_beside, is_spelled }
 import ./keyboard { starts_with_mark }
 import ./parts
@@ -70,4 +70,35 @@ fn holds(slot: Slot, side: Side, inner: [u8], id: AffixId) -> Bool {
   claim result == any choice in slot.choices { is_spelled(choice, side, inner, id) }
 
   slot.choices.any(choice => spellings(choice, side, inner).has(id))
+}
+
+// A stem with the first affix of each slot that can't be left empty, by the first row that applies.
+pub fn first_word(dictionary: Dictionary, layout: Layout, stem: Stem) -> Reading {
+  claim result.stem == stem and follows(dictionary, layout, result)
+
+  letters = parts.spelled_stem(dictionary, stem)
+  Reading {
+    prefixes: first_prefixes(dictionary, layout.prefixes, letters),
+    stem,
+    suffixes: first_suffixes(dictionary, layout.suffixes, letters),
+  }
+}
+
+fn first_prefixes(dictionary: Dictionary, slots: [Slot], inner: [u8]) -> List<AffixId> {
+  claim fills_before(dictionary, slots, result, inner)
+
+  slot = slots.last() else return []
+  outer = slots[..slots.size - 1]
+  if slot.is_optional { return first_prefixes(dictionary, outer, inner) }
+  id = spellings(slot.choices[0], :before, inner)[0]
+  first_prefixes(dictionary, outer, concat([dictionary.affixes[id].text, inner])) + [id]
+}
+
+fn first_suffixes(dictionary: Dictionary, slots: [Slot], inner: [u8]) -> List<AffixId> {
+  claim fills_after(dictionary, slots, result, inner)
+
+  slot = slots.first() else return []
+  if slot.is_optional { return first_suffixes(dictionary, slots[1..], inner) }
+  id = spellings(slot.choices[0], :after, inner)[0]
+  [id] + first_suffixes(dictionary, slots[1..], concat([inner, dictionary.affixes[id].text]))
 }

@@ -107,3 +107,24 @@ test "sounds are plain letters, but a letter with a mark is another letter" {
   expect words("add\u{324}arb", rows).is_empty()
   expect words("ald\u{324}arb", rows)[0] == "al-d\u{324}arb"
 }
+
+test "a word is listed by the first row that applies to each affix" {
+  dictionary = tables.read("""
+    {changed_sounds.text}
+    [prefixes]
+    wa | and | and
+    [kinds]
+    name | and article STEM case owner
+    [irregular]
+    dāli | d-r-s | - | name | a
+    dhū | d-r-s | - | name | b
+    bū | d-r-s | - | name | c
+    [joins]
+    wa | and | w | before ad
+    u | case | i | after i
+    """)
+  expect dictionary.words.keys()
+      .last_items(3)
+      .map(stem => { text_of(dictionary, dictionary.headword(stem), :word) })
+    == ["w-ad-dāli-i-hi", "w-adh-dhū-u-hu", "wa-al-bū-u-hu"]
+}

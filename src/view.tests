@@ -437,3 +437,15 @@ test "the parts of a weak word include its regular stem" {
   expect changed_lines("qāla").any(line => line.starts_with("regular qawal "))
   expect not changed_lines("kataba").any(line => line.starts_with("regular"))
 }
+
+test "a changed affix keeps its color and meaning, and its parts give its listed spelling" {
+  expect changed_rows("ad-darsu") == ["ad-dars-u d-r-s faʿl lesson · the · nominative"]
+  expect changed_lines("ad-darsu").has("prefix ad the (listed as al)")
+  expect changed_lines("al-darsu").has("prefix al the")
+  expect changed_lines("drshi").has("suffix hi his (listed as hu)")
+
+  (keys, text, color) = each(("ad-darsu", "ad", tui.Color.cyan), ("drshi", "hi", tui.Color.magenta))
+  expect frame_with(changed, keys)
+    .runs()[5]
+    .any(run => run.text == text and run.style.color == color)
+}

@@ -5,7 +5,7 @@ import extra/tui { Run }
 import ./cells {
   Column, Widths, colored, colored_letters, gloss, is_cell, is_gloss, style_of, width_of,
 }
-import ./dictionary { Dictionary, Reading, Stem, unlisted_label }
+import ./dictionary { Affix, Dictionary, Reading, Stem, unlisted_label }
 import ./forms { letters_of }
 import ./parts { Role }
 
@@ -114,6 +114,11 @@ fn Explanation.new(role: Role, text: Str, meaning: Str) -> Explanation {
   Explanation { label: role.name, subject, meaning: Run { text: meaning } }
 }
 
+fn affix_line(role: Role, affix: Affix) -> Explanation {
+  listed = affix.changed_from else return Explanation(role, affix.text, affix.meaning)
+  Explanation(role, affix.text, "{affix.meaning} (listed as {listed})")
+}
+
 // This has no colors, since it isn't a part of the word.
 fn regular_stem(dictionary: Dictionary, stem: Stem) -> Explanation {
   letters = parts.spelled_stem(dictionary, stem.entry())
@@ -134,7 +139,7 @@ fn explanations(dictionary: Dictionary, word: Reading) -> List<Explanation> {
   var lines: List<Explanation> = [
     Explanation { label: "word", subject, meaning: gloss(dictionary, stem) },
   ]
-  lines += word.prefixes.map(id => Explanation(:prefix, id.text, id.meaning))
+  lines += word.prefixes.map(id => affix_line(:prefix, dictionary.affixes[id]))
   if stem is :irregular(id) {
     lines.push(Explanation(:irregular, id.text, "listed by your teacher"))
   }
@@ -153,7 +158,7 @@ fn explanations(dictionary: Dictionary, word: Reading) -> List<Explanation> {
     if is_weak { lines.push(regular_stem(dictionary, stem)) }
   }
 
-  lines + word.suffixes.map(id => Explanation(:suffix, id.text, id.meaning))
+  lines + word.suffixes.map(id => affix_line(:suffix, dictionary.affixes[id]))
 }
 
 pub fn explain(dictionary: Dictionary, word: Reading, max_rows: Size) {
