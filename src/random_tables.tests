@@ -11,12 +11,12 @@ const consonants: List<Text> = ["s", "h", "sh", "b", "ḥ"]
 const shape_letters: List<Text> = ["a", "i", "u", "ā", "s", "hu"]
 const affix_texts: List<Text> = ["a", "u", "s", "h", "hu", "bi", "ā", "ash"]
 const irregular_texts: List<Text> = ["shub", "sāb", "b", "ḥiss"]
+const sounds: List<Text> = ["s", "h", "sh", "b", "ḥ", "a", "i", "u", "ā", "hu", "sa", "ss", "x"]
 const kinds: List<Text> = ["noun", "verb"]
 
-// The choices for each slot of a layout. An empty Word stands for skipping the slot.
-type Slots = List<List<Word>>
-
-type Layout { kind: Text, prefixes: Slots, suffixes: Slots }
+type Join { affix: Text, sound: Text, becomes: Text }
+type Slot { affixes: List<Word>, joins: List<Join>, is_optional: Bool }
+type Layout { kind: Text, prefixes: List<Slot>, suffixes: List<Slot> }
 type Stem { kind: Text, word: Word }
 type WeakRow { places: List<Text>, shape: Text, kind: Text }
 
@@ -31,15 +31,57 @@ pub fn make(seed: u32) -> Tables {
   var words = List<Word>()
   for stem in stems {
     // Two layouts may build the same word, which is then still one word.
-    var built = Set<Word>()
+    var built = Set<List<Word>>()
     for layout in layouts.filter(layout => layout.kind == stem.kind) {
-      built.extend(combinations(layout.prefixes + [[stem.word]] + layout.suffixes))
+      endings = affixed(stem.word, layout.suffixes, is_prefix: false)
+      for start in affixed(stem.word, layout.prefixes.reversed(), is_prefix: true) {
+        built.extend(endings.map(ending => start + ending[1..]))
+      }
     }
 
-    words += built.keys()
+    words += built.map(joined)
   }
 
   Tables { text: maker.lines.join("\n"), words }
+}
+
+fn joined(pieces: [Word]) -> Word {
+  Word {
+    letters: pieces.map(piece => piece.letters).join(""),
+    about: pieces.map(piece => piece.about).join(""),
+  }
+}
+
+// Every way to add the affixes of one side to a stem. The slots go outward from it.
+fn affixed(stem: Word, slots: [Slot], is_prefix: Bool) -> List<List<Word>> {
+  var all: List<List<Word>> = [[stem]]
+  for slot in slots {
+    all = all.flat_map(inner => {
+      var longer: List<List<Word>> = if slot.is_optional { [inner] } else { [] }
+      for affix in slot.affixes {
+        for letters in changed(affix.letters, slot.joins, joined(inner).letters, is_prefix) {
+          piece = Word { letters, about: affix.about }
+          longer.push(if is_prefix { [piece] + inner } else { inner + [piece] })
+        }
+      }
+
+      longer
+    })
+  }
+
+  all
+}
+
+// Tries each sound that the affix could be beside, from the longest down.
+fn changed(affix: Str, joins: [Join], inner: Str, is_prefix: Bool) -> List<Text> {
+  letters = inner.char_list().map(letter => "{letter}")
+  for size in reverse 1..=letters.size {
+    sound = (if is_prefix { letters.first_items(size) } else { letters.last_items(size) }).join("")
+    listing = joins.filter(join => join.affix == affix and join.sound == sound)
+    if not listing.is_empty() { return listing.map(join => join.becomes) }
+  }
+
+  [affix]
 }
 
 // Every way to pick one piece from each list.
@@ -220,24 +262,46 @@ fn Maker.layouts(edit self) -> List<Layout> {
 
 // Returns one side of a layout, as it's written and as its choices. An affix may be in several
 // groups, and two affixes may have the same letters.
-fn Maker.slots(edit self, table: Str) -> (Text, Slots) {
-  var names = List<Text>(), slots: Slots = []
+fn Maker.slots(edit self, table: Str) -> (Text, List<Slot>) {
+  var names = List<Text>(), slots = List<Slot>()
   for _ in 0..@between(0, 2) {
     group = "g{@lines.size}"
     is_optional = @rng.below(2) == 0
-    var choices: List<Word> = if is_optional { [Word {}] } else { [] }
+    var affixes = List<Word>()
     for _ in 0..@between(1, 2) {
       letters = @pick(affix_texts)
       meaning = "{letters}{@rng.below(2)}"
       affix = Word { letters, about: "({meaning})" }
-      if choices.has(affix) { continue }
+      if affixes.has(affix) { continue }
       @add(table, "{letters} | {group} | {meaning}")
-      choices.push(affix)
+      affixes.push(affix)
     }
 
     names.push(if is_optional { "{group}?" } else { group })
-    slots.push(choices)
+    joins = @joins(group, affixes, side: if table == "prefixes" { "before" } else { "after" })
+    slots.push(Slot { affixes, joins, is_optional })
   }
 
   (names.join(" "), slots)
+}
+
+// An affix may become itself, or take the letters of another.
+fn Maker.joins(edit self, group: Str, affixes: [Word], side: Str) -> List<Join> {
+  var joins = List<Join>()
+  for _ in 0..@between(-2, 4) {
+    affix = affixes[@rng.below(affixes.size)].letters
+    becomes = @pick(affix_texts)
+    var listed = List<Text>()
+    for _ in 0..@between(1, 4) {
+      join = Join { affix, sound: @pick(sounds), becomes }
+      if joins.has(join) { continue }
+      listed.push(join.sound)
+      joins.push(join)
+    }
+
+    if listed.is_empty() { continue }
+    @add("joins", "{affix} | {group} | {becomes} | {side} {listed.join(" ")}")
+  }
+
+  joins
 }

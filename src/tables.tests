@@ -174,6 +174,7 @@ const linking_columns: Map<Text, List<Size>> = Map.of_pairs([
   ("[words]", [0, 1]),
   ("[irregular]", [1, 2, 3]),
   ("[weak]", [0, 1, 3]),
+  ("[joins]", [0, 1]),
 ])
 
 // Every way to misspell one of those names in a row.
