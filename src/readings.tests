@@ -1,8 +1,8 @@
 import ./tables
 
 // Describes each reading by its letters, with hyphens at its affixes, and its meaning.
-fn described(typed: Str) -> List<Text> {
-  dictionary = tables.read(tables.sample)
+fn described(typed: Str, more_rows: Str = "") -> List<Text> {
+  dictionary = tables.read(tables.sample + more_rows)
   of(dictionary, typed).map(reading => {
     word = parts.of(dictionary, reading).map(part => match part.role {
       :prefix => "{part.text}-"
@@ -38,6 +38,11 @@ test "two letters may be one consonant or two" {
 }
 
 test "an irregular form takes the affixes of its own kind" {
+  expect described("waqāʾilūna") == ["wa-qāʾil-ūna: speaker"]
+  expect described("maqālūna").is_empty()
+}
+
+test "so does each stem of a weak root" {
   expect described("waqālat") == ["wa-qāl-at: to say"]
   expect described("qultum") == ["qul-tum: to say"]
   expect described("qāltum").is_empty()
@@ -50,3 +55,37 @@ test "affixes that no layout puts together give no reading" {
 test "nothing is made of unknown roots, or of vowels alone" {
   expect described(each("raqaṣa", "", "a", "aiu")).is_empty()
 }
+
+test "the article is found both ways before each sun letter, and as al before the others" {
+  suns = "t th d dh r z s sh ṣ ḍ ṭ ẓ l n".words().list()
+  letter = each(suns + "ʾ b j ḥ kh ʿ gh f q k m h w y".words().list())
+  rows = "[roots]\n{letter}-q-f | x\n[words]\n{letter}-q-f | faʿīl | word"
+  for sun in suns {
+    is_found = described("a{sun}{letter}aqīf", rows).has("a{sun}-{letter}aqīf: word")
+    expect is_found == (sun == letter or sun == "l")
+  }
+}
+
+test "the sample's affixes change beside a sound" {
+  expect described("aṭṭālib")[0] == "aṭ-ṭālib: student"
+  expect described("alṭālib")[0] == "al-ṭālib: student"
+  expect described("ashsharāb")[0] == "ash-sharāb: a drink"
+  expect described("kutubihim") == ["kutub-i-him: books"]
+  expect described("yarmīhi") == ["ya-rm-ī-hi: to throw"]
+  expect described(each("kutubuhi", "kutubihum", "yarmīhu")).is_empty()
+}
+
+test "the sample has past and present verbs of hollow, doubled, first-w and last-y roots" {
+  (words, meaning) = each(
+    ("qāl-a qul-tu ya-qūl-u", "to say"),
+    ("sār-a sir-tu ya-sīr-u", "to travel"),
+    ("marr-a marar-tu ya-murr-u", "to pass"),
+    ("waṣal-a waṣal-tu ya-ṣil-u", "to arrive"),
+    ("ram-ā ram-at ram-aw ramay-tu ya-rm-ī ya-rm-iya ya-rm-ūna", "to throw"),
+  )
+  for word in words.words() {
+    expect described(word.replace("-", "")).has("{word}: {meaning}")
+  }
+}
+
+expect described(each("qawaltu", "yaqwulu", "yamruru", "yawṣilu", "yarmiyu")).is_empty()

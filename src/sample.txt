@@ -32,9 +32,12 @@ kh-r-j  | going out
 d-kh-l  | entering
 d-r-s   | studying
 dh-h-b  | going
+r-m-y   | throwing
+z-w-r   | visiting
 s-k-n   | living somewhere, being still
 s-l-m   | safety, peace
 s-h-l   | ease
+s-y-r   | traveling
 sh-r-b  | drinking
 ṣ-gh-r  | smallness
 ḍ-r-b   | striking
@@ -47,6 +50,8 @@ f-h-m   | understanding
 q-w-l   | saying
 k-b-r   | greatness
 k-t-b   | writing
+m-r-r   | passing
+m-sh-y  | walking
 m-l-k   | owning, ruling
 n-s-w   | womanhood
 w-ṣ-l   | joining, arriving
@@ -88,7 +93,6 @@ in   | indefinite | indefinite, genitive
 ka   | owner      | your (m.)
 ki   | owner      | your (f.)
 hu   | owner      | his
-hi   | owner      | his (after i)
 hā   | owner      | her
 nā   | owner      | our
 kum  | owner      | your (pl.)
@@ -104,6 +108,9 @@ at   | joined     | feminine
 a    | person-3   | he
 at   | person-3   | she
 ū    | person-3   | they (m.)
+ā    | person-3-y | he
+at   | person-3-y | she
+aw   | person-3-y | they (m.)
 tu   | person-1-2 | I
 nā   | person-1-2 | we
 ta   | person-1-2 | you (m.)
@@ -111,6 +118,8 @@ ti   | person-1-2 | you (f.)
 tum  | person-1-2 | you (pl.)
 u    | mood       | indicative
 a    | mood       | subjunctive
+ī    | mood-y     | indicative
+iya  | mood-y     | subjunctive
 ūna  | moods      | plural, indicative
 ū    | moods      | plural, subjunctive or jussive
 nī   | object     | me
@@ -137,8 +146,11 @@ person, feminine | conjunction? preposition? STEM joined indefinite
 person, feminine | conjunction? preposition? article STEM joined case?
 past, past-long  | conjunction? STEM person-3 object?
 past, past-short | conjunction? STEM person-1-2 object?
+past-y           | conjunction? STEM person-3-y object?
 present          | conjunction? future? subject STEM mood object?
 present          | conjunction? future? subjects STEM moods object?
+present-y        | conjunction? future? subject STEM mood-y object?
+present-y        | conjunction? future? subjects STEM moods object?
 present-u        | conjunction? future? subject-u STEM mood object?
 present-u        | conjunction? future? subjects-u STEM moods object?
 
@@ -238,6 +250,10 @@ dh-h-b  | faʿala    | to go
 dh-h-b  | yafʿalu   | to go
 dh-h-b  | faʿal     | gold
 dh-h-b  | mafʿal    | school of thought
+r-m-y   | faʿala    | to throw
+r-m-y   | yafʿilu   | to throw
+z-w-r   | faʿala    | to visit
+z-w-r   | yafʿulu   | to visit
 s-k-n   | faʿala    | to live somewhere
 s-k-n   | yafʿulu   | to live somewhere
 s-k-n   | fāʿil     | resident
@@ -249,6 +265,8 @@ s-l-m   | faʿāl     | peace
 s-l-m   | faʿīl     | sound, unharmed
 s-l-m   | mufʿil    | Muslim
 s-h-l   | faʿl      | easy; a plain
+s-y-r   | faʿala    | to travel
+s-y-r   | yafʿilu   | to travel
 sh-r-b  | faʿila    | to drink
 sh-r-b  | yafʿalu   | to drink
 sh-r-b  | faʿāl     | a drink
@@ -296,6 +314,8 @@ f-h-m   | faʿila    | to understand
 f-h-m   | yafʿalu   | to understand
 f-h-m   | faʿl      | understanding
 f-h-m   | mafʿūl    | understood; a concept
+q-w-l   | faʿala    | to say
+q-w-l   | yafʿulu   | to say
 q-w-l   | faʿl      | a saying
 q-w-l   | ʾafʿāl    | sayings
 k-b-r   | faʿīl     | big
@@ -311,6 +331,10 @@ k-t-b   | mafʿal    | office, desk
 k-t-b   | mafāʿil   | offices, desks
 k-t-b   | mafʿala   | library, bookshop
 k-t-b   | fiʿāla    | writing
+m-r-r   | faʿala    | to pass
+m-r-r   | yafʿulu   | to pass
+m-sh-y  | faʿala    | to walk
+m-sh-y  | yafʿilu   | to walk
 m-l-k   | faʿala    | to own
 m-l-k   | yafʿilu   | to own
 m-l-k   | faʿil     | king
@@ -319,6 +343,7 @@ m-l-k   | fāʿil     | owner
 m-l-k   | fiʿl      | property
 m-l-k   | mafʿala   | kingdom
 w-ṣ-l   | faʿala    | to arrive
+w-ṣ-l   | yafʿilu   | to arrive
 w-ṣ-l   | fuʿūl     | arrival
 w-l-d   | fuʿila    | to be born
 w-l-d   | faʿal     | boy
@@ -329,11 +354,51 @@ w-l-d   | fiʿāla    | birth
 [irregular]
 # form | root | pattern | kind | meaning
 # The form takes its kind's affixes. Write - if it belongs to no pattern.
-qāl    | q-w-l | faʿala  | past-long  | to say
-qul    | q-w-l | faʿala  | past-short | to say
-qūl    | q-w-l | yafʿulu | present    | to say
-qāʾil  | q-w-l | fāʿil   | person     | speaker
-maqāl  | q-w-l | mafʿal  | noun       | article, essay
-nisāʾ  | n-s-w | -       | noun       | women
-ṣil    | w-ṣ-l | yafʿilu | present    | to arrive
-mīlād  | w-l-d | mifʿāl  | noun       | time of birth
+qāʾil | q-w-l | fāʿil  | person | speaker
+maqāl | q-w-l | mafʿal | noun   | article, essay
+nisāʾ | n-s-w | -      | noun   | women
+mīlād | w-l-d | mifʿāl | noun   | time of birth
+
+[weak]
+# roots | pattern | shape | kind
+# A root that fits takes these shapes and kinds on the pattern, and not the regular one.
+# Hollow roots: qāla, qultu, yaqūlu, and sāra, sirtu, yasīru.
+1-w-3 | faʿala  | 1ā3   | past-long
+1-w-3 | faʿala  | 1u3   | past-short
+1-w-3 | yafʿulu | 1ū3   | present
+1-y-3 | faʿala  | 1ā3   | past-long
+1-y-3 | faʿala  | 1i3   | past-short
+1-y-3 | yafʿilu | 1ī3   | present
+# Doubled roots: marra, marartu, yamurru.
+1-2-2 | faʿala  | 1a22  | past-long
+1-2-2 | faʿala  | 1a2a2 | past-short
+1-2-2 | yafʿulu | 1u22  | present
+# Roots that begin with w: yaṣilu. Their past, waṣala, is regular.
+w-2-3 | yafʿilu | 2i3   | present
+# Roots that end in y: ramā, ramaytu, yarmī.
+1-2-y | faʿala  | 1a2   | past-y
+1-2-y | faʿala  | 1a2a3 | past-short
+1-2-y | yafʿilu | 12    | present-y
+
+[joins]
+# affix | group | becomes | sounds
+# The article takes the sound of a sun letter. The longest sound decides, so sh isn't read as s.
+al  | article | at  | before t
+al  | article | ath | before th
+al  | article | ad  | before d
+al  | article | adh | before dh
+al  | article | ar  | before r
+al  | article | az  | before z
+al  | article | as  | before s
+al  | article | ash | before sh
+al  | article | aṣ  | before ṣ
+al  | article | aḍ  | before ḍ
+al  | article | aṭ  | before ṭ
+al  | article | aẓ  | before ẓ
+al  | article | an  | before n
+# Many books write al before the sun letters too. Before l, both ways are the same.
+al  | article | al  | before t th d dh r z s sh ṣ ḍ ṭ ẓ l n
+hu  | owner   | hi  | after i ī y
+hum | owner   | him | after i ī y
+hu  | object  | hi  | after i ī y
+hum | object  | him | after i ī y

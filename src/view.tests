@@ -11,7 +11,7 @@ const down = "\x1b[B"
 const up = "\x1b[A"
 const home = "\x1b[H"
 const end = "\x1b[F"
-const to_last_root = "\x1b[6~\x1b[6~"  // Page Down, twice. End would go to the input.
+const to_last_root = "\x1b[6~".repeat(3)  // This is Page Down, since End would go to the input.
 const left = "\x1b[D"
 const backspace = "\x7f"
 const enter = "\r"
