@@ -76,7 +76,9 @@ fn holds(slot: Slot, side: Side, inner: [u8], id: AffixId) -> Bool {
 pub fn first_word(dictionary: Dictionary, layout: Layout, stem: Stem) -> Reading {
   claim result.stem == stem and follows(dictionary, layout, result)
 
-  letters = parts.spelled_stem(dictionary, stem)
+  // A page may have thousands of stems, so they're only spelled if a join has to see them.
+  is_needed = has_first_join(layout.prefixes) or has_first_join(layout.suffixes)
+  letters = if is_needed { parts.spelled_stem(dictionary, stem) } else { List<u8>() }
   Reading {
     prefixes: first_prefixes(dictionary, layout.prefixes, letters),
     stem,
@@ -84,8 +86,16 @@ pub fn first_word(dictionary: Dictionary, layout: Layout, stem: Stem) -> Reading
   }
 }
 
+fn has_first_join(slots: [Slot]) -> Bool {
+  slots.any(slot => not slot.is_optional and not slot.choices[0].joins.is_empty())
+}
+
 fn first_prefixes(dictionary: Dictionary, slots: [Slot], inner: [u8]) -> List<AffixId> {
-  claim fills_before(dictionary, slots, result, inner)
+  claim every other: [u8] {
+    if other == inner or not has_first_join(slots) {
+      fills_before(dictionary, slots, result, other)
+    }
+  }
 
   slot = slots.last() else return []
   outer = slots[..slots.size - 1]
@@ -95,7 +105,9 @@ fn first_prefixes(dictionary: Dictionary, slots: [Slot], inner: [u8]) -> List<Af
 }
 
 fn first_suffixes(dictionary: Dictionary, slots: [Slot], inner: [u8]) -> List<AffixId> {
-  claim fills_after(dictionary, slots, result, inner)
+  claim every other: [u8] {
+    if other == inner or not has_first_join(slots) { fills_after(dictionary, slots, result, other) }
+  }
 
   slot = slots.first() else return []
   if slot.is_optional { return first_suffixes(dictionary, slots[1..], inner) }
