@@ -1,5 +1,5 @@
 // The teacher's tables, once they've been read and checked. Nothing changes them after that.
-import ./forms { entry_of, is_first_stem }
+import ./forms { entry_of, fits_none, fits_places, is_first_fit, is_first_stem, takes }
 import ./joins
 import ./keyboard { Keyboard }
 import ./spelling
@@ -57,6 +57,8 @@ pub spec fn stays_within(shape: [Segment], radical_count: Int) -> Bool {
 pub data Weak { roots: List<Segment>, shape: List<Segment>, kind: KindId }
 
 pub fn Weak.fits(self, radicals: [Text]) -> Bool {
+  claim result == fits_places(@roots, radicals)
+
   if radicals.size != @roots.size { return false }
   for at, place in @roots {
     if place.text(radicals) != radicals[at] { return false }
@@ -114,11 +116,19 @@ pub fn Pattern.add_weak(edit self, take row: Weak) {
 
 // It's none for a root that's regular on this pattern.
 pub fn Pattern.first_weak_row(self, radicals: [Text]) -> Size? {
+  claim if result is some(row) {
+    is_first_fit(@weak, row, radicals)
+  } else {
+    fits_none(@weak, radicals)
+  }
+
   @weak.find_where(row => row.fits(radicals))
 }
 
 // A root takes the earliest row that it fits, and every other with the same `roots`.
 pub fn Pattern.gives(self, row: Size, radicals: [Text]) -> Bool {
+  claim result == takes(@weak, row, radicals)
+
   @weak[row].fits(radicals)
     and @first_weak_row(radicals) is some(first)
     and @weak[first].roots == @weak[row].roots
@@ -159,7 +169,7 @@ pub type Dictionary {
   pub kinds: List<Kind> = [],
   pub irregulars: List<Irregular> = [],
   // The dictionary's words and their meanings, in the teacher's order. See `Stem.entry`.
-  pub words: Map<Stem, Text> = Map(),
+  pub readonly words: Map<Stem, Text> = Map(),
 }
   // The search only sees the roots through `root_ids` and `consonants`, so those have to be exact.
   claim every at, root in @roots { @root_ids.get(root.radicals) is some(id) and Int(id) == at }
@@ -171,6 +181,7 @@ pub type Dictionary {
     every radical in root.radicals { @consonants.has(radical) }
   }
   claim every consonant in @consonants { spelling.is_skeleton(consonant) }
+  claim every stem, _ in @words { stem is not :weak(_, _, _) }
 
 pub fn Dictionary.new() -> Dictionary { Dictionary {} }
 
@@ -182,6 +193,8 @@ pub fn Dictionary.add_root(edit self, take root: Root) {
   @root_ids[root.radicals] = RootId(@roots.size)
   @roots.push(root)
 }
+
+pub fn Dictionary.add_word(edit self, stem: Stem, meaning: Str) { @words[stem.entry()] = meaning }
 
 pub fn Root.name(self) -> Text { @radicals.join("-") }
 

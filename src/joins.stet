@@ -1,6 +1,8 @@
 // Works out how affixes are spelled beside the rest of a word, outward from its stem.
 import ./dictionary { AffixId, Choice, Dictionary, Layout, Reading, Side, Slot, Stem }
-import ./forms { affix_letters, fills_after, fills_before, follows, is_beside, is_spelled }
+import ./forms {
+  affix_text, fills_after, fills_before, follows, is_beside, is_spelled, stem_letters,
+}
 import ./keyboard { starts_with_mark }
 import ./parts
 
@@ -79,21 +81,25 @@ pub fn first_word(dictionary: Dictionary, layout: Layout, stem: Stem) -> Reading
   // A page may have thousands of stems, so they're only spelled if a join has to see them.
   is_needed = has_first_join(layout.prefixes) or has_first_join(layout.suffixes)
   letters = if is_needed { parts.spelled_stem(dictionary, stem) } else { List<u8>() }
-  Reading {
-    prefixes: first_prefixes(dictionary, layout.prefixes, letters),
-    stem,
-    suffixes: first_suffixes(dictionary, layout.suffixes, letters),
-  }
+  prefixes = first_prefixes(dictionary, layout.prefixes, letters)
+  suffixes = first_suffixes(dictionary, layout.suffixes, letters)
+  spec real = Inner { letters: stem_letters(dictionary, stem) }
+  prove fills_before(dictionary, layout.prefixes, prefixes, real.letters)
+  prove fills_after(dictionary, layout.suffixes, suffixes, real.letters)
+  Reading { prefixes, stem, suffixes }
 }
 
 fn has_first_join(slots: [Slot]) -> Bool {
   slots.any(slot => not slot.is_optional and not slot.choices[0].joins.is_empty())
 }
 
+// The letters that an affix meets. In a proof, there's no limit on how many.
+spec data Inner { letters: List<u8> }
+
 fn first_prefixes(dictionary: Dictionary, slots: [Slot], inner: [u8]) -> List<AffixId> {
-  claim every other: [u8] {
-    if other == inner or not has_first_join(slots) {
-      fills_before(dictionary, slots, result, other)
+  claim every real: Inner {
+    if real.letters == inner or not has_first_join(slots) {
+      fills_before(dictionary, slots, result, real.letters)
     }
   }
 
@@ -101,16 +107,38 @@ fn first_prefixes(dictionary: Dictionary, slots: [Slot], inner: [u8]) -> List<Af
   outer = slots[..slots.size - 1]
   if slot.is_optional { return first_prefixes(dictionary, outer, inner) }
   id = spellings(slot.choices[0], :before, inner)[0]
-  first_prefixes(dictionary, outer, concat([dictionary.affixes[id].text, inner])) + [id]
+  others = first_prefixes(dictionary, outer, concat([dictionary.affixes[id].text, inner]))
+  prove every real: Inner {
+    if real.letters == inner or not has_first_join(slots) {
+      fills_before(dictionary, slots, others + [id], real.letters)
+    }
+  } by {
+    longer = Inner { letters: affix_text(dictionary, id) + real.letters }
+    prove fills_before(dictionary, outer, others, longer.letters)
+  }
+
+  others + [id]
 }
 
 fn first_suffixes(dictionary: Dictionary, slots: [Slot], inner: [u8]) -> List<AffixId> {
-  claim every other: [u8] {
-    if other == inner or not has_first_join(slots) { fills_after(dictionary, slots, result, other) }
+  claim every real: Inner {
+    if real.letters == inner or not has_first_join(slots) {
+      fills_after(dictionary, slots, result, real.letters)
+    }
   }
 
   slot = slots.first() else return []
   if slot.is_optional { return first_suffixes(dictionary, slots[1..], inner) }
   id = spellings(slot.choices[0], :after, inner)[0]
-  [id] + first_suffixes(dictionary, slots[1..], concat([inner, dictionary.affixes[id].text]))
+  others = first_suffixes(dictionary, slots[1..], concat([inner, dictionary.affixes[id].text]))
+  prove every real: Inner {
+    if real.letters == inner or not has_first_join(slots) {
+      fills_after(dictionary, slots, [id] + others, real.letters)
+    }
+  } by {
+    longer = Inner { letters: real.letters + affix_text(dictionary, id) }
+    prove fills_after(dictionary, slots[1..], others, longer.letters)
+  }
+
+  [id] + others
 }

@@ -8,12 +8,12 @@
 part proofs/search
 
 import ./dictionary {
-  AffixId, Dictionary, IrregularId, KindId, Layout, PatternId, Reading, RootId, Segment, Slot, Stem,
-  radicals_in, stays_within,
+  AffixId, Choice, Dictionary, IrregularId, KindId, Layout, Pattern, PatternId, Reading, RootId,
+  Segment, Slot, Stem, Weak, radicals_in, stays_within,
 }
 import ./forms {
-  affix_letters, affix_text, fits, fits_none, follows, is_form, is_stem, letters_of,
-  segment_letters, shape_letters, stem_letters,
+  affix_letters, affix_text, fits, fits_none, fits_places, fills_after, fills_before, takes,
+  follows, is_form, is_stem, letters_of, segment_letters, shape_letters, stem_letters,
 }
 import ./joins
 import ./spelling { skeleton_of }
@@ -49,6 +49,23 @@ pub fn candidates(dictionary: Dictionary, skeleton: [u8]) -> List<Reading> {
       }
 
       words = match_layout(dictionary, kind, layout, skeleton)
+      prove every word: Reading {
+        if follows(dictionary, layout, word) { may_follow(layout, word) }
+      } by {
+        prefixes_may_fill(
+          dictionary,
+          layout.prefixes,
+          word.prefixes,
+          stem_letters(dictionary, word.stem),
+        )
+        suffixes_may_fill(
+          dictionary,
+          layout.suffixes,
+          word.suffixes,
+          stem_letters(dictionary, word.stem),
+        )
+      }
+
       readings.extend(words.filter(word => joins.allows(dictionary, layout, word)))
     }
   }
@@ -186,9 +203,17 @@ fn match_slot(
 
   ids = every_spelling(slot)
   var longer = List<Match<List<AffixId>>>()
-  for so_far in matches {
+  for at, so_far in matches {
+    invariant every done in matches[..at] { has_slot_steps(longer, dictionary, slot, done) }
+
     if slot.is_optional { longer.push(so_far) }
-    for id in ids {
+    spec before = longer
+    for id_at, id in ids {
+      invariant every each in before { longer.has(each) }
+      invariant every done in ids[..id_at] {
+        has_affixes(longer, so_far.found + [done], affix_text(dictionary, done), so_far.rest)
+      }
+
       rest = after(so_far.rest, dictionary.affixes[id].text) else continue
       longer.push(Match { found: so_far.found + [id], rest })
     }
@@ -202,7 +227,11 @@ fn every_spelling(slot: Slot) -> List<AffixId> {
   claim every id: AffixId { result.has(id) == may_hold(slot, id) }
 
   var ids = Set<AffixId>()
-  for choice in slot.choices {
+  for at, choice in slot.choices {
+    invariant every id: AffixId {
+      ids.has(id) == any done in slot.choices[..at] { may_be(done, id) }
+    }
+
     ids.add(choice.affix)
     ids.extend(choice.joins.map(join => join.becomes))
   }
@@ -226,6 +255,11 @@ fn match_stems(dictionary: Dictionary, kind: KindId, letters: [u8]) -> List<Matc
   }
 
   matches += match_weak_stems(dictionary, kind, letters)
+  prove every id: PatternId, pattern in dictionary.patterns {
+    has_all_rows(matches, dictionary, kind, id, pattern.weak, letters)
+      and if pattern.kind == kind { has_all_roots(matches, dictionary, id, letters) }
+  }
+
   spec regular = matches
   for id: IrregularId, irregular in dictionary.irregulars {
     invariant every each in regular { matches.has(each) }
@@ -284,9 +318,26 @@ fn match_pattern(dictionary: Dictionary, id: PatternId, letters: [u8]) -> List<M
 }
 
 fn match_weak_stems(dictionary: Dictionary, kind: KindId, letters: [u8]) -> List<Match<Stem>> {
+  claim every each in result { is_stem(dictionary, kind, each.found) }
+  claim every id: PatternId, pattern in dictionary.patterns {
+    has_all_rows(result, dictionary, kind, id, pattern.weak, letters)
+  }
+
   var matches = List<Match<Stem>>()
   for id: PatternId, pattern in dictionary.patterns {
+    invariant every each in matches { is_stem(dictionary, kind, each.found) }
+    invariant every earlier: PatternId, done in dictionary.patterns {
+      if Int(earlier) < id {
+        has_all_rows(matches, dictionary, kind, earlier, done.weak, letters)
+      }
+    }
+
+    spec before = matches
     for row, weak in pattern.weak {
+      invariant every each in matches { is_stem(dictionary, kind, each.found) }
+      invariant every each in before { matches.has(each) }
+      invariant has_all_rows(matches, dictionary, kind, id, pattern.weak[..row], letters)
+
       if weak.kind == kind { matches += match_weak_row(dictionary, id, row, letters) }
     }
   }
@@ -300,21 +351,65 @@ fn match_weak_row(
   row: Size,
   letters: [u8],
 ) -> List<Match<Stem>> {
+  claim every each in result {
+    is_stem(dictionary, dictionary.patterns[id].weak[row].kind, each.found)
+  }
+
+  claim has_all_takers(result, dictionary, id, row, letters)
+
   pattern = dictionary.patterns[id]
   weak = pattern.weak[row]
+  proof counted_radicals_fit(pattern.shape, pattern.radical_count)
   var matches = List<Match<Stem>>()
-  for shown in match_shape(dictionary, weak.shape, pattern.radical_count, letters) {
-    // The row's places give the radicals that its shape leaves out. One that's in both has to
-    // agree.
-    radicals = weak.roots.map(place => Text(place.text(shown.found)))
-    root = dictionary.root_ids.get(radicals) else continue
-    is_agreed = weak.shape.all(segment => segment.text(shown.found) == segment.text(radicals))
-    if is_agreed and pattern.gives(row, radicals) {
-      matches.push(Match { found: :weak(root, id, row), rest: shown.rest })
+  fillings = match_shape(dictionary, weak.shape, pattern.radical_count, letters)
+  for at, shown in fillings {
+    invariant every each in matches { is_stem(dictionary, weak.kind, each.found) }
+    invariant every done in fillings[..at] {
+      every root: RootId, listed in dictionary.roots {
+        if takes(pattern.weak, row, listed.radicals)
+            and done.found == shown_radicals(weak.shape, listed.radicals) {
+          any each in matches {
+            each.found == :weak(root, id, row) and each.rest == done.rest
+          }
+        }
+      }
     }
+
+    root = weak_root(dictionary, pattern, row, shown.found) else continue
+    matches.push(Match { found: :weak(root, id, row), rest: shown.rest })
   }
 
   matches
+}
+
+// Finds the root that takes a weak row, from the radicals that the row's shape shows.
+fn weak_root(dictionary: Dictionary, pattern: Pattern, row: Size, shown: [Text]) -> RootId? {
+  claim if result is some(id) {
+    Int(id) < dictionary.roots.size and takes(pattern.weak, row, dictionary.roots[id].radicals)
+  }
+
+  claim every id: RootId, root in dictionary.roots {
+    if takes(pattern.weak, row, root.radicals)
+        and shown == shown_radicals(pattern.weak[row].shape, root.radicals) {
+      result == id
+    }
+  }
+
+  // The row's places give the radicals that its shape leaves out. One that's in both has to agree.
+  weak = pattern.weak[row]
+  radicals = weak.roots.map(place => Text(place.text(shown)))
+  prove every root in dictionary.roots {
+    if takes(pattern.weak, row, root.radicals)
+        and shown == shown_radicals(weak.shape, root.radicals) {
+      radicals == root.radicals
+    }
+  } by {
+    prove fits_places(weak.roots, root.radicals)
+    prove every at in 0..radicals.size { radicals[at] == root.radicals[at] }
+  }
+
+  is_agreed = weak.shape.all(segment => segment.text(shown) == segment.text(radicals))
+  if is_agreed and pattern.gives(row, radicals) { dictionary.root_ids.get(radicals) } else { none }
 }
 
 // Finds the radicals that would fill a shape, and leaves empty any that it doesn't show. There can

@@ -153,5 +153,5 @@ fn Builder.define(edit self, row: Row, stem: Stem, meaning: Str) {
     fail row.mistake("this word is listed twice. Put all of its meanings on one line")
   }
 
-  @dictionary.words[stem] = meaning
+  @dictionary.add_word(stem, meaning)
 }

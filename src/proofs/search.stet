@@ -18,8 +18,70 @@ spec fn may_fill(slots: [Slot], affixes: [AffixId]) -> Bool {
 }
 
 spec fn may_hold(slot: Slot, id: AffixId) -> Bool {
-  any choice in slot.choices {
-    choice.affix == id or any join in choice.joins { join.becomes == id }
+  any choice in slot.choices { may_be(choice, id) }
+}
+
+spec fn may_be(choice: Choice, id: AffixId) -> Bool {
+  choice.affix == id or any join in choice.joins { join.becomes == id }
+}
+
+proof fn prefixes_may_fill(
+  dictionary: Dictionary,
+  slots: [Slot],
+  prefixes: [AffixId],
+  inner: [u8],
+) {
+  claim if fills_before(dictionary, slots, prefixes, inner) { may_fill(slots, prefixes) }
+
+  if slots.size > 0 {
+    outer = slots[..slots.size - 1]
+    prefixes_may_fill(dictionary, outer, prefixes, inner)
+    if prefixes.last() is some(id) {
+      prefixes_may_fill(
+        dictionary,
+        outer,
+        prefixes[..prefixes.size - 1],
+        affix_text(dictionary, id) + inner,
+      )
+    }
+  }
+}
+
+proof fn suffixes_may_fill(
+  dictionary: Dictionary,
+  slots: [Slot],
+  suffixes: [AffixId],
+  inner: [u8],
+) {
+  claim if fills_after(dictionary, slots, suffixes, inner) { may_fill(slots, suffixes) }
+
+  if slots.size > 0 {
+    suffixes_may_fill(dictionary, slots[1..], suffixes, inner)
+    first_slot_may_be_filled(slots, suffixes)
+    if suffixes.first() is some(id) {
+      suffixes_may_fill(dictionary, slots[1..], suffixes[1..], inner + affix_text(dictionary, id))
+    }
+  }
+}
+
+// `may_fill` goes from the last slot, as the search needs, but it could go from the first.
+proof fn first_slot_may_be_filled(slots: [Slot], affixes: [AffixId]) {
+  require slots.size > 0
+
+  claim if slots[0].is_optional and may_fill(slots[1..], affixes) { may_fill(slots, affixes) }
+  claim if affixes.size > 0
+      and may_hold(slots[0], affixes[0])
+      and may_fill(slots[1..], affixes[1..]) {
+    may_fill(slots, affixes)
+  }
+
+  if slots.size > 1 {
+    earlier = slots[..slots.size - 1]
+    prove earlier[1..] == slots[1..][..slots.size - 2]
+    first_slot_may_be_filled(earlier, affixes)
+    if affixes.size > 0 {
+      first_slot_may_be_filled(earlier, affixes[..affixes.size - 1])
+    }
   }
 }
 
@@ -202,6 +264,39 @@ spec fn has_all_roots(
   every root_id: RootId, root in dictionary.roots {
     if fits(pattern.shape, root.radicals.size) and fits_none(pattern.weak, root.radicals) {
       has_stem(matches, :regular(root_id, id), shape_letters(pattern.shape, root.radicals), letters)
+    }
+  }
+}
+
+// The matches have every stem by this weak row that the letters begin with.
+spec fn has_all_takers(
+  matches: [Match<Stem>],
+  dictionary: Dictionary,
+  id: PatternId,
+  row: Size,
+  letters: [u8],
+) -> Bool {
+  pattern = dictionary.patterns.get(Int(id)) else return true
+  weak = pattern.weak.get(row) else return true
+  every root_id: RootId, root in dictionary.roots {
+    if takes(pattern.weak, row, root.radicals) {
+      has_stem(matches, :weak(root_id, id, row), shape_letters(weak.shape, root.radicals), letters)
+    }
+  }
+}
+
+// The same for each row of this kind, among a pattern's first rows.
+spec fn has_all_rows(
+  matches: [Match<Stem>],
+  dictionary: Dictionary,
+  kind: KindId,
+  id: PatternId,
+  rows: [Weak],
+  letters: [u8],
+) -> Bool {
+  every row: Size {
+    if row < rows.size and rows[row].kind == kind {
+      has_all_takers(matches, dictionary, id, row, letters)
     }
   }
 }
