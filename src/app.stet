@@ -1,7 +1,7 @@
 // Where the student is, and what she can do from there. This module draws nothing.
 import ./cells { Widths }
 import ./dictionary { Dictionary, Reading, RootId, Stem, Topic }
-import ./forms { entry_of, is_first_stem }
+import ./forms { entry_of, is_headword }
 import ./keyboard { only_joins_marks }
 import ./readings
 import ./spelling
@@ -30,13 +30,13 @@ pub type App {
   pub pages: List<Page> = [],
 }
 
-// The page lists every dictionary word with its root or pattern, and nothing else. A weak word is
-// there by its first stem.
+// The page lists every dictionary word with its root or pattern, and nothing else. No word is there
+// in a spelling that a sound change has replaced.
 spec fn Page.is_whole(self, dictionary: Dictionary) -> Bool {
   every stem: Stem {
     @words.value.any(word => entry_of(word.stem) == stem)
       == (dictionary.words.has(stem) and dictionary.belongs_on(@topic, stem))
-  } and every word in @words.value { is_first_stem(dictionary, word.stem) }
+  } and every word in @words.value { is_headword(dictionary, word) }
 }
 
 // A dictionary word is selected on the page, and a possible form is set apart to be labeled.
@@ -48,7 +48,7 @@ spec fn Page.is_opened_at(self, dictionary: Dictionary, stem: Stem) -> Bool {
   } else {
     @unlisted is some(word)
       and entry_of(word.stem) == entry_of(stem)
-      and is_first_stem(dictionary, word.stem)
+      and is_headword(dictionary, word)
   }
 }
 

@@ -1,5 +1,5 @@
 // The teacher's tables, once they've been read and checked. Nothing changes them after that.
-import ./forms { entry_of, fits_none, fits_places, is_first_fit, is_first_stem, takes }
+import ./forms { entry_of, fits_none, fits_places, is_first_fit, is_first_stem, is_headword, takes }
 import ./joins
 import ./keyboard { Keyboard }
 import ./spelling
@@ -232,7 +232,7 @@ fn Dictionary.first_stem(self, stem: Stem) -> Stem {
 // The form under which a word is listed, such as "kataba" for "katab". It follows the first layout
 // of its first stem's kind.
 pub fn Dictionary.headword(self, stem: Stem) -> Reading {
-  claim entry_of(result.stem) == entry_of(stem) and is_first_stem(self, result.stem)
+  claim entry_of(result.stem) == entry_of(stem) and is_headword(self, result)
 
   first = @first_stem(stem)
   joins.first_word(self, @kinds[@kind_of(first)].layouts[0], first)

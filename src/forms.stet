@@ -66,6 +66,13 @@ pub spec fn entry_of(stem: Stem) -> Stem {
   }
 }
 
+// A word as a page lists it. Whatever its stem's kind, none of its affixes has been changed away.
+pub spec fn is_headword(dictionary: Dictionary, word: Reading) -> Bool {
+  is_first_stem(dictionary, word.stem) and every kind: KindId {
+    if is_stem(dictionary, kind, word.stem) { is_form(dictionary, word) }
+  }
+}
+
 // It's the only stem that its word has, or the one that the word's first weak row gives.
 pub spec fn is_first_stem(dictionary: Dictionary, stem: Stem) -> Bool {
   match stem {
