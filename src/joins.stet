@@ -1,8 +1,6 @@
 // Works out how affixes are spelled beside the rest of a word, outward from its stem.
 import ./dictionary { AffixId, Choice, Dictionary, Layout, Reading, Side, Slot, Stem }
-import ./forms {
-  affix_text, fills_after, fills_before, follows, is_beside, is_spelled, stem_letters,
-}
+import ./forms { affix_text, fills_after, fills_before, follows, is_beside, is_spelled }
 import ./keyboard { starts_with_mark }
 import ./parts
 
@@ -83,9 +81,6 @@ pub fn first_word(dictionary: Dictionary, layout: Layout, stem: Stem) -> Reading
   letters = if is_needed { parts.spelled_stem(dictionary, stem) } else { List<u8>() }
   prefixes = first_prefixes(dictionary, layout.prefixes, letters)
   suffixes = first_suffixes(dictionary, layout.suffixes, letters)
-  spec real = Inner { letters: stem_letters(dictionary, stem) }
-  prove fills_before(dictionary, layout.prefixes, prefixes, real.letters)
-  prove fills_after(dictionary, layout.suffixes, suffixes, real.letters)
   Reading { prefixes, stem, suffixes }
 }
 

@@ -97,7 +97,6 @@ proof fn letter_may_follow(composed: [u8], joined: [u8], letter: [u8], shown: [u
 
   prove (composed + letter)[..composed.size] == composed
     and (composed + letter)[composed.size..] == letter
-  prove (joined + shown)[..joined.size] == joined and (joined + shown)[joined.size..] == shown
 }
 
 // Each key is read by itself. If "aa" meant ā, then adding a short vowel could bring up readings.

@@ -90,20 +90,17 @@ fn match_layout(
   var readings = List<Reading>()
   starts = match_affixes(dictionary, layout.prefixes, skeleton)
   for at, prefixes in starts {
+    // Every word that starts with the prefixes so far has been found.
     invariant every done in starts[..at] { has_all_after(readings, dictionary, kind, layout, done) }
 
-    spec before = readings
     stems = match_stems(dictionary, kind, prefixes.rest)
     for stem_at, stem in stems {
-      invariant every reading in before { readings.has(reading) }
       invariant every done in stems[..stem_at] {
         has_all_endings(readings, dictionary, layout, prefixes.found, done)
       }
 
       readings += match_endings(dictionary, layout, prefixes.found, stem)
     }
-
-    proof stems_lose_none(readings, dictionary, kind, layout, prefixes, stems)
   }
 
   proof prefixes_lose_none(readings, dictionary, kind, layout, skeleton, starts)
@@ -203,13 +200,9 @@ fn match_slot(
 
   ids = every_spelling(slot)
   var longer = List<Match<List<AffixId>>>()
-  for at, so_far in matches {
-    invariant every done in matches[..at] { has_slot_steps(longer, dictionary, slot, done) }
-
+  for so_far in matches {
     if slot.is_optional { longer.push(so_far) }
-    spec before = longer
     for id_at, id in ids {
-      invariant every each in before { longer.has(each) }
       invariant every done in ids[..id_at] {
         has_affixes(longer, so_far.found + [done], affix_text(dictionary, done), so_far.rest)
       }
@@ -302,16 +295,12 @@ fn match_pattern(dictionary: Dictionary, id: PatternId, letters: [u8]) -> List<M
 
   prove every root in dictionary.roots {
     if fits(pattern.shape, root.radicals.size) { root.radicals.size == pattern.radical_count }
-  } by {
-    fits_one_count(pattern.shape, root.radicals.size, pattern.radical_count)
   }
 
   prove every root in dictionary.roots {
     if fits(pattern.shape, root.radicals.size) {
       has_radicals(fillings, root.radicals, shape_letters(pattern.shape, root.radicals), letters)
     }
-  } by {
-    prove shown_radicals(pattern.shape, root.radicals) == root.radicals
   }
 
   matches
@@ -325,17 +314,8 @@ fn match_weak_stems(dictionary: Dictionary, kind: KindId, letters: [u8]) -> List
 
   var matches = List<Match<Stem>>()
   for id: PatternId, pattern in dictionary.patterns {
-    invariant every each in matches { is_stem(dictionary, kind, each.found) }
-    invariant every earlier: PatternId, done in dictionary.patterns {
-      if Int(earlier) < id {
-        has_all_rows(matches, dictionary, kind, earlier, done.weak, letters)
-      }
-    }
-
-    spec before = matches
     for row, weak in pattern.weak {
       invariant every each in matches { is_stem(dictionary, kind, each.found) }
-      invariant every each in before { matches.has(each) }
       invariant has_all_rows(matches, dictionary, kind, id, pattern.weak[..row], letters)
 
       if weak.kind == kind { matches += match_weak_row(dictionary, id, row, letters) }
@@ -363,7 +343,6 @@ fn match_weak_row(
   var matches = List<Match<Stem>>()
   fillings = match_shape(dictionary, weak.shape, pattern.radical_count, letters)
   for at, shown in fillings {
-    invariant every each in matches { is_stem(dictionary, weak.kind, each.found) }
     invariant every done in fillings[..at] {
       every root: RootId, listed in dictionary.roots {
         if takes(pattern.weak, row, listed.radicals)
@@ -403,9 +382,6 @@ fn weak_root(dictionary: Dictionary, pattern: Pattern, row: Size, shown: [Text])
         and shown == shown_radicals(weak.shape, root.radicals) {
       radicals == root.radicals
     }
-  } by {
-    prove fits_places(weak.roots, root.radicals)
-    prove every at in 0..radicals.size { radicals[at] == root.radicals[at] }
   }
 
   is_agreed = weak.shape.all(segment => segment.text(shown) == segment.text(radicals))

@@ -60,8 +60,6 @@ fn read_shape(row: Row, text: Str) -> (List<Segment>, Size) {
   // A letter stays with its marks, since a mark that's a part by itself wouldn't be drawn.
   var shape = List<Segment>(), radical_count: Size = 0
   for letter in unicode.graphemes(text) {
-    invariant radicals_in(shape) == radical_count
-
     if letter.parse_digits(10) is some(number) {
       if not 1 <= number <= radical_count + 1 {
         fail row.mistake("a shape has to bring in its radicals in order: 1, 2, 3")

@@ -47,8 +47,6 @@ fn read_roots(row: Row, text: Str) -> List<Segment> {
 
   var places = List<Segment>()
   for place in text.split('-') {
-    invariant stays_within(places, places.size)
-
     if place.is_empty() {
       fail row.mistake("write one hyphen between places, as in 1-w-3")
     }
@@ -74,8 +72,6 @@ fn read_shape(row: Row, text: Str, radical_count: Size) -> List<Segment> {
   if spelling.skeleton(text).is_empty() { fail row.mistake("a shape needs more than short vowels") }
   var shape = List<Segment>()
   for letter in unicode.graphemes(text) {
-    invariant stays_within(shape, radical_count)
-
     if letter.parse_digits(10) is some(number) {
       if not 1 <= number <= radical_count { fail row.mistake("the root has no place {number}") }
       shape.push(:radical(number - 1))

@@ -77,7 +77,6 @@ proof fn first_slot_may_be_filled(slots: [Slot], affixes: [AffixId]) {
 
   if slots.size > 1 {
     earlier = slots[..slots.size - 1]
-    prove earlier[1..] == slots[1..][..slots.size - 2]
     first_slot_may_be_filled(earlier, affixes)
     if affixes.size > 0 {
       first_slot_may_be_filled(earlier, affixes[..affixes.size - 1])
@@ -247,12 +246,6 @@ proof fn counted_radicals_fit(shape: [Segment], count: Size) {
   }
 }
 
-proof fn fits_one_count(shape: [Segment], a: Size, b: Size) {
-  require fits(shape, a), fits(shape, b)
-
-  claim a == b
-}
-
 // The matches have every stem on this pattern that the letters begin with.
 spec fn has_all_roots(
   matches: [Match<Stem>],
@@ -351,22 +344,6 @@ spec fn has_all_after(
       readings.has(reading)
     }
   }
-}
-
-proof fn stems_lose_none(
-  readings: [Reading],
-  dictionary: Dictionary,
-  kind: KindId,
-  layout: Layout,
-  prefixes: Match<List<AffixId>>,
-  stems: [Match<Stem>],
-) {
-  require has_all_stems(stems, dictionary, kind, prefixes.rest)
-  require every stem in stems {
-    has_all_endings(readings, dictionary, layout, prefixes.found, stem)
-  }
-
-  claim has_all_after(readings, dictionary, kind, layout, prefixes)
 }
 
 // The reading is a word of this kind and layout, with this skeleton.
