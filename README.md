@@ -9,11 +9,13 @@ to the other words on the same pattern.
     tmp/main tables.txt   # with the teacher's tables
 
 ## For students
-Try `ktb`, and then add vowels to make `kutb` and `kutib`. Try `wa-kitAbuhu`, `qAlat` or `miktAb`.
+Try `ktb`, and then add vowels to make `kutb` and `kutib`. Try `wa-kitAbuhu`, `qultu`,
+`ash-sharAb` or `miktAb`.
 
 Only the short vowels a, i and u may be left out. The top of the screen lists the keys for letters
 with marks, such as `A` for ā. Prefixes are cyan, the root is yellow and underlined, the pattern is
-green, suffixes are magenta and an irregular form is red.
+green, suffixes are magenta and an irregular form is red. Where a sound has changed, the panel of
+parts also gives the regular stem, or the affix as your teacher listed it.
 
 | Key | What it does |
 |-|-|
@@ -62,7 +64,7 @@ to copy. If there's a mistake, the program names its line and doesn't start.
 
     [irregular]
     # form | root | pattern | kind | meaning
-    qāl | q-w-l | faʿala | past | to say
+    qāʾil | q-w-l | fāʿil | noun | speaker
 
 - Use any transliteration whose short vowels are a, i and u, and whose long vowels aren't written by
   doubling those. A consonant may have two letters, as in `sh-r-b`.
@@ -77,32 +79,83 @@ to copy. If there's a mistake, the program names its line and doesn't start.
 - Any root on any pattern with as many consonants is a possible form. It has a meaning only if it's
   in `[words]`.
 
+Two more tables describe sound changes, and both are optional. A spelling that they replace is no
+longer found. The sample has the kinds and groups that these rows name.
+
+### Weak roots
+
+    [weak]
+    # roots | pattern | shape | kind
+    1-w-3 | faʿala | 1ā3   | past-long
+    1-w-3 | faʿala | 1u3   | past-short
+    1-2-2 | faʿala | 1a22  | past-long
+    1-2-2 | faʿala | 1a2a2 | past-short
+
+- **roots** has a place for each of the pattern's consonants. A consonant stands for itself, a
+  place's own digit for any consonant, and an earlier place's digit for that consonant again. So
+  `1-w-3` fits q-w-l, and `1-2-2` fits m-r-r. Here a digit is never a consonant.
+- On that pattern, a root that fits takes the row's shape and kind in place of the regular ones.
+  Rows with the same roots and pattern each give a stem, so these give qāl-a and qul-tu.
+- If several `roots` fit, the earliest wins, with all its rows. So put an exception first, as in
+  `ʿ-w-r | faʿala | 1a2i3 | past`. A row that no listed root takes is a mistake.
+- The shape's digits are places in the root. It has to use every digit in `roots`.
+- List the word once in `[words]`, by its root and pattern. All its stems have that meaning, and
+  pages show it by its first row.
+
+### Affixes that change beside a sound
+
+    [joins]
+    # affix | group | becomes | sounds
+    al | article | ad  | before d
+    al | article | adh | before dh
+    al | article | al  | before d dh
+    hu | owner   | hi  | after i ī y
+
+- Write `before` for a prefix and `after` for a suffix, and then the sounds, with spaces and no
+  commas between them. A row covers every meaning of that affix, in that group alone.
+- Changes work outward from the stem. An affix meets the stem and any affixes between them, already
+  changed and with all their vowels, so dars-i-hi is found even if the i isn't typed.
+- Sounds are compared as plain letters, so d fits dhahab too. The longest sound that fits decides.
+  To keep a row for d away from dh, give dh a row of its own.
+- Each row that lists that sound gives one spelling, and there are no others. The third row keeps
+  al-dars beside ad-dars. If no sound fits, the affix is unchanged.
+- Pages use the first row that applies.
+
 ## What's proved, and what's tested
 These are proved for any tables and any word, in every lookup that finishes:
 - The readings are exactly the words that the tables can build with the typed letters, apart from
   short vowels that were left out. None is missed, and none is repeated. Such a word is a listed
   irregular form, or a listed root on a pattern with a place for each of its consonants and no more,
-  with affixes that one of its kind's layouts allows. [src/forms.stet](src/forms.stet) defines this.
+  with affixes that one of its kind's layouts allows. A root that takes weak rows has their stems
+  and not the regular one, and each affix has just the spellings that its joins give it there.
+  [src/forms.stet](src/forms.stet) defines this.
 - Pressing a short vowel never brings up a reading, wherever the cursor is and whatever else has been
   typed, even a stray combining mark. That covers a, i, u and any other key that types one of them.
+- The input alters what's typed only by joining marks to their letters, as Unicode's composed form
+  (NFC) does. A capital may also become its small letter, where that makes one character of several.
 - In each row of a list of words, the colored letters spell that row's word. Its meaning is the
   dictionary's own for that word, or else the label "possible form, not in the dictionary", and only
   the meanings of its own affixes may follow. The possible form at the top of a page is labeled too.
 - A reading's family and its pattern's page can be opened. A page has all of its dictionary words and
   nothing else. It opens at the word that was selected, or sets that apart if it's a possible form.
+  A weak word is there by its first row, and no word is in a spelling that was changed away.
 
 The proofs start from the tables once they've been read, and from the text in the input. They stop
 at the text that's handed to the terminal's widgets. So these are only tested:
 - Reading the teacher's file: that each row means what it says, and that a mistake is reported with
-  its line. Made-up tables are compared with a model that writes out every word, and then damaged.
-- That what's typed becomes the letters that were meant: joining a letter and its combining mark,
-  reading a capital as a small letter, and ignoring hyphens, spaces and invisible characters.
+  its line. That includes which affixes a join covers, and that a changed one keeps its meaning.
+  Made-up tables are compared with a model that writes out every word, and then damaged.
+- That what's typed becomes the letters that were meant: that a letter and its combining mark do get
+  joined, that a capital is read as a small letter, and that hyphens, spaces and invisible
+  characters are ignored.
+- Telling that a letter has a combining mark, so that a join's `before s` doesn't fit s̱.
 - That each key reaches the lookup or the page that it should, and that the screen lists the result.
 - That the text fits on the screen, with every letter's marks. For the sample's words that are
   tried, the selected reading has its whole label on 30 columns by 12 rows or more, and every one in
   sight does from 45 columns. On a page, the selected word has its whole meaning from 30 by 12.
-- The order of the readings, the affixes under which a word is listed, which part gets which color,
-  the root and pattern columns, and the panel of parts.
-- Speed, on tables of 22,000 roots and 240,000 words.
+- The order of the readings, that a page has each word only once, which affixes and which of their
+  spellings it's listed under, which part gets which color, the root and pattern columns, and the
+  panel of parts.
+- Speed, on tables of 22,000 roots and 240,000 words, with and without sound changes.
 
 That an id points to a row of its table is checked at run time.
