@@ -1,19 +1,21 @@
 # Notes
 
 ## Open questions about the spec
-- **Is a plain letter with a combining mark still that letter?** It isn't, so `before s` doesn't fit
-  s̱, just as it doesn't fit ṣ. It does fit sh, since sounds are compared as plain letters.
-- **May a sound be one that no word could ever have?** A key, a hyphen, an invisible character or a
-  mark with no letter is a mistake there, as in the other tables. Anything else is accepted, since a
-  sound needn't occur. So `before d, t` isn't reported, though its first sound has a comma in it.
-- **May a weak shape have only short vowels?** It may not, as an irregular form may not, since its
-  word would be a reading of an empty input.
-- **Are `1a22` and `1a23` the same shape for `1-2-2`?** Shapes are compared as they're written, so
-  both are accepted, and each gives a stem and a reading of its own.
+Both are places where the second lookup, without printed capitals, would break rule 2. The rule is
+kept, so these words have only the readings that they have as typed.
+- **Should `ʿAmal` find ʿamal, "work"?** It finds no dictionary word as typed, so the ticket would
+  look it up again. But `ʿAml` finds ʿāmil, "worker", and isn't looked up again, so adding the a would
+  bring up ʿamal. So there's no second lookup if the word finds a dictionary word once its short
+  vowels are left out. Looking up every word with a printed capital twice would keep rule 2 as well,
+  and would find ʿamal, but `ʿAml` and `ʿAmil` would then have longer lists than they have today.
+- **Should `Al-iSlAH` find al-iṣlāḥ?** In `Al-SlAH` the S is a printed capital and becomes s, so adding
+  the i would bring up a reading. So there's no second lookup if leaving out short vowels would
+  change how it reads another key. Only a third lookup could find such a word and keep rule 2.
 
 ## Rules that must always hold
-1. The colored parts of every reading spell the word that I typed, apart from short vowels that I
-   left out, and every part comes from my teacher's tables.
+1. The colored parts of every reading spell the word that I typed, either as it stands or with its
+   printed capitals made small, apart from short vowels that I left out. Every part comes from my
+   teacher's tables.
 2. Adding a short vowel never brings up a reading that wasn't there before.
 3. A form that isn't in the dictionary says so, and never gets a meaning.
 4. If the tables can produce my word, with its sound changes, I see that reading, once.
@@ -22,6 +24,8 @@
 7. A spelling that a sound change has replaced is never offered, as a reading or on a page.
 8. The input alters what I type only by joining marks to their letters, which may take making a
    capital small.
+9. The second lookup never takes away a reading. A word with no printed capital gets nothing from it,
+   and is no slower for it.
 
 ## Other rules
 - The teacher's tables decide the transliteration. Only the short vowels are fixed, as a, i and u,
@@ -39,6 +43,11 @@
   each pattern by itself.
 - A weak stem's pattern is shown as "faʿala, weak", and the panel of parts gives its regular stem. A
   changed affix keeps its color and meaning, and the panel gives its listed spelling.
+- A plain letter with a combining mark is another letter, so `before s` fits sh but not s̱.
+- A sound needn't occur in any word. But a comma (,) in one is a mistake, unless a root, a shape, an
+  affix or an irregular form has the comma as a letter.
+- A weak shape can't have only short vowels, and nor can an irregular form.
+- Weak shapes are compared as they're written, so for `1-2-2`, `1a22` and `1a23` each give a reading.
 - A prefix never meets the suffixes, nor a suffix the prefixes, even if a sound is longer than the
   stem. If a prefix and a suffix share their letters and group name, "before" or "after" picks one.
 - A word's headword is the spelling that its pages list: its first weak row, and for each affix the
@@ -50,6 +59,13 @@
 - Hyphens and spaces of every kind, and invisible characters, are ignored in a typed word. They're
   mistakes in a key's letter, a consonant, a shape, an affix, a sound or an irregular form.
 - A capital counts as a small letter, unless it's a teacher's key or a letter in the tables.
+- A printed capital begins the word, or follows a hyphen or a space, and signs that have no capital
+  may stand in front of it. That goes by the key that's pressed, so 3 and invisible characters are
+  such signs, and ẖ isn't. A dash that's a teacher's key is a sign too, and not a hyphen.
+- A word that finds no dictionary word is looked up again with all its printed capitals made small,
+  except as the open questions say. Nor is it if that would turn a key for a short vowel into another
+  letter, by rule 2. Both lookups make one list, and on a tie a reading as typed comes first.
+- The top of the screen gives the second spelling only if it added a reading.
 - Roots and words keep the teacher's order, and irregular forms come after the regular ones.
 - If a table of words would cut a meaning short, and has less room for it than the label needs, each
   meaning goes under its word. On a short screen, the panel of parts gives way to the list.
