@@ -112,7 +112,8 @@ longer found. The sample has the kinds and groups that these rows name.
     hu | owner   | hi  | after i ī y
 
 - Write `before` for a prefix and `after` for a suffix, and then the sounds, with spaces and no
-  commas between them. A row covers every meaning of that affix, in that group alone.
+  commas between them. A comma is a mistake there, unless your words use it as a letter. A row covers
+  every meaning of that affix, in that group alone.
 - Changes work outward from the stem. An affix meets the stem and any affixes between them, already
   changed and with all their vowels, so dars-i-hi is found even if the i isn't typed.
 - Sounds are compared as plain letters, so d fits dhahab too. The longest sound that fits decides.

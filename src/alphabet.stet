@@ -38,6 +38,18 @@ pub fn check_sound(keyboard: Keyboard, row: Row, sound: Str) {
   check_keys(keyboard, row, sound)
 }
 
+// `before d, t` would quietly lose the d. Any table may use the comma as a letter, so this has to
+// wait until they've all been read.
+pub fn check_commas_in_sounds(keyboard: Keyboard, all: Rows) {
+  if keyboard.alphabet.has(',') { return }
+  for row in all.of(:joins) {
+    [_, _, _, sounds] = row.cells else panic("a join has four columns")
+    if sounds.contains(",") {
+      fail row.mistake("put spaces between the sounds, and no commas")
+    }
+  }
+}
+
 fn check_keys(keyboard: Keyboard, row: Row, text: Str) {
   for letter in text.chars {
     if keyboard.keys.get(letter) is some(meant) and meant != "{letter}" {

@@ -93,3 +93,23 @@ test "letters that no word could have are refused in a join" {
   expect mistake_in_join("[keys]\nI | ī\n[joins]\nhu | owner | hi | after I")
     == "I is the key for ī, so write ī here"
 }
+
+test "a comma in a sound is a mistake, even if a key types one" {
+  keys = each("", "[keys]\nx | ,\n[joins]\n")
+  sounds = each("m, b", "m,b", "m , b", "m b,", ",")
+  expect mistake_in_join("{keys}al | article | am | before {sounds}")
+    == "put spaces between the sounds, and no commas"
+}
+
+test "but not if any of the tables' words has the comma as a letter" {
+  rows = each(
+    "[roots]\n,-m-l | working",
+    "[prefixes]\n,a | article | x",
+    "[suffixes]\nu, | case | x",
+    "[patterns]\nx | ,a12a3 | noun | x",
+    "[irregular]\nqā,il | q-w-l | - | noun | x",
+    "[weak]\n1-w-3 | faʿl | 1ā,i3 | noun",
+    "[joins]\nhu | owner | ,u | after u",
+  )
+  expect mistake_in_join("al | article | am | before m, ,\n{rows}") == "nothing"
+}

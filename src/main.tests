@@ -39,6 +39,22 @@ test "a mistake in the tables is reported, and the screen doesn't open" {
   expect Log.lines == ["rootfinder: line 3: the root k-t-b is listed twice"]
 }
 
+test "a comma between a join's sounds stops the program" {
+  run_as_written()
+  text = "{tables.sample}al | article | am | before m, b"
+  give_tables(text)
+  expect main() == 1 and Stdout.out.is_empty()
+  expect Log.lines
+    == ["rootfinder: line {text.lines().size}: put spaces between the sounds, and no commas"]
+}
+
+test "the same row is accepted without its comma" {
+  run_as_written()
+  give_tables("{tables.sample}al | article | am | before m b")
+  Stdin.after(1s, ctrl_q)
+  expect main() == 0 and Log.lines.is_empty()
+}
+
 test "a missing file is reported" {
   Env.arguments = ["tables.txt"]
   expect main() == 1 and Log.lines.any(line => line.contains("can't read the tables"))

@@ -30,6 +30,7 @@ pub fn read(text: Str) -> Dictionary {
   for row in all.of(:weak) { builder.add_weak(row) }
   for row in all.of(:words) { builder.add_word(row) }
   for row in all.of(:irregular) { builder.add_irregular(row) }
+  alphabet.check_commas_in_sounds(builder.dictionary.keyboard, all)
   grammar.check_kinds_are_used(builder.dictionary, all, builder.kind_ids)
   builder.dictionary
 }
