@@ -35,6 +35,14 @@ pub fn starts_with_mark(letters: [u8]) -> Bool {
 
 fn Keyboard.knows(self, key: Char) -> Bool { @keys.has(key) or @alphabet.has(key) }
 
+// A hyphen or a space of any kind, unless the teacher has made it a key.
+pub fn Keyboard.is_break(self, key: Char) -> Bool {
+  (key.is_space() or unicode.category(key) is :dash_punctuation) and not @knows(key)
+}
+
+// Whether a key types a short vowel.
+pub fn Keyboard.is_vowel(self, key: Char) -> Bool { @letters_for([key]).bytes is ['a' | 'i' | 'u'] }
+
 // Makes one character of each letter and its marks, as they are in the tables.
 pub fn Keyboard.join_marks(self, typed: Str) -> Text {
   claim only_joins_marks(typed, result)
@@ -104,8 +112,13 @@ proof fn letter_may_follow(composed: [u8], joined: [u8], letter: [u8], shown: [u
 pub fn Keyboard.letters(self, typed: Str) -> Text {
   claim result.bytes == @letters_of(typed.char_list())
 
+  @letters_for(typed.char_list())
+}
+
+pub fn Keyboard.letters_for(self, pressed: [Char]) -> Text {
+  claim result.bytes == @letters_of(pressed)
+
   var word = ""
-  pressed = typed.char_list()
   for at, key in pressed {
     invariant word.bytes == @letters_of(pressed[..at])
 

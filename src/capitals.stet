@@ -1,0 +1,38 @@
+// Reads a word without its printed capitals, which are those of a title or the start of a sentence.
+import unicode
+import ./keyboard { Keyboard }
+
+// Where a key stands. A capital is a printed one if it's at a start.
+type Place = start | inside
+
+fn Place.after(self, keyboard: Keyboard, key: Char) -> Place {
+  if keyboard.is_break(key) or (self is :start and is_sign(key)) { :start } else { :inside }
+}
+
+// The full mapping is needed, since the capital of a letter such as ẖ is two characters.
+fn is_sign(key: Char) -> Bool {
+  unicode.lower_char(key) == key and unicode.upper("{key}") == "{key}"
+}
+
+// Returns the keys with every printed capital made small. It's none if the word mustn't be read
+// that way, because adding one of its short vowels would then have brought up new readings.
+pub fn made_small(keyboard: Keyboard, pressed: [Char]) -> List<Char>? {
+  // `bare_place` is where the next key would stand if the short vowels had been left out.
+  var keys = List<Char>(), place = Place.start, bare_place = Place.start
+  for key in pressed {
+    small = unicode.lower_char(key)
+    if small != key and keyboard.letters_for([small]) != keyboard.letters_for([key]) {
+      // The S of Al-iSlAH would become small without the i.
+      if place is :inside and bare_place is :start { return none }
+
+      // A key for a short vowel would turn into another letter.
+      if place is :start and keyboard.is_vowel(key) and not keyboard.is_vowel(small) { return none }
+    }
+
+    keys.push(if place is :start { small } else { key })
+    place = place.after(keyboard, key)
+    if not keyboard.is_vowel(key) { bare_place = bare_place.after(keyboard, key) }
+  }
+
+  keys
+}

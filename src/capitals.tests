@@ -1,0 +1,56 @@
+import ./characters
+import ./tables
+
+// Returns the second spelling of a word, once `rows` are added to the sample.
+fn second(typed: Str, rows: Str = "") -> Text? {
+  keyboard = tables.read(tables.sample + rows).keyboard
+  keyboard.letters_for(try made_small(keyboard, typed.char_list()))
+}
+
+const sample = tables.read(tables.sample).keyboard
+
+fn is_printed_after(before: Str) -> Bool {
+  keys = made_small(sample, "{before}D".char_list()) else panic("{before}D isn't read again")
+  keys.last() == 'd'
+}
+
+test "every printed capital becomes small, and other capitals mean what they did" {
+  expect second(each("Al-kitAb", "Al-Kitāb", "Al KitAb")) == "alkitāb"
+  expect second("Al-TAlib") == "altālib"
+  expect second("darS") == "darṣ"
+  expect second("DD") == "dḍ"
+  expect second("") == ""
+}
+
+test "a capital is printed after every kind of hyphen and space" {
+  for key in ["Dash_Punctuation", "White_Space"].flat_map(characters.with_property) {
+    expect is_printed_after("b{key}")
+  }
+}
+
+test "but not after an invisible character, or a dash that's a key" {
+  expect not is_printed_after(each("b\u{ad}", "b\u{200b}"))
+  expect second("b–D", "[keys]\n– | ʿ") == "bʿḍ"
+}
+
+test "signs that have no capital may stand in front of a printed one" {
+  expect is_printed_after(each("", "al-") + each("ʿ", "3", "'", "ʾʿ", "ᶜ", "ˁ", "\u{200e}"))
+  expect not is_printed_after(each("b3", "3b", "ḥ", "ẖ", "ß", "Ḥ"))
+}
+
+test "a printed capital is read as its small letter would be, even if that's a key" {
+  expect second("Xabar", "[keys]\nx | kh\nX | gh") == "khabar"
+  expect second("Maktab", "[irregular]\nMakka | m-l-k | - | noun | Mecca") == "maktab"
+}
+
+test "a word isn't read again if a short vowel keeps a capital from being printed" {
+  expect second(each("Al-iSlAH", "Al-3uDr", "Al-u3Dr", "aD-Dars")) is none
+  expect second("Al-iKrAm") == "alikrām"
+  expect second("Al-biSr") == "albiṣr"
+}
+
+test "or if a key for a short vowel would become another letter" {
+  expect second("Ebn", "[keys]\nE | i") is none
+  expect second("Ebn", "[keys]\nE | i\ne | a") == "abn"
+  expect second("DErs", "[keys]\nE | i") == "dirs"
+}
