@@ -3,6 +3,7 @@ import ./cells { Widths }
 import ./dictionary { Dictionary, Reading, RootId, Stem, Topic }
 import ./forms { entry_of, is_headword }
 import ./keyboard { only_joins_marks }
+import ./lookup
 import ./readings
 import ./spelling
 
@@ -119,8 +120,9 @@ pub fn App.look_up(edit self, dictionary: Dictionary, typed: Str) {
   // only changed short vowels, since an a in front of a stray macron would turn into a long vowel.
   is_vowel_edit = spelling.skeleton(dictionary.keyboard.letters(typed)) == spelling.skeleton(@word)
   @typed = if is_vowel_edit { typed } else { dictionary.keyboard.join_marks(typed) }
-  @word = dictionary.keyboard.letters(@typed)
-  @readings = Frozen.of(readings.of(dictionary, @word))
+  found = lookup.of(dictionary, @typed.char_list())
+  @word = found.word
+  @readings = Frozen.of(found.readings)
   @selected = 0
 }
 

@@ -144,7 +144,7 @@ fn match_endings(
 }
 
 // Dictionary words come before possible forms, and within each, the plainest come first.
-fn rank(dictionary: Dictionary, reading: Reading) -> (Bool, Bool, Int) {
+pub fn rank(dictionary: Dictionary, reading: Reading) -> (Bool, Bool, Int) {
   is_unlisted = not dictionary.is_listed(reading.stem)
   is_inflected = reading != dictionary.headword(reading.stem)
   (is_unlisted, is_inflected, reading.prefixes.size + reading.suffixes.size)

@@ -1,9 +1,9 @@
 import unicode
 import extra/tui
 import ./changed_sounds
+import ./lookup
 import ./parts
 import ./random_tables
-import ./readings
 import ./rows
 import ./tables
 
@@ -239,6 +239,8 @@ type Step =
   | m
   | a
   | long_a
+  | capital_word
+  | hyphen
   | macron
   | up
   | down
@@ -251,18 +253,20 @@ type Step =
   | word
 
 table keys_of(step: Step) -> Str {
-  :long_a    => "A"
-  :macron    => "\u{304}"
-  :home      => home
-  :up        => up
-  :down      => down
-  :left      => left
-  :backspace => backspace
-  :enter     => enter
-  :tab       => tab
-  :escape    => escape
-  :word      => "ktb"
-  else       => step.name
+  :capital_word => "Drs"
+  :hyphen       => "-"
+  :long_a       => "A"
+  :macron       => "\u{304}"
+  :home         => home
+  :up           => up
+  :down         => down
+  :left         => left
+  :backspace    => backspace
+  :enter        => enter
+  :tab          => tab
+  :escape       => escape
+  :word         => "ktb"
+  else          => step.name
 }
 
 test "whatever is pressed, on any screen, the readings are those of the typed word" (
@@ -280,7 +284,7 @@ test "whatever is pressed, on any screen, the readings are those of the typed wo
       show(dictionary, edit app)
     })
 
-    expect app.readings.value == readings.of(dictionary, dictionary.keyboard.letters(app.typed))
+    expect app.readings.value == lookup.of(dictionary, app.typed.char_list()).readings
     expect step is not :a or app.readings.all(reading => before.has(reading))
     expect app.readings.is_empty() or app.selected < app.readings.size
     expect app.pages.all(page => page.words.all(word => dictionary.is_listed(word.stem)))
@@ -448,4 +452,17 @@ test "a changed affix keeps its color and meaning, and its parts give its listed
   expect frame_with(changed, keys)
     .runs()[5]
     .any(run => run.text == text and run.style.color == color)
+}
+
+test "a reading without its printed capital has its colors, label, parts and pages" {
+  keys = each("", down.repeat(13))
+  expect frame_after("Dars" + keys).runs()[2..] == frame_after("dars" + keys).runs()[2..]
+  page = keys + each(enter, tab)
+  expect frame_after("Dars" + page).runs() == frame_after("dars" + page).runs()
+}
+
+test "Enter opens its family, with the word selected" {
+  expect selection_after("Dars" + each("", enter)) == "dars d-r-s faʿl lesson"
+  expect lines_after("Dars" + enter)[0].contains("Family of d-r-s")
+  expect selection_after(each("ʿIlm", "3Ilm")) == "ʿilm ʿ-l-m fiʿl knowledge, science"
 }

@@ -1,0 +1,113 @@
+import unicode
+import ./cells
+import ./parts
+import ./tables
+
+const sample = tables.read(tables.sample)
+
+const two_roots = """
+  [keys]
+  D | ḍ
+  [roots]
+  d-r-s | studying
+  ḍ-r-s | biting
+  [kinds]
+  noun | STEM
+  [patterns]
+  faʿl | 1a23 | noun | basic noun
+  fiʿl | 1i23 | noun | basic noun
+  [words]
+  d-r-s | faʿl | lesson
+  """
+
+const label = "possible form, not in the dictionary"
+
+fn found(typed: Str) -> Found { of(sample, typed.char_list()) }
+
+// Returns each reading's word and meaning, once `rows` are added to the tables with two roots.
+fn described(typed: Str, rows: Str = "") -> List<Text> {
+  dictionary = tables.read("{two_roots}\n{rows}")
+  of(dictionary, typed.char_list()).readings.map(reading => {
+    word = cells.colored(dictionary, reading).map(run => run.text).join("")
+    "{word}: {dictionary.gloss(reading.stem)}"
+  })
+}
+
+test "a word with printed capitals has the readings of the word without them" {
+  (typed, word, count) = each(
+    ("Dars", "dars", 14),
+    ("Al-Kitāb", "alkitāb", 5),
+    ("Al-kitAb", "alkitāb", 5),
+    ("al-Salām", "alsalām", 4),
+    ("As-Salām", "assalām", 4),
+    ("ʿIlm", "ʿilm", 4),
+    ("3Ilm", "ʿilm", 4),
+    ("Al-Ṭālib", "alṭālib", 6),
+  )
+  expect found(typed).readings == readings.of(sample, word) and found(typed).second_word == word
+  expect found(typed).readings.size == count
+}
+
+test "a word that finds a dictionary word as it's typed has just those readings" {
+  (typed, word, count) = each(("Darb", "ḍarb", 14), ("aT-TAlib", "aṭṭālib", 6))
+  expect found(typed) == Found { word, second_word: none, readings: readings.of(sample, word) }
+  expect found(typed).readings.size == count
+}
+
+test "even if it would find another without its capital" {
+  expect found("ʿAlima").readings == readings.of(sample, "ʿālima")
+  expect described("Dars", "ḍ-r-s | faʿl | a bite") == ["ḍars: a bite"]
+}
+
+test "other capitals stay, and the printed ones become small together" {
+  result = found(each("kAtaba", "darS", "Al-TAlib"))
+  expect result.readings.is_empty() and result.second_word is none
+}
+
+test "both lookups make one list, and on a tie a reading as typed comes first" {
+  expect described("Dars") == ["dars: lesson", "ḍars: {label}"]
+  expect described("Dirs") == ["ḍirs: {label}", "dirs: {label}"]
+  expect described("dars") == ["dars: lesson"]
+}
+
+test "a reading that both lookups find is there once, and isn't an added one" {
+  // Each spelling leaves out one of the two vowels.
+  dictionary = tables.read("{two_roots}\n[keys]\nA | u\n[patterns]\nx | au12a3 | noun | x")
+  result = of(dictionary, "Adrs".char_list())
+  expect result.word == "udrs" and result.readings.size == 1 and result.second_word is none
+}
+
+test "a short vowel doesn't start a second lookup" {
+  molar = "ḍ-r-s | fiʿl | molar"
+  expect described("Drs", molar) == ["ḍirs: molar", "ḍars: {label}"]
+  expect described("Dars", molar) == ["ḍars: {label}"]
+}
+
+test "nor does it bring up a reading by keeping one capital from becoming small" {
+  rows = """
+    [keys]
+    A | ā
+    [prefixes]
+    al | article | the
+    [kinds]
+    noun | article STEM
+    [patterns]
+    x | i12a3 | noun | x
+    """
+  expect described("Al-Dras", rows) == ["al-idras: {label}"]
+  expect described("Al-iDras", rows).is_empty()
+}
+
+test "with a capital, the sample's words are found, but for four that pass for other words" {
+  var missed = List<Text>()
+  for stem, _ in sample.words {
+    word = sample.headword(stem)
+    var keys = parts.spelled(sample, word).utf8_lossy().char_list()
+    first = if keys[0] is 'ʿ' | 'ʾ' { 1 } else { 0 }
+    keys[first] = unicode.upper_char(keys[first])
+    if not of(sample, keys).readings.has(word) { missed.push(keys.map(key => "{key}").join("")) }
+  }
+
+  // ʿAlm finds ʿālim, and ʿAml finds ʿāmil.
+  expect missed == ["ʿAlima", "ʿAlam", "ʿAmila", "ʿAmal"]
+}
