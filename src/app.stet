@@ -24,6 +24,8 @@ pub type App {
   pub readonly typed: Text = "",
   // What her keys spell, in the letters of the tables.
   pub readonly word: Text = "",
+  // What they spell without their printed capitals, if that has added a reading.
+  pub readonly second_word: Text? = none,
   pub readonly readings: Frozen<List<Reading>> = Frozen.of([]),
   // A row of the readings, or of the list of roots that's shown while nothing is typed.
   pub selected: Size = 0,
@@ -122,6 +124,7 @@ pub fn App.look_up(edit self, dictionary: Dictionary, typed: Str) {
   @typed = if is_vowel_edit { typed } else { dictionary.keyboard.join_marks(typed) }
   found = lookup.of(dictionary, @typed.char_list())
   @word = found.word
+  @second_word = found.second_word
   @readings = Frozen.of(found.readings)
   @selected = 0
 }

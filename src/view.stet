@@ -95,8 +95,12 @@ fn word_input(dictionary: Dictionary, edit app: App) {
         placeholder: "Type a word, with or without short vowels",
       )
       if typed != app.typed { app.look_up(dictionary, typed) }
-      if app.word != app.typed {
-        ui.label("= {app.word}", style: tui.Style { bold: true }, width: :fill)
+      bold = tui.Style { bold: true }
+      if app.second_word is some(second) {
+        // Each spelling gets as much room as the input.
+        ui.label("= {app.word} or {second}", style: bold, width: :weighted(2))
+      } else if app.word != app.typed {
+        ui.label("= {app.word}", style: bold, width: :fill)
       }
     })
 

@@ -466,3 +466,28 @@ test "Enter opens its family, with the word selected" {
   expect lines_after("Dars" + enter)[0].contains("Family of d-r-s")
   expect selection_after(each("ʿIlm", "3Ilm")) == "ʿilm ʿ-l-m fiʿl knowledge, science"
 }
+
+test "the input keeps its capitals, and both spellings are given if the second adds a reading" {
+  expect lines_after("Dars")[1] == "Dars = ḍars or dars"
+  expect lines_after("ʿIlm")[1] == "ʿIlm = ʿīlm or ʿilm"
+  expect lines_after("3Ilm")[1] == "3Ilm = ʿīlm or ʿilm"
+  expect without_padding(frame_after("Dars", (30, 12)).text().lines()[1]) == "Dars = ḍars or dars"
+}
+
+test "otherwise only the first is" {
+  expect lines_after("Darb")[1] == "Darb = ḍarb"
+  expect lines_after("Al-TAlib")[1] == "Al-TAlib = ālṭālib"
+  expect lines_after("Kitāb")[1] == "Kitāb = kitāb"
+  expect lines_after("Darsx")[1] == "Darsx = ḍarsx"
+  expect lines_after("Dars" + escape) == lines_after("")
+}
+
+test "both are given when the capital is one of the tables' letters" {
+  dictionary = tables.read("{tables.sample}\n[irregular]\nMakka | m-l-k | - | noun | Mecca")
+  top = without_padding(frame_with(dictionary, "Maktab").text().lines()[1])
+  expect top == "Maktab = Maktab or maktab"
+}
+
+test "typing goes on at the cursor when the second spelling comes and goes" {
+  expect lines_after("Drs" + left + left + "a" + end + "u")[1] == "Darsu = ḍarsu or darsu"
+}
