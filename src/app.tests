@@ -69,3 +69,19 @@ test "a capital with a mark stays as it is if the tables have it" {
   app.look_up(dictionary, "H\u{331}h\u{331}")
   expect app.word == "H\u{331}ẖ"
 }
+
+test "and it's read as its small letter in the second lookup" {
+  dictionary = tables.read("""
+    [roots]
+    ẖ-l-d | lasting
+    [kinds]
+    noun | STEM
+    [irregular]
+    H\u{331}ālid | ẖ-l-d | - | noun | a name
+    ẖuld | ẖ-l-d | - | noun | eternity
+    """)
+  var app = App.new(dictionary)
+  app.look_up(dictionary, "H\u{331}uld")
+  expect app.typed == "H\u{331}uld" and app.second_word == "ẖuld"
+  expect app.readings.map(reading => Text(dictionary.gloss(reading.stem))) == ["eternity"]
+}

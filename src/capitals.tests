@@ -54,3 +54,17 @@ test "or if a key for a short vowel would become another letter" {
   expect second("Ebn", "[keys]\nE | i\ne | a") == "abn"
   expect second("DErs", "[keys]\nE | i") == "dirs"
 }
+
+const with_name = "[roots]\nẖ-l-d | lasting\n[irregular]\nH\u{331}ālid | ẖ-l-d | - | noun | a name"
+
+test "a printed capital takes its mark with it, as its small letter would" {
+  keyboard = tables.read(with_name + "\n[kinds]\nnoun | STEM").keyboard
+  (typed, word) =
+    each(("H\u{331}uld", "ẖuld"), ("al-ʿH\u{331}d", "alʿẖd"), ("lH\u{331}d", "lH\u{331}d"))
+  expect made_small(keyboard, typed.char_list()).map(keys => keyboard.letters_for(keys)) == word
+  expect made_small(keyboard, each("Hu\u{331}ld", "aH\u{331}ld").char_list()) is none
+}
+
+test "but a stray mark that the input kept apart stays apart" {
+  expect second("D\u{323}rb") == "d\u{323}rb"
+}
