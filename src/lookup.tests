@@ -1,6 +1,8 @@
+import random
 import unicode
 import ./cells
 import ./parts
+import ./random_tables
 import ./tables
 
 const sample = tables.read(tables.sample)
@@ -110,4 +112,90 @@ test "with a capital, the sample's words are found, but for four that pass for o
 
   // ʿAlm finds ʿālim, and ʿAml finds ʿāmil.
   expect missed == ["ʿAlima", "ʿAlam", "ʿAmila", "ʿAmal"]
+}
+
+// The rest compares lookups with a plain model, in which A, H and S are keys and 7 is a sign.
+const model_keys = "[keys]\nA | ā\nH | ḥ\nS | b\n7 | ḥ"
+
+fn without_printed_capitals(typed: Str) -> Text {
+  typed.replace(" ", "-")
+    .split('-')
+    .map(piece => {
+      (signs, rest) = unicode.split_prefix_where(piece, key => key == '7')
+      first = unicode.first_graphemes(rest, 1)
+      "{signs}{unicode.lower(first)}{rest[first.size..]}"
+    })
+    .join("")
+}
+
+// What the second lookup would give if a short vowel were allowed to bring up readings.
+fn either_lookup(dictionary: Dictionary, typed: Str) -> List<Reading> {
+  first = readings.of(dictionary, dictionary.keyboard.letters(typed))
+  if first.any(reading => dictionary.is_listed(reading.stem)) { return first }
+  second = readings.of(dictionary, dictionary.keyboard.letters(without_printed_capitals(typed)))
+  Set.of(first + second).keys()
+}
+
+// Keeps just the readings that are also there with any of the short vowels left out.
+fn modeled(dictionary: Dictionary, typed: Str) -> List<Reading> {
+  var shorter: List<Text> = [""]
+  for key in typed.chars {
+    kept = shorter.map(start => "{start}{key}")
+    shorter = if key is 'a' | 'i' | 'u' { kept + shorter } else { kept }
+  }
+
+  lists = shorter.map(keys => either_lookup(dictionary, keys))
+  lists[0].filter(reading => lists.all(list => list.has(reading)))
+}
+
+// Types a word with some of its vowels, and with hyphens, spaces, keys and capitals here and there.
+fn printed(word: Str, edit rng: random.Rng) -> Text {
+  var typed = "", is_start = true, vowels = 0
+  for letter in word.chars {
+    if letter is 'a' | 'i' | 'u' {
+      if vowels == 4 or rng.below(3) == 0 { continue }
+      vowels += 1
+    }
+
+    is_capital = rng.below(10) < if is_start { 7 } else { 1 }
+    typed.push_char(match letter {
+      'ḥ' => if is_capital { 'H' } else { '7' }
+      'ā' => if rng.below(2) == 0 { 'A' } else { 'ā' }
+      'b' => if is_capital { 'S' } else { 'b' }
+      else => if is_capital and letter is not 'i' | 'u' {
+        unicode.upper_char(letter)
+      } else {
+        letter
+      }
+    })
+
+    is_start = is_start and typed.ends_with("7")
+    if rng.below(4) == 0 {
+      typed.add(if rng.below(2) == 0 { "-" } else { " " })
+      is_start = true
+    }
+  }
+
+  typed
+}
+
+test "on made-up tables, the second lookup gives all that it can with vowels only narrowing" (
+  seed: u32,
+) {
+  made = random_tables.make(seed)
+  dictionary = tables.read("{made.text}\n{model_keys}")
+  var rng = random.new(seed)
+  for _ in 0..10 {
+    typed = printed(made.words[rng.below(made.words.size)].letters, edit rng)
+    result = of(dictionary, typed.char_list())
+    expected = modeled(dictionary, typed)
+    expect Set.of(result.readings) == Set.of(expected) and result.readings.size == expected.size
+
+    first = readings.of(dictionary, dictionary.keyboard.letters(typed))
+    expect result.readings.filter(reading => first.has(reading)) == first
+    expect (result.second_word is none) == (expected.size == first.size)
+    order =
+      result.readings.map(reading => (search.rank(dictionary, reading), not first.has(reading)))
+    expect order.is_sorted()
+  }
 }
