@@ -31,6 +31,16 @@ fn is_sign(key: Char) -> Bool {
   unicode.lower_char(key) == key and unicode.upper("{key}") == "{key}"
 }
 
+pub fn has_printed(keyboard: Keyboard, pressed: [Char]) -> Bool {
+  var place = Place.start
+  for key in pressed {
+    if place is :start and unicode.lower_char(key) != key { return true }
+    place = place.after(keyboard, key)
+  }
+
+  false
+}
+
 // Returns the keys with every printed capital made small. It's none if the word mustn't be read
 // that way, because adding one of its short vowels would then have brought up new readings.
 pub fn made_small(keyboard: Keyboard, pressed: [Char]) -> List<Char>? {

@@ -28,6 +28,7 @@ pub fn of(dictionary: Dictionary, pressed: [Char]) -> Found {
 // It's none if there's to be no second lookup.
 fn second_spelling(dictionary: Dictionary, pressed: [Char], word: Str) -> Text? {
   keyboard = dictionary.keyboard
+  if not capitals.has_printed(keyboard, pressed) { return none }
   second_word = keyboard.letters_for(try capitals.made_small(keyboard, pressed))
   if second_word == word { return none }
 

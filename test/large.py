@@ -34,6 +34,7 @@ def tables():
         lines += ["[roots]", f"{root} | root{number}", "[words]"]
         lines += [f"{root} | {shape} | word:{root}:{shape}" for shape in SHAPES[::24]]
         lines += ["[irregular]", f"{'ā'.join(radicals)}ān | {root} | - | noun | odd:{root}"]
+    lines += ["[keys]", "A | ā", "D | ḍ", "W | ō"]
     return "\n".join(lines)
 
 
@@ -97,6 +98,10 @@ STEPS = [
     ("clear", "\x1b", "root0"),
     ("irregular form", "yāyāyānu", "odd:y-y-y"),
     ("long paste", "\x1b[200~" + "shaktb" * 50_000 + "\x1b[201~", "No readings"),
+    ("clear", "\x1b", "root0"),
+    ("printed capitals", "Wa-Al-Darasu", "word:d-r-s:1a2a3"),
+    ("clear", "\x1b", "root0"),
+    ("long paste with capitals", "\x1b[200~" + "Al-Drs " * 50_000 + "\x1b[201~", "No readings"),
     ("quit", "\x11", "\x1b[?1049l"),
 ]
 CHANGED_STEPS = [
