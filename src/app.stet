@@ -4,7 +4,6 @@ import ./dictionary { Dictionary, Reading, RootId, Stem, Topic }
 import ./forms { entry_of, is_headword }
 import ./keyboard { only_joins_marks }
 import ./lookup
-import ./readings
 import ./spelling
 
 // A page of the dictionary. Its words are shared, since the app's state is copied for each key.
@@ -72,8 +71,9 @@ fn Page.new(dictionary: Dictionary, topic: Topic, origin: Stem?) -> Page {
 
 // The readings are those of the keys that are in the input.
 spec fn App.is_current(self, dictionary: Dictionary) -> Bool {
-  @word.bytes == dictionary.keyboard.letters_of(@typed.char_list())
-    and readings.are_readings_of(dictionary, @word, @readings.value)
+  @word.bytes == dictionary.keyboard.letters_of(@typed.char_list()) and every reading: Reading {
+    @readings.value.has(reading) == lookup.is_found(dictionary, @typed.char_list(), reading)
+  }
 }
 
 pub fn App.new(dictionary: Dictionary) -> App {
@@ -105,17 +105,15 @@ pub fn App.look_up(edit self, dictionary: Dictionary, typed: Str) {
         dictionary.keyboard.letters_of(@typed.char_list()),
         dictionary.keyboard.letters_of(typed.char_list()),
       )
+        and every reading: Reading {
+          if lookup.is_found(dictionary, typed.char_list(), reading) {
+            lookup.is_found(dictionary, @typed.char_list(), reading)
+          }
+        }
     }
   } by {
-    keyboard = dictionary.keyboard
-
-    // The key adds one vowel to the letters, and a vowel that's added to the letters narrows them.
-    keyboard.vowel_adds_only_itself(@typed.char_list(), typed.char_list(), at)
-    spelling.vowel_narrows(
-      keyboard.letters_of(@typed.char_list()),
-      keyboard.letters_of(typed.char_list()),
-      keyboard.letters_of(typed.char_list()[..at]).size,
-    )
+    dictionary.keyboard.vowel_narrows(@typed.char_list(), typed.char_list(), at)
+    lookup.vowel_only_narrows(dictionary, @typed.char_list(), typed.char_list(), at)
   }
 
   // A letter and its mark may arrive as two characters, which are then joined. But not when she has

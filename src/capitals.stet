@@ -1,6 +1,9 @@
 // Reads a word without its printed capitals, which are those of a title or the start of a sentence.
+part proofs/capitals
+
 import unicode
 import ./keyboard { Keyboard }
+import ./spelling
 
 // Where a key stands. A capital is a printed one if it's at a start.
 type Place = start | after_first(Char) | inside
@@ -14,6 +17,9 @@ fn Place.after(self, keyboard: Keyboard, key: Char) -> Place {
 // If a mark follows a printed capital, returns the small letter that the two stand for. The input
 // can't join them when the tables have the capital too, as in H̱ālid beside ẖabar.
 fn Place.joined(self, keyboard: Keyboard, mark: Char) -> Char? {
+  claim result
+    == if self is :after_first(capital) { small_with_mark(keyboard, capital, mark) } else { none }
+
   :after_first(capital) = self else return none
   small = unicode.lower_char(capital)
   if small == capital or keyboard.is_vowel(capital) or keyboard.is_vowel(mark) { return none }
@@ -28,12 +34,19 @@ fn Place.joined(self, keyboard: Keyboard, mark: Char) -> Char? {
 
 // The full mapping is needed, since the capital of a letter such as ẖ is two characters.
 fn is_sign(key: Char) -> Bool {
+  claim result == has_no_case(key)
+
   unicode.lower_char(key) == key and unicode.upper("{key}") == "{key}"
 }
 
 pub fn has_printed(keyboard: Keyboard, pressed: [Char]) -> Bool {
+  claim result == has_printed_capital(keyboard, pressed)
+
   var place = Place.start
-  for key in pressed {
+  for at, key in pressed {
+    invariant (place is :start) == is_start(keyboard, pressed[..at])
+    invariant not has_printed_capital(keyboard, pressed[..at])
+
     if place is :start and unicode.lower_char(key) != key { return true }
     place = place.after(keyboard, key)
   }
@@ -44,9 +57,16 @@ pub fn has_printed(keyboard: Keyboard, pressed: [Char]) -> Bool {
 // Returns the keys with every printed capital made small. It's none if the word mustn't be read
 // that way, because adding one of its short vowels would then have brought up new readings.
 pub fn made_small(keyboard: Keyboard, pressed: [Char]) -> List<Char>? {
+  claim (result is not none) == is_steady(keyboard, pressed)
+  claim if result is some(keys) { keys == small_keys(keyboard, pressed) }
+
   // `bare_place` is where the next key would stand if the short vowels had been left out.
   var keys = List<Char>(), place = Place.start, bare_place = Place.start
-  for key in pressed {
+  for at, key in pressed {
+    invariant place.follows(keyboard, pressed[..at])
+    invariant bare_place.follows(keyboard, keyboard.without_vowels(pressed[..at]))
+    invariant is_steady(keyboard, pressed[..at]) and keys == small_keys(keyboard, pressed[..at])
+
     small = unicode.lower_char(key)
     if small != key and keyboard.letters_for([small]) != keyboard.letters_for([key]) {
       // The S of Al-iSlAH would become small without the i.
@@ -71,4 +91,77 @@ pub fn made_small(keyboard: Keyboard, pressed: [Char]) -> List<Char>? {
   }
 
   keys
+}
+
+// The rest says what the code above has to do, in terms of the keys that come before each key.
+
+// A printed capital begins the word or follows a hyphen or a space, perhaps with signs between.
+spec fn is_start(keyboard: Keyboard, before: [Char]) -> Bool {
+  last = before.last() else return true
+  is_hyphen_or_space(keyboard, last)
+    or (has_no_case(last) and is_start(keyboard, before[..before.size - 1]))
+}
+
+spec fn is_hyphen_or_space(keyboard: Keyboard, key: Char) -> Bool {
+  (key.is_space() or unicode.category(key) is :dash_punctuation)
+    and not (keyboard.keys.has(key) or keyboard.alphabet.has(key))
+}
+
+spec fn has_no_case(key: Char) -> Bool {
+  unicode.lower_char(key) == key and unicode.upper("{key}") == "{key}"
+}
+
+pub spec fn has_printed_capital(keyboard: Keyboard, pressed: [Char]) -> Bool {
+  any at in 0..pressed.size {
+    is_start(keyboard, pressed[..at]) and unicode.lower_char(pressed[at]) != pressed[at]
+  }
+}
+
+// The keys with every printed capital made small, and all others as they were.
+pub spec fn small_keys(keyboard: Keyboard, pressed: [Char]) -> [Char] {
+  key = pressed.last() else return []
+  before = pressed[..pressed.size - 1]
+  if joined_letter(keyboard, before, key) is some(letter) {
+    return small_keys(keyboard, before[..before.size - 1]) + [letter]
+  }
+
+  small_keys(keyboard, before)
+    + [if is_start(keyboard, before) { unicode.lower_char(key) } else { key }]
+}
+
+spec fn joined_letter(keyboard: Keyboard, before: [Char], mark: Char) -> Char? {
+  capital = try before.last()
+  if is_start(keyboard, before[..before.size - 1]) and not is_hyphen_or_space(keyboard, capital) {
+    small_with_mark(keyboard, capital, mark)
+  } else {
+    none
+  }
+}
+
+// The small letter for a capital and a mark that Unicode has no one character for.
+spec fn small_with_mark(keyboard: Keyboard, capital: Char, mark: Char) -> Char? {
+  small = unicode.lower_char(capital)
+  is_apart = small == capital
+    or keyboard.types_vowel(capital)
+    or keyboard.types_vowel(mark)
+    or unicode.compose_chars(capital, mark) is not none
+  if is_apart { none } else { unicode.compose_chars(small, mark) }
+}
+
+// In the second lookup, each short vowel is still a short vowel, and changes no other key.
+pub spec fn is_steady(keyboard: Keyboard, pressed: [Char]) -> Bool {
+  every at in 0..pressed.size { is_steady_key(keyboard, pressed[..at], pressed[at]) }
+}
+
+spec fn is_steady_key(keyboard: Keyboard, before: [Char], key: Char) -> Bool {
+  small = unicode.lower_char(key)
+  bare = keyboard.without_vowels(before)
+  is_read_alike = keyboard.letter_of(small) == keyboard.letter_of(key)
+    or if is_start(keyboard, before) {
+      keyboard.types_vowel(small) or not keyboard.types_vowel(key)
+    } else {
+      not is_start(keyboard, bare)
+    }
+
+  is_read_alike and joined_letter(keyboard, before, key) == joined_letter(keyboard, bare, key)
 }

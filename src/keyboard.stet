@@ -1,5 +1,6 @@
 // Turns the keys that a student presses into the letters of her teacher's transliteration.
 import unicode
+import ./spelling
 
 pub type Keyboard {
   // The letter that each of the teacher's keys stands for, such as ā for A.
@@ -40,8 +41,17 @@ pub fn Keyboard.is_break(self, key: Char) -> Bool {
   (key.is_space() or unicode.category(key) is :dash_punctuation) and not @knows(key)
 }
 
-// Whether a key types a short vowel.
-pub fn Keyboard.is_vowel(self, key: Char) -> Bool { @letters_for([key]).bytes is ['a' | 'i' | 'u'] }
+pub fn Keyboard.is_vowel(self, key: Char) -> Bool {
+  claim result == @types_vowel(key)
+
+  @letters_for([key]).bytes is ['a' | 'i' | 'u']
+}
+
+pub spec fn Keyboard.types_vowel(self, key: Char) -> Bool { @letter_of(key) is ['a' | 'i' | 'u'] }
+
+pub spec fn Keyboard.without_vowels(self, pressed: [Char]) -> [Char] {
+  pressed.filter(key => not @types_vowel(key))
+}
 
 // Makes one character of each letter and its marks, as they are in the tables.
 pub fn Keyboard.join_marks(self, typed: Str) -> Text {
@@ -134,7 +144,7 @@ pub spec fn Keyboard.letters_of(self, pressed: [Char]) -> [u8] {
   pressed.flat_map(key => @letter_of(key))
 }
 
-spec fn Keyboard.letter_of(self, key: Char) -> [u8] {
+pub spec fn Keyboard.letter_of(self, key: Char) -> [u8] {
   if @keys.get(key) is some(letter) { return letter.bytes }
   if @alphabet.has(key) { return "{key}".bytes }
   if key.is_space() or unicode.is_default_ignorable(key) { return [] }
@@ -151,13 +161,23 @@ pub spec fn Keyboard.adds_vowel(self, shorter: [Char], longer: [Char], at: Int) 
 }
 
 // Pressing a short vowel adds just that vowel to the word, and changes none of its other letters.
-pub proof fn Keyboard.vowel_adds_only_itself(self, shorter: [Char], longer: [Char], at: Int) {
+proof fn Keyboard.vowel_adds_only_itself(self, shorter: [Char], longer: [Char], at: Int) {
   require @adds_vowel(shorter, longer, at)
 
   spec word = @letters_of(longer)
   spec place = @letters_of(longer[..at]).size
   claim place < word.size and word[place] is 'a' | 'i' | 'u'
   claim @letters_of(shorter) == word[..place] + word[place + 1..]
+}
+
+pub proof fn Keyboard.vowel_narrows(self, shorter: [Char], longer: [Char], at: Int) {
+  require @adds_vowel(shorter, longer, at)
+
+  claim spelling.narrows(@letters_of(shorter), @letters_of(longer))
+
+  // The key adds one vowel to the letters, and a vowel that's added to the letters narrows them.
+  @vowel_adds_only_itself(shorter, longer, at)
+  spelling.vowel_narrows(@letters_of(shorter), @letters_of(longer), @letters_of(longer[..at]).size)
 }
 
 // Returns the first letter of a word that's nowhere in the tables.

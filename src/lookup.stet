@@ -1,8 +1,12 @@
 // Looks up the keys that were pressed: as they stand, and perhaps again without printed capitals.
-import ./capitals
+part proofs/lookup
+
+import ./capitals { has_printed_capital, is_steady, small_letters }
 import ./dictionary { Dictionary, Reading }
-import ./readings
+import ./forms { entry_of, is_form, letters_of }
+import ./readings { are_readings_of }
 import ./search
+import ./spelling { is_spelling_of }
 
 pub data Found {
   // What the keys spell as they stand.
@@ -13,6 +17,30 @@ pub data Found {
 }
 
 pub fn of(dictionary: Dictionary, pressed: [Char]) -> Found {
+  claim result.word.bytes == dictionary.keyboard.letters_of(pressed)
+  claim every reading: Reading {
+    result.readings.has(reading) == is_found(dictionary, pressed, reading)
+  }
+
+  claim every reading in result.readings { result.readings.count_of(reading) == 1 }
+
+  // **The second lookup takes nothing away,** and adds nothing to a word that doesn't need it.
+  claim every reading: Reading {
+    if reads_as(dictionary, result.word, reading) { result.readings.has(reading) }
+  }
+
+  claim if not has_printed_capital(dictionary.keyboard, pressed)
+      or finds_word(dictionary, result.word) {
+    are_readings_of(dictionary, result.word, result.readings)
+  }
+
+  // The second spelling is given just if some reading needs it.
+  claim (result.second_word is none) == are_readings_of(dictionary, result.word, result.readings)
+  claim if result.second_word is some(second) {
+    second.bytes == small_letters(dictionary.keyboard, pressed)
+  }
+
+  proof word_as_typed_is_enough(dictionary, pressed)
   word = dictionary.keyboard.letters_for(pressed)
   first = readings.of(dictionary, word)
   second_word = second_spelling(dictionary, pressed, word)
@@ -20,13 +48,27 @@ pub fn of(dictionary: Dictionary, pressed: [Char]) -> Found {
   added = readings.of(dictionary, second_word).filter(reading => not first.has(reading))
   if added.is_empty() { return Found { word, second_word: none, readings: first } }
 
+  spec new = added[0]
+
   // The sort is stable, so on a tie a reading that was found as typed comes first.
   all = (first + added).sorted_by(reading => search.rank(dictionary, reading))
+  prove all.has(new) and not reads_as(dictionary, word, new)
   Found { word, second_word, readings: all }
 }
 
 // It's none if there's to be no second lookup.
 fn second_spelling(dictionary: Dictionary, pressed: [Char], word: Str) -> Text? {
+  proved require word.bytes == dictionary.keyboard.letters_of(pressed)
+  claim if result is some(second) {
+    has_printed_capital(dictionary.keyboard, pressed)
+      and is_read_again(dictionary, pressed)
+      and second.bytes == small_letters(dictionary.keyboard, pressed)
+  } else {
+    not is_read_again(dictionary, pressed)
+      or word.bytes == small_letters(dictionary.keyboard, pressed)
+  }
+
+  proof capitals.only_printed_capitals_change(dictionary.keyboard, pressed)
   keyboard = dictionary.keyboard
   if not capitals.has_printed(keyboard, pressed) { return none }
   second_word = keyboard.letters_for(try capitals.made_small(keyboard, pressed))
@@ -37,4 +79,39 @@ fn second_spelling(dictionary: Dictionary, pressed: [Char], word: Str) -> Text? 
   bare = keyboard.letters_for(pressed.filter(key => not keyboard.is_vowel(key)))
   has_word = readings.of(dictionary, bare).any(reading => dictionary.is_listed(reading.stem))
   if has_word { none } else { second_word }
+}
+
+// **Every reading spells what was typed,** as it stands or with its printed capitals made small.
+pub spec fn is_found(dictionary: Dictionary, pressed: [Char], reading: Reading) -> Bool {
+  reads_as(dictionary, dictionary.keyboard.letters_of(pressed), reading)
+    or (is_read_again(dictionary, pressed)
+      and reads_as(dictionary, small_letters(dictionary.keyboard, pressed), reading))
+}
+
+spec fn is_read_again(dictionary: Dictionary, pressed: [Char]) -> Bool {
+  keyboard = dictionary.keyboard
+  is_steady(keyboard, pressed)
+    and not finds_word(dictionary, keyboard.letters_of(keyboard.without_vowels(pressed)))
+}
+
+spec fn reads_as(dictionary: Dictionary, word: [u8], reading: Reading) -> Bool {
+  is_form(dictionary, reading) and is_spelling_of(word, letters_of(dictionary, reading))
+}
+
+spec fn finds_word(dictionary: Dictionary, word: [u8]) -> Bool {
+  any reading: Reading {
+    reads_as(dictionary, word, reading) and dictionary.words.has(entry_of(reading.stem))
+  }
+}
+
+// **A short vowel only narrows,** with both lookups taken together.
+pub proof fn vowel_only_narrows(dictionary: Dictionary, shorter: [Char], longer: [Char], at: Int) {
+  require dictionary.keyboard.adds_vowel(shorter, longer, at)
+
+  claim every reading: Reading {
+    if is_found(dictionary, longer, reading) { is_found(dictionary, shorter, reading) }
+  }
+
+  first_lookup_narrows(dictionary, shorter, longer, at)
+  second_lookup_narrows(dictionary, shorter, longer, at)
 }

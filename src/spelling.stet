@@ -68,9 +68,21 @@ pub proof fn spellings_share_skeleton(typed: [u8], full: [u8]) {
 
 // `longer` differs from `shorter` only in short vowels, and spells no word that `shorter` doesn't.
 pub spec fn narrows(shorter: [u8], longer: [u8]) -> Bool {
-  skeleton_of(shorter) == skeleton_of(longer) and every full: [u8] {
-    if is_spelling_of(longer, full) { is_spelling_of(shorter, full) }
+  skeleton_of(shorter) == skeleton_of(longer) and every full: Full {
+    if is_spelling_of(longer, full.letters) { is_spelling_of(shorter, full.letters) }
   }
+}
+
+// A word with all of its vowels. In a proof, there's no limit on how long it is.
+spec data Full { letters: List<u8> }
+
+pub proof fn narrows_for(shorter: [u8], longer: [u8], letters: [u8]) {
+  require narrows(shorter, longer)
+
+  claim if is_spelling_of(longer, letters) { is_spelling_of(shorter, letters) }
+
+  spec full = Full { letters }
+  prove if is_spelling_of(longer, full.letters) { is_spelling_of(shorter, full.letters) }
 }
 
 pub proof fn vowel_narrows(shorter: [u8], longer: [u8], at: Int) {
@@ -79,9 +91,9 @@ pub proof fn vowel_narrows(shorter: [u8], longer: [u8], at: Int) {
 
   claim narrows(shorter, longer)
 
-  prove every full: [u8] {
-    if is_spelling_of(longer, full) { is_spelling_of(shorter, full) }
+  prove every full: Full {
+    if is_spelling_of(longer, full.letters) { is_spelling_of(shorter, full.letters) }
   } by {
-    vowel_may_be_left_out(longer, at, full)
+    vowel_may_be_left_out(longer, at, full.letters)
   }
 }
