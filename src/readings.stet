@@ -50,17 +50,4 @@ pub proof fn vowel_only_narrows(dictionary: Dictionary, shorter: [u8], longer: [
   }
 
   spelling.vowel_narrows(shorter, longer, at)
-  forms_narrow(dictionary, shorter, longer)
-}
-
-pub proof fn forms_narrow(dictionary: Dictionary, shorter: [u8], longer: [u8]) {
-  require spelling.narrows(shorter, longer)
-
-  claim every reading: Reading {
-    if is_spelling_of(longer, letters_of(dictionary, reading)) {
-      is_spelling_of(shorter, letters_of(dictionary, reading))
-    }
-  } by {
-    spelling.narrows_for(shorter, longer, letters_of(dictionary, reading))
-  }
 }

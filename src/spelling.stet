@@ -76,15 +76,6 @@ pub spec fn narrows(shorter: [u8], longer: [u8]) -> Bool {
 // A word with all of its vowels. In a proof, there's no limit on how long it is.
 spec data Full { letters: List<u8> }
 
-pub proof fn narrows_for(shorter: [u8], longer: [u8], letters: [u8]) {
-  require narrows(shorter, longer)
-
-  claim if is_spelling_of(longer, letters) { is_spelling_of(shorter, letters) }
-
-  spec full = Full { letters }
-  prove if is_spelling_of(longer, full.letters) { is_spelling_of(shorter, full.letters) }
-}
-
 pub proof fn vowel_narrows(shorter: [u8], longer: [u8], at: Int) {
   require 0 <= at < longer.size, longer[at] is 'a' | 'i' | 'u'
   require shorter == longer[..at] + longer[at + 1..]

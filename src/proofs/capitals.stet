@@ -82,8 +82,6 @@ proof fn key_is_read_alike(
 proof fn steady_step(keyboard: Keyboard, before: [Char], key: Char) {
   claim is_steady(keyboard, before + [key])
     == (is_steady(keyboard, before) and is_steady_key(keyboard, before, key))
-
-  prove every at in 0..=before.size { (before + [key])[..at] == before[..at] }
 }
 
 // The vowel adds just one short vowel to the second spelling, and changes none of its other
@@ -119,8 +117,6 @@ pub proof fn vowel_narrows(keyboard: Keyboard, shorter: [Char], longer: [Char], 
 
   claim is_steady(keyboard, shorter)
   claim spelling.narrows(small_letters(keyboard, shorter), small_letters(keyboard, longer))
-
-  prove longer == longer[..at] + [longer[at]] + longer[at + 1..]
 
   vowel_adds_only_itself(keyboard, longer[..at], longer[at], longer[at + 1..])
   spelling.vowel_narrows(

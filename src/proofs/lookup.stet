@@ -6,13 +6,7 @@ proof fn word_as_typed_is_enough(dictionary: Dictionary, pressed: [Char]) {
     not is_read_again(dictionary, pressed)
   }
 
-  spec keyboard = dictionary.keyboard
   bare_word_finds_more(dictionary, [], pressed)
-  readings.forms_narrow(
-    dictionary,
-    keyboard.letters_of(keyboard.without_vowels(pressed)),
-    keyboard.letters_of(pressed),
-  )
 }
 
 // Every word is still found when the short vowels of `back` are left out.
@@ -44,7 +38,6 @@ proof fn first_lookup_narrows(dictionary: Dictionary, shorter: [Char], longer: [
 
   spec keyboard = dictionary.keyboard
   keyboard.vowel_narrows(shorter, longer, at)
-  readings.forms_narrow(dictionary, keyboard.letters_of(shorter), keyboard.letters_of(longer))
 }
 
 proof fn second_lookup_narrows(dictionary: Dictionary, shorter: [Char], longer: [Char], at: Int) {
@@ -60,14 +53,6 @@ proof fn second_lookup_narrows(dictionary: Dictionary, shorter: [Char], longer: 
   }
 
   prove keyboard.types_vowel(longer[at])
-  prove longer == longer[..at] + [longer[at]] + longer[at + 1..]
   prove keyboard.without_vowels(shorter) == keyboard.without_vowels(longer)
-  if is_steady(keyboard, longer) {
-    capitals.vowel_narrows(keyboard, shorter, longer, at)
-    readings.forms_narrow(
-      dictionary,
-      small_letters(keyboard, shorter),
-      small_letters(keyboard, longer),
-    )
-  }
+  if is_steady(keyboard, longer) { capitals.vowel_narrows(keyboard, shorter, longer, at) }
 }
