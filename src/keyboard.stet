@@ -161,7 +161,7 @@ pub spec fn Keyboard.adds_vowel(self, shorter: [Char], longer: [Char], at: Int) 
 }
 
 // Pressing a short vowel adds just that vowel to the word, and changes none of its other letters.
-proof fn Keyboard.vowel_adds_only_itself(self, shorter: [Char], longer: [Char], at: Int) {
+pub proof fn Keyboard.vowel_adds_only_itself(self, shorter: [Char], longer: [Char], at: Int) {
   require @adds_vowel(shorter, longer, at)
 
   spec word = @letters_of(longer)
