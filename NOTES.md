@@ -4,13 +4,14 @@
 Both are places where the second lookup, without printed capitals, would break rule 2. The rule is
 kept, so these words have only the readings that they have as typed.
 - **Should `ʿAmal` find ʿamal, "work"?** It finds no dictionary word as typed, so the ticket would
-  look it up again. But `ʿAml` finds ʿāmil, "worker", and isn't looked up again, so adding the a would
-  bring up ʿamal. So there's no second lookup if the word finds a dictionary word once its short
-  vowels are left out. Looking up every word with a printed capital twice would keep rule 2 as well,
-  and would find ʿamal, but `ʿAml` and `ʿAmil` would then have longer lists than they have today.
-- **Should `Al-iSlAH` find al-iṣlāḥ?** In `Al-SlAH` the S is a printed capital and becomes s, so adding
-  the i would bring up a reading. So there's no second lookup if leaving out short vowels would
-  change how it reads another key. Only a third lookup could find such a word and keep rule 2.
+  look it up again. But `ʿAml` finds ʿāmil, "worker", and isn't looked up again, so adding the a
+  would bring up ʿamal. So there's no second lookup if the word finds a dictionary word once its
+  short vowels are left out. Looking up every word with a printed capital twice would keep rule 2 as
+  well, and would find ʿamal, but `ʿAml` and `ʿAmil` would then have longer lists than they have
+  today.
+- **Should `Al-iSlAH` find al-iṣlāḥ?** In `Al-SlAH` the S is a printed capital and becomes s, so
+  adding the i would bring up a reading. So there's no second lookup if leaving out short vowels
+  would change how it reads another key. Only a third lookup could find such a word and keep rule 2.
 
 ## Rules that must always hold
 1. The colored parts of every reading spell the word that I typed, either as it stands or with its
@@ -24,8 +25,8 @@ kept, so these words have only the readings that they have as typed.
 7. A spelling that a sound change has replaced is never offered, as a reading or on a page.
 8. The input alters what I type only by joining marks to their letters, which may take making a
    capital small.
-9. The second lookup never takes away a reading. A word with no printed capital gets nothing from it,
-   and is no slower for it.
+9. The second lookup never takes away a reading. A word with no printed capital gets nothing from
+   it, and is no slower for it.
 
 ## Other rules
 - The teacher's tables decide the transliteration. Only the short vowels are fixed, as a, i and u,
@@ -47,7 +48,8 @@ kept, so these words have only the readings that they have as typed.
 - A sound needn't occur in any word. But a comma (,) in one is a mistake, unless a root, a shape, an
   affix or an irregular form has the comma as a letter.
 - A weak shape can't have only short vowels, and nor can an irregular form.
-- Weak shapes are compared as they're written, so for `1-2-2`, `1a22` and `1a23` each give a reading.
+- Weak shapes are compared as they're written, so for `1-2-2`, `1a22` and `1a23` each give a
+  reading.
 - A prefix never meets the suffixes, nor a suffix the prefixes, even if a sound is longer than the
   stem. If a prefix and a suffix share their letters and group name, "before" or "after" picks one.
 - A word's headword is the spelling that its pages list: its first weak row, and for each affix the
@@ -63,8 +65,10 @@ kept, so these words have only the readings that they have as typed.
   may stand in front of it. That goes by the key that's pressed, so 3 and invisible characters are
   such signs, and ẖ isn't. A dash that's a teacher's key is a sign too, and not a hyphen.
 - A word that finds no dictionary word is looked up again with all its printed capitals made small,
-  except as the open questions say. Nor is it if that would turn a key for a short vowel into another
-  letter, by rule 2. Both lookups make one list, and on a tie a reading as typed comes first.
+  except as the open questions say. Nor is it if that would turn a key for a short vowel into
+  another letter, by rule 2. Both lookups make one list, and on a tie a reading as typed comes
+  first.
+- A printed capital takes its mark with it, so H̱ is read as ẖ even if the tables have both.
 - The top of the screen gives the second spelling only if it added a reading.
 - Roots and words keep the teacher's order, and irregular forms come after the regular ones.
 - If a table of words would cut a meaning short, and has less room for it than the label needs, each

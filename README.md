@@ -17,6 +17,19 @@ with marks, such as `A` for ā. Prefixes are cyan, the root is yellow and underl
 green, suffixes are magenta and an irregular form is red. Where a sound has changed, the panel of
 parts also gives the regular stem, or the affix as your teacher listed it.
 
+You can copy a word with its capitals, such as `Dars` or `Al-Kitāb`. If it finds no dictionary word
+as it's typed, it's looked up again without its **printed capitals**. Those begin the word, or
+follow a hyphen or a space, and signs such as ʿ or 3 may stand in front of them. If that adds a
+reading, the top of the screen gives both spellings, as in "= ḍars or dars". There are three limits,
+and you can get around each by typing the capital small yourself:
+- All the printed capitals become small together, and there's no third lookup with only some of
+  them. So `Al-TAlib` finds nothing, while `Al-Ṭālib` and `al-TAlib` find al-ṭālib.
+- Adding a short vowel never brings up a reading. So a word isn't looked up again if it would find a
+  dictionary word without its short vowels. `ʿAml` finds ʿāmil, so `ʿAmal` doesn't find ʿamal.
+- For the same reason, it isn't looked up again if leaving out a short vowel would change how
+  another key is read, as with the S of `Al-iSlAH`, or if a key for a short vowel would become
+  another letter.
+
 | Key | What it does |
 |-|-|
 | Up, Down, Page Up, Page Down | Select a reading or a word, or a root while nothing is typed |
@@ -112,8 +125,8 @@ longer found. The sample has the kinds and groups that these rows name.
     hu | owner   | hi  | after i ī y
 
 - Write `before` for a prefix and `after` for a suffix, and then the sounds, with spaces and no
-  commas between them. A comma is a mistake there, unless your words use it as a letter. A row covers
-  every meaning of that affix, in that group alone.
+  commas between them. A comma is a mistake there, unless your words use it as a letter. A row
+  covers every meaning of that affix, in that group alone.
 - Changes work outward from the stem. An affix meets the stem and any affixes between them, already
   changed and with all their vowels, so dars-i-hi is found even if the i isn't typed.
 - Sounds are compared as plain letters, so d fits dhahab too. The longest sound that fits decides.
@@ -124,14 +137,20 @@ longer found. The sample has the kinds and groups that these rows name.
 
 ## What's proved, and what's tested
 These are proved for any tables and any word, in every lookup that finishes:
-- The readings are exactly the words that the tables can build with the typed letters, apart from
-  short vowels that were left out. None is missed, and none is repeated. Such a word is a listed
-  irregular form, or a listed root on a pattern with a place for each of its consonants and no more,
-  with affixes that one of its kind's layouts allows. A root that takes weak rows has their stems
-  and not the regular one, and each affix has just the spellings that its joins give it there.
+- A lookup's readings are exactly the words that the tables can build with the typed letters, apart
+  from short vowels that were left out. None is missed, and none is repeated. Such a word is a
+  listed irregular form, or a listed root on a pattern with a place for each of its consonants and
+  no more, with affixes that one of its kind's layouts allows. A root that takes weak rows has their
+  stems and not the regular one, and each affix has just the spellings that its joins give it there.
   [src/forms.stet](src/forms.stet) defines this.
-- Pressing a short vowel never brings up a reading, wherever the cursor is and whatever else has been
-  typed, even a stray combining mark. That covers a, i, u and any other key that types one of them.
+- The list has all the readings of the word as it's typed. It has those of the word with its printed
+  capitals made small too, except where the limits above rule that out. It has no others, and each
+  is there once. A word with no printed capital, or one that finds a dictionary word as it's typed,
+  gets nothing from the second lookup. [src/capitals.stet](src/capitals.stet) defines a printed
+  capital.
+- Pressing a short vowel never brings up a reading, in either lookup, wherever the cursor is and
+  whatever else has been typed, even a stray combining mark. That covers a, i, u and any other key
+  that types one of them.
 - The input alters what's typed only by joining marks to their letters, as Unicode's composed form
   (NFC) does. A capital may also become its small letter, where that makes one character of several.
 - In each row of a list of words, the colored letters spell that row's word. Its meaning is the
@@ -149,14 +168,17 @@ at the text that's handed to the terminal's widgets. So these are only tested:
 - That what's typed becomes the letters that were meant: that a letter and its combining mark do get
   joined, that a capital is read as a small letter, and that hyphens, spaces and invisible
   characters are ignored.
+- That the limits on the second lookup only hold back readings that a short vowel would bring up.
+  That's compared with a model, on made-up tables whose keys each type one letter.
 - Telling that a letter has a combining mark, so that a join's `before s` doesn't fit s̱.
-- That each key reaches the lookup or the page that it should, and that the screen lists the result.
+- That each key reaches the lookup or the page that it should, and that the screen lists the result,
+  with one spelling or both at the top. On a narrow screen, long spellings are cut short there.
 - That the text fits on the screen, with every letter's marks. For the sample's words that are
   tried, the selected reading has its whole label on 30 columns by 12 rows or more, and every one in
   sight does from 45 columns. On a page, the selected word has its whole meaning from 30 by 12.
 - The order of the readings, that a page has each word only once, which affixes and which of their
   spellings it's listed under, which part gets which color, the root and pattern columns, and the
   panel of parts.
-- Speed, on tables of 22,000 roots and 240,000 words, with and without sound changes.
+- Speed, on tables of 22,000 roots and 240,000 words, with and without sound changes and capitals.
 
 That an id points to a row of its table is checked at run time.
