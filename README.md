@@ -136,49 +136,52 @@ longer found. The sample has the kinds and groups that these rows name.
 - Pages use the first row that applies.
 
 ## What's proved, and what's tested
-These are proved for any tables and any word, in every lookup that finishes:
-- A lookup's readings are exactly the words that the tables can build with the typed letters, apart
-  from short vowels that were left out. None is missed, and none is repeated. Such a word is a
-  listed irregular form, or a listed root on a pattern with a place for each of its consonants and
-  no more, with affixes that one of its kind's layouts allows. A root that takes weak rows has their
-  stems and not the regular one, and each affix has just the spellings that its joins give it there.
+These are proved for any tables and any word:
+- **A lookup finds exactly the words that the tables can build** with the typed letters, apart from
+  short vowels that were left out. Such a word is a listed irregular form, or a listed root on a
+  pattern with as many consonants, with affixes that one of its kind's layouts allows. Weak rows and
+  joins are applied, and the spellings that they replace aren't found.
   [src/forms.stet](src/forms.stet) defines this.
-- The list has all the readings of the word as it's typed. It has those of the word with its printed
-  capitals made small too, except where the limits above rule that out. It has no others, and each
-  is there once. A word with no printed capital, or one that finds a dictionary word as it's typed,
-  gets nothing from the second lookup. [src/capitals.stet](src/capitals.stet) defines a printed
-  capital.
-- Pressing a short vowel never brings up a reading, in either lookup, wherever the cursor is and
-  whatever else has been typed, even a stray combining mark. That covers a, i, u and any other key
-  that types one of them.
-- The input alters what's typed only by joining marks to their letters, as Unicode's composed form
-  (NFC) does. A capital may also become its small letter, where that makes one character of several.
-- In each row of a list of words, the colored letters spell that row's word. Its meaning is the
-  dictionary's own for that word, or else the label "possible form, not in the dictionary", and only
-  the meanings of its own affixes may follow. The possible form at the top of a page is labeled too.
-- A reading's family and its pattern's page can be opened. A page has all of its dictionary words and
-  nothing else. It opens at the word that was selected, or sets that apart if it's a possible form.
-  A weak word is there by its first row, and no word is in a spelling that was changed away.
+- **The second lookup only adds readings.** The list has all the readings of the word as it's typed.
+  It also has those of the word with its printed capitals made small, unless the word finds a
+  dictionary word as it's typed, or one of the limits under "For students" applies. It has no
+  others, so a word with no printed capital gets nothing more.
+  [src/capitals.stet](src/capitals.stet) defines a printed capital.
+- **No reading is listed twice.** But two rows of the tables that spell the same word, such as the
+  weak shapes `1a22` and `1a23` for `1-2-2`, give two readings.
+- **Pressing a short vowel never brings up a reading,** in either lookup, wherever the cursor is and
+  whatever else has been typed. That covers a, i, u and any other key that types one of them.
+- **The input keeps what's typed,** except that it may join a letter and its marks into one
+  character, as Unicode's composed form (NFC) does. That may take making a capital small.
+- **No meaning is invented.** In each row of a list of words, the colored letters spell that row's
+  word. Its meaning is the dictionary's own, or else the label "possible form, not in the
+  dictionary". Only the meanings of its own affixes may follow. A possible form at the top of a page
+  is labeled too.
+- **A page has all of its dictionary words, and nothing else.** A weak word is there by its first
+  row, and no word is in a spelling that a sound change has replaced.
+- **Every reading's family can be opened.** A page that's opened from a word is that word's family
+  or pattern. It has the word selected, or sets it apart if it's a possible form.
 
-The proofs start from the tables once they've been read, and from the text in the input. They stop
-at the text that's handed to the terminal's widgets. So these are only tested:
+The proofs start once the tables have been read and the text is in the input, and they stop before
+anything is drawn. They don't rule out a crash or a slow lookup. These are only tested:
 - Reading the teacher's file: that each row means what it says, and that a mistake is reported with
   its line. That includes which affixes a join covers, and that a changed one keeps its meaning.
-  Made-up tables are compared with a model that writes out every word, and then damaged.
+  Made-up tables are compared with a model that writes out every word, and are tried damaged too.
 - That what's typed becomes the letters that were meant: that a letter and its combining mark do get
   joined, that a capital is read as a small letter, and that hyphens, spaces and invisible
   characters are ignored.
 - That the limits on the second lookup only hold back readings that a short vowel would bring up.
   That's compared with a model, on made-up tables whose keys each type one letter.
 - Telling that a letter has a combining mark, so that a join's `before s` doesn't fit s̱.
-- That each key reaches the lookup or the page that it should, and that the screen lists the result,
-  with one spelling or both at the top. On a narrow screen, long spellings are cut short there.
-- That the text fits on the screen, with every letter's marks. For the sample's words that are
-  tried, the selected reading has its whole label on 30 columns by 12 rows or more, and every one in
-  sight does from 45 columns. On a page, the selected word has its whole meaning from 30 by 12.
-- The order of the readings, that a page has each word only once, which affixes and which of their
-  spellings it's listed under, which part gets which color, the root and pattern columns, and the
+- That each key does what it should. That includes Tab on a weak word, crossing from one page to
+  another, and opening the right family from the list of roots.
+- That the screen lists the readings that were found, with one spelling or both at the top. On a
+  narrow screen, long spellings are cut short there.
+- That the text fits on the screen, with every letter's marks. This is tried with words from the
+  sample. From 30 columns by 12 rows, the selected reading has its whole label, and the selected
+  word on a page has its whole meaning. From 45 columns, every label in sight is whole.
+- The order of the readings, which part gets which color, the root and pattern columns, and the
   panel of parts.
-- Speed, on tables of 22,000 roots and 240,000 words, with and without sound changes and capitals.
-
-That an id points to a row of its table is checked at run time.
+- That a page has each word only once, and which affixes it's listed with.
+- That tables of 22,000 roots and 240,000 words work, with and without sound changes and capitals.
+  That test prints its times, but its only limit on them is a stall of 30 seconds.
