@@ -26,13 +26,17 @@ const label = "possible form, not in the dictionary"
 
 fn found(typed: Str) -> Found { of(sample, typed.char_list()) }
 
-// Returns each reading's word and meaning, once `rows` are added to the tables with two roots.
-fn described(typed: Str, rows: Str = "") -> List<Text> {
-  dictionary = tables.read("{two_roots}\n{rows}")
+// Returns each reading's word and meaning.
+fn described_in(dictionary: Dictionary, typed: Str) -> List<Text> {
   of(dictionary, typed.char_list()).readings.map(reading => {
     word = cells.colored(dictionary, reading).map(run => run.text).join("")
     "{word}: {dictionary.gloss(reading.stem)}"
   })
+}
+
+// The same, once `rows` are added to the tables with two roots.
+fn described(typed: Str, rows: Str = "") -> List<Text> {
+  described_in(tables.read("{two_roots}\n{rows}"), typed)
 }
 
 test "a word with printed capitals has the readings of the word without them" {
@@ -59,6 +63,29 @@ test "a word that finds a dictionary word as it's typed has just those readings"
 test "even if it would find another without its capital" {
   expect found("ʿAlima").readings == readings.of(sample, "ʿālima")
   expect described("Dars", "ḍ-r-s | faʿl | a bite") == ["ḍars: a bite"]
+}
+
+test "a word that passes for another one as it's typed is still found without its capital" {
+  (typed, word, count) = each(("ʿAmal", "ʿamal", 5), ("Taṭlubu", "taṭlubu", 2))
+  expect found(typed).readings == readings.of(sample, word) and found(typed).readings.size == count
+}
+
+test "a word that finds a dictionary word as it's typed is looked up both ways too" {
+  (typed, count, first) = each(
+    ("ʿAmal", 5, "ʿamal: work"),
+    ("ʿAlima", 5, "ʿalim-a: to know"),
+    ("ʿAmil", 11, "ʿāmil: worker"),
+  )
+  lines = described_in(sample, typed)
+  expect lines.size == count and lines[0] == first
+}
+
+test "listing one word doesn't lose another" {
+  dictionary = tables.read("{tables.sample}[roots]\nḍ-r-s | biting\n[words]\nḍ-r-s | fiʿl | molar")
+  with_vowel = described_in(dictionary, "Dars")
+  expect with_vowel.size == 28 and with_vowel[0] == "dars: lesson"
+  bare = described_in(dictionary, "Drs")
+  expect bare.size == 54 and bare[..2] == ["ḍirs: molar", "dars: lesson"]
 }
 
 test "other capitals stay, and the printed ones become small together" {

@@ -471,6 +471,7 @@ test "the input keeps its capitals, and both spellings are given if the second a
   expect lines_after("Dars")[1] == "Dars = ḍars or dars"
   expect lines_after("ʿIlm")[1] == "ʿIlm = ʿīlm or ʿilm"
   expect lines_after("3Ilm")[1] == "3Ilm = ʿīlm or ʿilm"
+  expect lines_after("ʿAmal")[1] == "ʿAmal = ʿāmal or ʿamal"
   expect without_padding(frame_after("Dars", (30, 12)).text().lines()[1]) == "Dars = ḍars or dars"
 }
 
