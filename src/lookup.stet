@@ -24,14 +24,21 @@ pub fn of(dictionary: Dictionary, pressed: [Char]) -> Found {
 
   claim every reading in result.readings { result.readings.count_of(reading) == 1 }
 
-  // **The second lookup takes nothing away,** and adds nothing to a word that doesn't need it.
+  // **The second lookup takes nothing away,** and adds nothing without a printed capital.
   claim every reading: Reading {
     if reads_as(dictionary, result.word, reading) { result.readings.has(reading) }
   }
 
-  claim if not has_printed_capital(dictionary.keyboard, pressed)
-      or finds_word(dictionary, result.word) {
+  claim if not has_printed_capital(dictionary.keyboard, pressed) {
     are_readings_of(dictionary, result.word, result.readings)
+  }
+
+  // **A printed capital loses no reading,** whatever else the dictionary has.
+  claim every reading: Reading {
+    if is_steady(dictionary.keyboard, pressed)
+        and reads_as(dictionary, small_letters(dictionary.keyboard, pressed), reading) {
+      result.readings.has(reading)
+    }
   }
 
   // The second spelling is given just if some reading needs it.

@@ -127,18 +127,14 @@ test "nor does it bring up a reading by keeping one capital from becoming small"
   expect described("Al-iDras", rows).is_empty()
 }
 
-test "with a capital, the sample's words are found, but for four that pass for other words" {
-  var missed = List<Text>()
+test "with a capital, every word of the sample is found" {
   for stem, _ in sample.words {
     word = sample.headword(stem)
     var keys = parts.spelled(sample, word).utf8_lossy().char_list()
     first = if keys[0] is 'ʿ' | 'ʾ' { 1 } else { 0 }
     keys[first] = unicode.upper_char(keys[first])
-    if not of(sample, keys).readings.has(word) { missed.push(keys.map(key => "{key}").join("")) }
+    expect of(sample, keys).readings.has(word)
   }
-
-  // ʿAlm finds ʿālim, and ʿAml finds ʿāmil.
-  expect missed == ["ʿAlima", "ʿAlam", "ʿAmila", "ʿAmal"]
 }
 
 // The rest compares lookups with a plain model, in which A, H and S are keys and 7 is a sign.
@@ -158,7 +154,6 @@ fn without_printed_capitals(typed: Str) -> Text {
 // What the second lookup would give if a short vowel were allowed to bring up readings.
 fn either_lookup(dictionary: Dictionary, typed: Str) -> List<Reading> {
   first = readings.of(dictionary, dictionary.keyboard.letters(typed))
-  if first.any(reading => dictionary.is_listed(reading.stem)) { return first }
   second = readings.of(dictionary, dictionary.keyboard.letters(without_printed_capitals(typed)))
   Set.of(first + second).keys()
 }
