@@ -1,17 +1,7 @@
 # Notes
 
 ## Open questions about the spec
-Both are places where the second lookup, without printed capitals, would break rule 2. The rule is
-kept, so these words have only the readings that they have as typed.
-- **Should `ʿAmal` find ʿamal, "work"?** It finds no dictionary word as typed, so the ticket would
-  look it up again. But `ʿAml` finds ʿāmil, "worker", and isn't looked up again, so adding the a
-  would bring up ʿamal. So there's no second lookup if the word finds a dictionary word once its
-  short vowels are left out. Looking up every word with a printed capital twice would keep rule 2 as
-  well, and would find ʿamal, but `ʿAml` and `ʿAmil` would then have longer lists than they have
-  today.
-- **Should `Al-iSlAH` find al-iṣlāḥ?** In `Al-SlAH` the S is a printed capital and becomes s, so
-  adding the i would bring up a reading. So there's no second lookup if leaving out short vowels
-  would change how it reads another key. Only a third lookup could find such a word and keep rule 2.
+None.
 
 ## Rules that must always hold
 1. The colored parts of every reading spell the word that I typed, either as it stands or with its
@@ -64,10 +54,11 @@ kept, so these words have only the readings that they have as typed.
 - A printed capital begins the word, or follows a hyphen or a space, and signs that have no capital
   may stand in front of it. That goes by the key that's pressed, so 3 and invisible characters are
   such signs, and ẖ isn't. A dash that's a teacher's key is a sign too, and not a hyphen.
-- A word that finds no dictionary word is looked up again with all its printed capitals made small,
-  except as the open questions say. Nor is it if that would turn a key for a short vowel into
-  another letter, by rule 2. Both lookups make one list, and on a tie a reading as typed comes
-  first.
+- Every word with a printed capital is looked up again with all of them made small, whatever it
+  finds as typed. Both lookups make one list, and on a tie a reading as typed comes first.
+- By rule 2, there's no second lookup if leaving out short vowels would change how it reads another
+  key, so `Al-iSlAH` doesn't find al-iṣlāḥ. Nor is there one if a key for a short vowel would turn
+  into another letter.
 - A printed capital takes its mark with it, so H̱ is read as ẖ even if the tables have both.
 - The top of the screen gives the second spelling only if it added a reading.
 - Roots and words keep the teacher's order, and irregular forms come after the regular ones.

@@ -17,18 +17,16 @@ with marks, such as `A` for ā. Prefixes are cyan, the root is yellow and underl
 green, suffixes are magenta and an irregular form is red. Where a sound has changed, the panel of
 parts also gives the regular stem, or the affix as your teacher listed it.
 
-You can copy a word with its capitals, such as `Dars` or `Al-Kitāb`. If it finds no dictionary word
-as it's typed, it's looked up again without its **printed capitals**. Those begin the word, or
-follow a hyphen or a space, and signs such as ʿ or 3 may stand in front of them. If that adds a
-reading, the top of the screen gives both spellings, as in "= ḍars or dars". There are three limits,
-and you can get around each by typing the capital small yourself:
+You can copy a word with its capitals, such as `Dars` or `Al-Kitāb`. It's looked up both as it's
+typed and without its **printed capitals**. Those begin the word, or follow a hyphen or a space, and
+signs such as ʿ or 3 may stand in front of them. If the second lookup adds a reading, the top of the
+screen gives both spellings, as in "= ḍars or dars". There are two limits, and you can get around
+each by typing the capital small yourself:
 - All the printed capitals become small together, and there's no third lookup with only some of
   them. So `Al-TAlib` finds nothing, while `Al-Ṭālib` and `al-TAlib` find al-ṭālib.
-- Adding a short vowel never brings up a reading. So a word isn't looked up again if it would find a
-  dictionary word without its short vowels. `ʿAml` finds ʿāmil, so `ʿAmal` doesn't find ʿamal.
-- For the same reason, it isn't looked up again if leaving out a short vowel would change how
-  another key is read, as with the S of `Al-iSlAH`, or if a key for a short vowel would become
-  another letter.
+- Adding a short vowel never brings up a reading. So a word isn't looked up again if leaving out a
+  short vowel would change how another key is read, as with the S of `Al-iSlAH`, or if a key for a
+  short vowel would become another letter.
 
 | Key | What it does |
 |-|-|
@@ -143,9 +141,9 @@ These are proved for any tables and any word:
   joins are applied, and the spellings that they replace aren't found.
   [src/forms.stet](src/forms.stet) defines this.
 - **The second lookup only adds readings.** The list has all the readings of the word as it's typed.
-  It also has those of the word with its printed capitals made small, unless the word finds a
-  dictionary word as it's typed, or one of the limits under "For students" applies. It has no
-  others, so a word with no printed capital gets nothing more.
+  It also has those of the word with all its printed capitals made small, whatever else is in the
+  dictionary, unless the limit on short vowels under "For students" applies. It has no others, so a
+  word with no printed capital gets nothing more.
   [src/capitals.stet](src/capitals.stet) defines a printed capital.
 - **No reading is listed twice.** But two rows of the tables that spell the same word, such as the
   weak shapes `1a22` and `1a23` for `1-2-2`, give two readings.
@@ -170,7 +168,7 @@ anything is drawn. They don't rule out a crash or a slow lookup. These are only 
 - That what's typed becomes the letters that were meant: that a letter and its combining mark do get
   joined, that a capital is read as a small letter, and that hyphens, spaces and invisible
   characters are ignored.
-- That the limits on the second lookup only hold back readings that a short vowel would bring up.
+- That the limit on short vowels only holds back readings that a short vowel would bring up.
   That's compared with a model, on made-up tables whose keys each type one letter.
 - Telling that a letter has a combining mark, so that a join's `before s` doesn't fit s̱.
 - That each key does what it should. That includes Tab on a weak word, crossing from one page to

@@ -1,9 +1,10 @@
-// Looks up the keys that were pressed: as they stand, and perhaps again without printed capitals.
+// Looks up the keys that were pressed: as they stand, and again without any printed capitals.
 part proofs/lookup
 
 import ./capitals { has_printed_capital, is_steady, small_letters }
 import ./dictionary { Dictionary, Reading }
-import ./forms { entry_of, is_form, letters_of }
+import ./forms { is_form, letters_of }
+import ./keyboard { Keyboard }
 import ./readings { are_readings_of }
 import ./search
 import ./spelling { is_spelling_of }
@@ -47,10 +48,9 @@ pub fn of(dictionary: Dictionary, pressed: [Char]) -> Found {
     second.bytes == small_letters(dictionary.keyboard, pressed)
   }
 
-  proof word_as_typed_is_enough(dictionary, pressed)
   word = dictionary.keyboard.letters_for(pressed)
   first = readings.of(dictionary, word)
-  second_word = second_spelling(dictionary, pressed, word)
+  second_word = second_spelling(dictionary.keyboard, pressed, word)
     else return Found { word, second_word: none, readings: first }
   added = readings.of(dictionary, second_word).filter(reading => not first.has(reading))
   if added.is_empty() { return Found { word, second_word: none, readings: first } }
@@ -64,51 +64,31 @@ pub fn of(dictionary: Dictionary, pressed: [Char]) -> Found {
 }
 
 // It's none if there's to be no second lookup.
-fn second_spelling(dictionary: Dictionary, pressed: [Char], word: Str) -> Text? {
-  proved require word.bytes == dictionary.keyboard.letters_of(pressed)
+fn second_spelling(keyboard: Keyboard, pressed: [Char], word: Str) -> Text? {
+  proved require word.bytes == keyboard.letters_of(pressed)
   claim if result is some(second) {
-    has_printed_capital(dictionary.keyboard, pressed)
-      and is_read_again(dictionary, pressed)
-      and second.bytes == small_letters(dictionary.keyboard, pressed)
+    has_printed_capital(keyboard, pressed)
+      and is_steady(keyboard, pressed)
+      and second.bytes == small_letters(keyboard, pressed)
   } else {
-    not is_read_again(dictionary, pressed)
-      or word.bytes == small_letters(dictionary.keyboard, pressed)
+    not is_steady(keyboard, pressed) or word.bytes == small_letters(keyboard, pressed)
   }
 
-  proof capitals.only_printed_capitals_change(dictionary.keyboard, pressed)
-  keyboard = dictionary.keyboard
+  proof capitals.only_printed_capitals_change(keyboard, pressed)
   if not capitals.has_printed(keyboard, pressed) { return none }
   second_word = keyboard.letters_for(try capitals.made_small(keyboard, pressed))
-  if second_word == word { return none }
-
-  // The typed vowels mustn't decide this. ʿAml finds a dictionary word and ʿAmal doesn't, so adding
-  // the a would start a second lookup, and bring up readings.
-  bare = keyboard.letters_for(pressed.filter(key => not keyboard.is_vowel(key)))
-  has_word = readings.of(dictionary, bare).any(reading => dictionary.is_listed(reading.stem))
-  if has_word { none } else { second_word }
+  if second_word == word { none } else { second_word }
 }
 
 // **Every reading spells what was typed,** as it stands or with its printed capitals made small.
 pub spec fn is_found(dictionary: Dictionary, pressed: [Char], reading: Reading) -> Bool {
   reads_as(dictionary, dictionary.keyboard.letters_of(pressed), reading)
-    or (is_read_again(dictionary, pressed)
+    or (is_steady(dictionary.keyboard, pressed)
       and reads_as(dictionary, small_letters(dictionary.keyboard, pressed), reading))
-}
-
-spec fn is_read_again(dictionary: Dictionary, pressed: [Char]) -> Bool {
-  keyboard = dictionary.keyboard
-  is_steady(keyboard, pressed)
-    and not finds_word(dictionary, keyboard.letters_of(keyboard.without_vowels(pressed)))
 }
 
 spec fn reads_as(dictionary: Dictionary, word: [u8], reading: Reading) -> Bool {
   is_form(dictionary, reading) and is_spelling_of(word, letters_of(dictionary, reading))
-}
-
-spec fn finds_word(dictionary: Dictionary, word: [u8]) -> Bool {
-  any reading: Reading {
-    reads_as(dictionary, word, reading) and dictionary.words.has(entry_of(reading.stem))
-  }
 }
 
 // **A short vowel only narrows,** with both lookups taken together.

@@ -54,15 +54,10 @@ test "a word with printed capitals has the readings of the word without them" {
   expect found(typed).readings.size == count
 }
 
-test "a word that finds a dictionary word as it's typed has just those readings" {
+test "a word that finds nothing more without its capitals has just its readings as typed" {
   (typed, word, count) = each(("Darb", "ḍarb", 14), ("aT-TAlib", "aṭṭālib", 6))
   expect found(typed) == Found { word, second_word: none, readings: readings.of(sample, word) }
   expect found(typed).readings.size == count
-}
-
-test "even if it would find another without its capital" {
-  expect found("ʿAlima").readings == readings.of(sample, "ʿālima")
-  expect described("Dars", "ḍ-r-s | faʿl | a bite") == ["ḍars: a bite"]
 }
 
 test "a word that passes for another one as it's typed is still found without its capital" {
@@ -81,6 +76,7 @@ test "a word that finds a dictionary word as it's typed is looked up both ways t
 }
 
 test "listing one word doesn't lose another" {
+  expect described("Dars", "ḍ-r-s | faʿl | a bite") == ["ḍars: a bite", "dars: lesson"]
   dictionary = tables.read("{tables.sample}[roots]\nḍ-r-s | biting\n[words]\nḍ-r-s | fiʿl | molar")
   with_vowel = described_in(dictionary, "Dars")
   expect with_vowel.size == 28 and with_vowel[0] == "dars: lesson"
@@ -106,13 +102,14 @@ test "a reading that both lookups find is there once, and isn't an added one" {
   expect result.word == "udrs" and result.readings.size == 1 and result.second_word is none
 }
 
-test "a short vowel doesn't start a second lookup" {
+test "a short vowel narrows both lookups" {
   molar = "ḍ-r-s | fiʿl | molar"
-  expect described("Drs", molar) == ["ḍirs: molar", "ḍars: {label}"]
-  expect described("Dars", molar) == ["ḍars: {label}"]
+  expect described("Drs", molar)
+    == ["ḍirs: molar", "dars: lesson", "ḍars: {label}", "dirs: {label}"]
+  expect described("Dars", molar) == ["dars: lesson", "ḍars: {label}"]
 }
 
-test "nor does it bring up a reading by keeping one capital from becoming small" {
+test "and it doesn't bring up a reading by keeping one capital from becoming small" {
   rows = """
     [keys]
     A | ā
