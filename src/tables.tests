@@ -20,8 +20,8 @@ const valid = """
   """
 
 // Returns what's wrong with a row that's added to valid tables, which has to name that row's line.
-fn mistake_in(table: Str, row: Str) -> Text {
-  text = "{valid}\n[{table}]\n{row}"
+fn mistake_in(table: Str, row: Str, start: Str = valid) -> Text {
+  text = "{start}\n[{table}]\n{row}"
   _ = read(text) catch mistake {
     expect mistake.line == text.lines().size
     return mistake.message
@@ -233,4 +233,29 @@ test "no hyphen, space or invisible character is accepted as a letter, in any ta
     if table == "roots" and letter == '-' { continue }  // This one separates the radicals.
     expect read("{valid}\n[{table}]\n{before}{letter}{after}") fails rows.Mistake { .. }
   }
+}
+
+fn mistake_of(text: Str) -> rows.Mistake? {
+  _ = read(text) catch mistake { return mistake }
+  none
+}
+
+test "a comment at the end of a row is refused, with advice" {
+  row = "hu  | owner   | hi  | after i ī y"
+  text = sample.replace(row, "{row}  # but not after a")
+  line = sample.cut_text(row).0.lines().size + 1
+  message = "the sign # is never a letter, and a comment needs a line of its own"
+  expect mistake_of(text) == rows.Mistake { line, message }
+}
+
+test "punctuation among letters is refused by name" {
+  (table, row, sign) = each(
+    ("joins", "al | article | am | before m; b", ";"),
+    ("joins", "al | article | am | before m/b", "/"),
+    ("joins", "al | article | am | before m، b", "،"),
+    ("joins", "al | article | am,ab | before m, b", ","),
+    ("irregular", "niswa/niswān | n-s-w | - | noun | women", "/"),
+    ("suffixes", "a(h) | feminine | feminine", "("),
+  )
+  expect mistake_in(table, row, sample).starts_with("the sign {sign} is never a letter")
 }

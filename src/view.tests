@@ -358,6 +358,15 @@ test "a capital counts as a small letter, when that's a key or has a mark" {
   expect without_padding(ui.highlighted_text(frame_with(dictionary, typed))).starts_with(row)
 }
 
+test "a key and a meaning may have punctuation" {
+  meaning = "script (rare); see #2, and/or #3"
+  dictionary = tables.read("{tables.sample}[keys]\n; | ʿ\n[words]\nk-t-b | faʿl | {meaning}")
+  expect frame_with(dictionary, ";ilm").runs()[3..] == frame_after("ʿilm").runs()[3..]
+  expect frame_with(dictionary, ";ilm").text().contains(" 4 readings ")
+  expect without_padding(ui.highlighted_text(frame_with(dictionary, "katb")))
+    == "katb k-t-b faʿl {meaning}"
+}
+
 test "on a narrow screen, a family still has its meanings" {
   frame = frame_after("istakhraja" + enter, size: (30, 12))
   expect without_padding(ui.highlighted_text(frame)).contains("to extract")
