@@ -1,3 +1,4 @@
+import random
 import ./characters
 import ./random_tables
 
@@ -258,4 +259,69 @@ test "punctuation among letters is refused by name" {
     ("suffixes", "a(h) | feminine | feminine", "("),
   )
   expect mistake_in(table, row, sample).starts_with("the sign {sign} is never a letter")
+}
+
+const signs: List<Text> = ["#", ",", ";", "/", "(", ")", "\u{60c}", "\u{61b}"]
+
+// Every column has letters, but for these. So one that's added later is tried too.
+const free_columns = ["key", "meaning", "description", "name", "pattern", "group", "kind", "layout"]
+
+test "wherever a sign is put among the letters of made-up tables, its line and name are given" (
+  seed: u32,
+) {
+  // Each row of these tables is on the line after its own heading.
+  lines = "{random_tables.make(seed).text}\n[keys]\nX | kh".lines().map(line => Text(line))
+  var rng = random.new(seed)
+  for at in 1..lines.size by 2 {
+    table = rows.Table.from_name(lines[at - 1].trim_prefix("[").trim_suffix("]"))
+      else panic("{lines[at - 1]} isn't a heading")
+    for column, title in table.columns.split('|').list() {
+      if free_columns.has(title.trim()) { continue }
+      sign = signs[rng.below(signs.size)]
+      var cells = lines[at].split('|').map(cell => Text(cell))
+      var letters = cells[column].char_list().map(letter => "{letter}")
+      letters.insert(rng.below(letters.size + 1), sign)
+      cells[column] = letters.join("")
+      row = cells.join("|")
+      if row.starts_with("#") { continue }  // This makes the whole row a comment.
+
+      mistake = mistake_of((lines[..at] + [row] + lines[at + 1..]).join("\n"))
+        else panic("{row} was accepted")
+      expect mistake.line == at + 1 and mistake.message.starts_with("the sign {sign} is never")
+      expect mistake.message.contains("a comment needs a line of its own") == (sign == "#")
+    }
+  }
+}
+
+test "a comment after a key's letter gets the same advice, whatever it says" {
+  expect mistake_in("keys", "X | kh  # as in loch; a-b (aa)").contains("a line of its own")
+}
+
+test "meanings, descriptions, names and keys may have any of the signs" {
+  sign = each(signs)
+  kind = if sign == "," { "k" } else { "k{sign}" }  // A comma stands between two kinds.
+  dictionary = read("""
+    [keys]
+    {sign} | ʿ
+    [roots]
+    k-t-b | a{sign}
+    [prefixes]
+    wa | g{sign} | b{sign}
+    [suffixes]
+    u | g{sign} | c{sign}
+    [kinds]
+    {kind} | g{sign}? STEM g{sign}
+    [patterns]
+    p{sign} | 1a23 | {kind} | d{sign}
+    [words]
+    k-t-b | p{sign} | e{sign}
+    [irregular]
+    kutub | k-t-b | p{sign} | {kind} | f{sign}
+    [weak]
+    1-t-3 | p{sign} | 1ā3 | {kind}
+    [joins]
+    wa | g{sign} | w | before k
+    """)
+  expect dictionary.words.values() == ["e{sign}", "f{sign}"]
+  expect sign == "#" or dictionary.keyboard.letters(sign) == "ʿ"
 }
