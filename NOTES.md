@@ -35,8 +35,9 @@ None.
 - A weak stem's pattern is shown as "faʿala, weak", and the panel of parts gives its regular stem. A
   changed affix keeps its color and meaning, and the panel gives its listed spelling.
 - A plain letter with a combining mark is another letter, so `before s` fits sh but not s̱.
-- A sound needn't occur in any word. But a comma (,) in one is a mistake, unless a root, a shape, an
-  affix or an irregular form has the comma as a letter.
+- A sound needn't occur in any word.
+- Punctuation is also refused by name in a weak row's `roots`, in the affix that a join names, and
+  in the root of a word or an irregular form. It's looked for before the rows' other mistakes.
 - A weak shape can't have only short vowels, and nor can an irregular form.
 - Weak shapes are compared as they're written, so for `1-2-2`, `1a22` and `1a23` each give a
   reading.

@@ -79,6 +79,11 @@ to copy. If there's a mistake, the program names its line and doesn't start.
 
 - Use any transliteration whose short vowels are a, i and u, and whose long vowels aren't written by
   doubling those. A consonant may have two letters, as in `sh-r-b`.
+- The signs `#` `,` `;` `/` `(` `)` and the Arabic comma and semicolon are never letters. Each is a
+  mistake in a consonant, a shape, an affix, a join's spelling or sounds, an irregular form or a
+  key's letter. So give a second spelling a row of its own, and a `#` comment a line of its own.
+  Meanings, descriptions, names and the keys themselves may have these signs, but a line that begins
+  with `#` is a comment.
 - A **shape** has digits where the root's consonants go. Repeat a digit to double one: `1a22a3`.
 - A **layout** puts groups of affixes in order around `STEM`. A word takes one affix from each
   group, or may skip a group that has a `?`. A kind can have several rows, and a row can name several
@@ -123,8 +128,7 @@ longer found. The sample has the kinds and groups that these rows name.
     hu | owner   | hi  | after i ī y
 
 - Write `before` for a prefix and `after` for a suffix, and then the sounds, with spaces and no
-  commas between them. A comma is a mistake there, unless your words use it as a letter. A row
-  covers every meaning of that affix, in that group alone.
+  commas between them. A row covers every meaning of that affix, in that group alone.
 - Changes work outward from the stem. An affix meets the stem and any affixes between them, already
   changed and with all their vowels, so dars-i-hi is found even if the i isn't typed.
 - Sounds are compared as plain letters, so d fits dhahab too. The longest sound that fits decides.

@@ -1,7 +1,42 @@
 // Reads the teacher's keys, and checks that a student can type all that's in the other tables.
 import unicode
 import ./keyboard { Keyboard, is_ignored, is_mark }
-import ./rows { Row, Rows }
+import ./rows { Row, Rows, Table }
+
+// The last two are the Arabic comma and semicolon.
+fn is_punctuation(sign: Char) -> Bool {
+  sign is '#' | ',' | ';' | '/' | '(' | ')' | '\u{60c}' | '\u{61b}'
+}
+
+// The columns that are written in the transliteration, counted from 0.
+table letter_columns(table: Table) -> List<Size> {
+  :roots or :prefixes or :suffixes or :words => [0]
+  :keys or :patterns                         => [1]
+  :irregular                                 => [0, 1]
+  :weak                                      => [0, 2]
+  :joins                                     => [0, 2, 3]
+  :kinds                                     => []
+}
+
+// This comes before any row is read, or a comment after one would pass for some other mistake.
+pub fn check_punctuation(all: Rows) {
+  for table in Table.all {
+    columns = letter_columns(table)
+    for row in all.of(table) {
+      for column in columns {
+        sign = row.cells[column].chars.first_where(is_punctuation) else continue
+        advice = punctuation_advice(sign, is_in_sounds: table is :joins and column == 3)
+        fail row.mistake("the sign {sign} is never a letter{advice}")
+      }
+    }
+  }
+}
+
+table punctuation_advice(sign: Char, is_in_sounds: Bool) -> Str {
+  '#' | _     => ", and a comment needs a line of its own"
+  _   | true  => ", so put spaces between the sounds, and no commas or other signs"
+  _   | false => ""
+}
 
 // The keyboard has to know the keys before it's given any text to `include`.
 pub fn read_keys(all: Rows) -> Keyboard {
@@ -36,18 +71,6 @@ pub fn include(edit keyboard: Keyboard, row: Row, text: Str) {
 pub fn check_sound(keyboard: Keyboard, row: Row, sound: Str) {
   check_letters(row, sound)
   check_keys(keyboard, row, sound)
-}
-
-// `before d, t` would quietly lose the d. Any table may use the comma as a letter, so this has to
-// wait until they've all been read.
-pub fn check_commas_in_sounds(keyboard: Keyboard, all: Rows) {
-  if keyboard.alphabet.has(',') { return }
-  for row in all.of(:joins) {
-    [_, _, _, sounds] = row.cells else panic("a join has four columns")
-    if sounds.contains(",") {
-      fail row.mistake("put spaces between the sounds, and no commas")
-    }
-  }
 }
 
 fn check_keys(keyboard: Keyboard, row: Row, text: Str) {

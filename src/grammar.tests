@@ -94,15 +94,17 @@ test "letters that no word could have are refused in a join" {
     == "I is the key for ī, so write ī here"
 }
 
-test "a comma in a sound is a mistake, even if a key types one" {
-  keys = each("", "[keys]\nx | ,\n[joins]\n")
+const comma_in_sounds =
+  "the sign , is never a letter, so put spaces between the sounds, and no commas or other signs"
+
+test "a comma in a sound is a mistake" {
   sounds = each("m, b", "m,b", "m , b", "m b,", ",")
-  expect mistake_in_join("{keys}al | article | am | before {sounds}")
-    == "put spaces between the sounds, and no commas"
+  expect mistake_in_join("al | article | am | before {sounds}") == comma_in_sounds
 }
 
-test "but not if any of the tables' words has the comma as a letter" {
+test "and no table can have the comma as a letter" {
   rows = each(
+    "[keys]\nx | ,",
     "[roots]\n,-m-l | working",
     "[prefixes]\n,a | article | x",
     "[suffixes]\nu, | case | x",
@@ -111,5 +113,5 @@ test "but not if any of the tables' words has the comma as a letter" {
     "[weak]\n1-w-3 | faʿl | 1ā,i3 | noun",
     "[joins]\nhu | owner | ,u | after u",
   )
-  expect mistake_in_join("al | article | am | before m, ,\n{rows}") == "nothing"
+  expect mistake_in_join(rows) == "the sign , is never a letter"
 }

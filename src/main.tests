@@ -44,8 +44,9 @@ test "a comma between a join's sounds stops the program" {
   text = "{tables.sample}al | article | am | before m, b"
   give_tables(text)
   expect main() == 1 and Stdout.out.is_empty()
-  expect Log.lines
-    == ["rootfinder: line {text.lines().size}: put spaces between the sounds, and no commas"]
+  message =
+    "the sign , is never a letter, so put spaces between the sounds, and no commas or other signs"
+  expect Log.lines == ["rootfinder: line {text.lines().size}: {message}"]
 }
 
 test "the same row is accepted without its comma" {

@@ -22,6 +22,7 @@ type Builder {
 
 pub fn read(text: Str) -> Dictionary {
   all = rows.split(text)
+  alphabet.check_punctuation(all)
   var builder = Builder {}
   builder.dictionary.keyboard = alphabet.read_keys(all)
   builder.kind_ids = grammar.read(edit builder.dictionary, all)
@@ -30,7 +31,6 @@ pub fn read(text: Str) -> Dictionary {
   for row in all.of(:weak) { builder.add_weak(row) }
   for row in all.of(:words) { builder.add_word(row) }
   for row in all.of(:irregular) { builder.add_irregular(row) }
-  alphabet.check_commas_in_sounds(builder.dictionary.keyboard, all)
   grammar.check_kinds_are_used(builder.dictionary, all, builder.kind_ids)
   builder.dictionary
 }
