@@ -84,6 +84,14 @@ test "listing one word doesn't lose another" {
   expect bare.size == 54 and bare[..2] == ["ḍirs: molar", "dars: lesson"]
 }
 
+test "a name that's listed in small letters is found as it's printed" {
+  rows = "[roots]\nq-h-r | conquering\n[irregular]\nqāhira | q-h-r | - | noun | Cairo"
+  dictionary = tables.read(tables.sample + rows)
+  all = of(dictionary, each("Al-Qāhira", "al-Qāhira", "al-qāhira").char_list()).readings
+  expect all.size == 7
+  expect cells.of(dictionary, all[0], :meaning).map(run => run.text).join("") == "Cairo · the"
+}
+
 test "other capitals stay, and the printed ones become small together" {
   result = found(each("kAtaba", "darS", "Al-TAlib"))
   expect result.readings.is_empty() and result.second_word is none

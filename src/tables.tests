@@ -325,3 +325,21 @@ test "meanings, descriptions, names and keys may have any of the signs" {
   expect dictionary.words.values() == ["e{sign}", "f{sign}"]
   expect sign == "#" or dictionary.keyboard.letters(sign) == "ʿ"
 }
+
+const with_cairo_root = "{sample}[roots]\nq-h-r | conquering"
+
+test "a name that's listed with its capital is refused" {
+  expect mistake_in("irregular", "Qāhira | q-h-r | - | noun | Cairo", with_cairo_root)
+    == "Q is a capital, so write names in small letters"
+}
+
+test "if the capital is a key, that's said too" {
+  expect mistake_in("irregular", "Dimashq | d-r-s | - | noun | Damascus", sample)
+    == "D is a capital, so write names in small letters. "
+      + "But if you meant the key: D is the key for ḍ, so write ḍ here"
+}
+
+test "it's accepted if a root has that capital" {
+  tables = "{with_cairo_root}\nQ-h-r | conquering"
+  expect mistake_in("irregular", "Qāhira | q-h-r | - | noun | Cairo", tables) == "nothing"
+}
