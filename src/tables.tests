@@ -1,4 +1,5 @@
 import random
+import unicode
 import ./characters
 import ./random_tables
 
@@ -342,4 +343,43 @@ test "if the capital is a key, that's said too" {
 test "it's accepted if a root has that capital" {
   tables = "{with_cairo_root}\nQ-h-r | conquering"
   expect mistake_in("irregular", "Qāhira | q-h-r | - | noun | Cairo", tables) == "nothing"
+}
+
+fn form_with(letter: Str) -> Text { "[irregular]\nb{letter}b | k-t-b | - | noun | x" }
+
+test "with tables in small letters, a form may have any small letter, and no capital" {
+  for small in characters.with_property(each("Latin", "Greek", "Cyrillic")) {
+    // Some capitals, such as that of ẖ, are a letter and a mark.
+    capital = unicode.upper("{small}")
+    if not unicode.is_lower(small) or capital == "{small}" { continue }
+    expect mistake_of("{valid}\n{form_with("{small}")}") is none
+    for form in ["{capital}b", "ʿ{capital}b", "b{capital}"] {
+      expect mistake_in("irregular", "{form} | k-t-b | - | noun | x").contains("in small letters")
+    }
+  }
+}
+
+test "a capital is a letter if a root, a shape or an affix has it, with the same marks" {
+  (listed, used) = (each("H", "H\u{331}", "Ḥ"), each("H", "H\u{331}", "Ḥ"))
+  rows = each(
+    "[roots]\nk-{listed}h-b | x",
+    "[patterns]\nx | 1a2{listed}3 | noun | x",
+    "[weak]\n1-t-3 | faʿʿāl | 1a{listed}3 | noun",
+    "[prefixes]\n{listed}a | g | x\n[kinds]\nnoun | g STEM",
+    "[suffixes]\na{listed} | g | x\n[kinds]\nnoun | STEM g",
+    "[suffixes]\nu | g | x\n[kinds]\nnoun | STEM g\n[joins]\nu | g | u{listed} | after b",
+  )
+  text = each("{valid}\n{rows}\n{form_with(used)}", "{form_with(used)}\n{valid}\n{rows}")
+  expect (mistake_of(text) is none) == (listed == used)
+}
+
+test "but not if it's only in a key, a sound, a name or a meaning" {
+  rows = each(
+    "[keys]\nx | H",
+    "[keys]\nH | H",
+    "[suffixes]\nu | H | H\n[kinds]\nnoun | STEM H\n[joins]\nu | H | i | after H",
+    "[patterns]\nH | 1a23 | noun | H",
+  )
+  expect mistake_in("irregular", "Hind | k-t-b | - | noun | x", "{valid}\n{rows}")
+    == "H is a capital, so write names in small letters"
 }
