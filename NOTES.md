@@ -1,7 +1,9 @@
 # Notes
 
 ## Open questions about the spec
-None.
+- **Does a join's spelling count as an affix, when it comes to capitals in an irregular form?** It's
+  taken to, since it's a spelling of one. So with `al | article | aR | before R`, the form `Rūm` is
+  accepted. A capital that's only in a join's sounds, or in a key's letter, doesn't count.
 
 ## Rules that must always hold
 1. The colored parts of every reading spell the word that I typed, either as it stands or with its
@@ -34,7 +36,8 @@ None.
   each pattern by itself.
 - A weak stem's pattern is shown as "faʿala, weak", and the panel of parts gives its regular stem. A
   changed affix keeps its color and meaning, and the panel gives its listed spelling.
-- A plain letter with a combining mark is another letter, so `before s` fits sh but not s̱.
+- A plain letter with a combining mark is another letter, so `before s` fits sh but not s̱, and an H
+  in a root doesn't allow H̱ in an irregular form.
 - A sound needn't occur in any word.
 - Punctuation is also refused by name in a weak row's `roots`, in the affix that a join names, and
   in the root of a word or an irregular form. It's looked for before the rows' other mistakes.

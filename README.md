@@ -91,7 +91,9 @@ to copy. If there's a mistake, the program names its line and doesn't start.
   one is noticed.
 - A word is listed under its kind's first layout, with the first affix of each group that it can't
   skip. So katab is listed as katab-a.
-- An **irregular** form takes its kind's affixes. Write `-` for its pattern if it has none.
+- An **irregular** form takes its kind's affixes. Write `-` for its pattern if it has none. Write
+  names in small letters, as in `qāhira`, which students then find as `Al-Qāhira` too. A capital is
+  a mistake there, unless a root, a shape or an affix has that capital as a letter.
 - Any root on any pattern with as many consonants is a possible form. It has a meaning only if it's
   in `[words]`.
 

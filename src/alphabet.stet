@@ -73,12 +73,27 @@ pub fn check_sound(keyboard: Keyboard, row: Row, sound: Str) {
   check_keys(keyboard, row, sound)
 }
 
+// A name's capital would become a letter of its own, which a student would then have to type.
+// `known` has the letters that may be capitals, each with its marks.
+pub fn check_capitals(keyboard: Keyboard, row: Row, form: Str, known: Set<Text>) {
+  for letter in unicode.graphemes(form) {
+    capital = letter.chars.first_where(each => unicode.lower_char(each) != each) else continue
+    if known.has(letter) { continue }
+    as_key = key_advice(keyboard, capital).map(advice => ". But if you meant the key: {advice}")
+    fail row.mistake("{letter} is a capital, so write names in small letters{as_key else ""}")
+  }
+}
+
 fn check_keys(keyboard: Keyboard, row: Row, text: Str) {
   for letter in text.chars {
-    if keyboard.keys.get(letter) is some(meant) and meant != "{letter}" {
-      fail row.mistake("{letter} is the key for {meant}, so write {meant} here")
-    }
+    if key_advice(keyboard, letter) is some(advice) { fail row.mistake(advice) }
   }
+}
+
+// It's none unless the letter is a key for some other one.
+fn key_advice(keyboard: Keyboard, letter: Char) -> Text? {
+  meant = try keyboard.keys.get(letter)
+  if meant == "{letter}" { none } else { "{letter} is the key for {meant}, so write {meant} here" }
 }
 
 // Refuses what no typed word could match, in the tables' words or in a key's letter.

@@ -74,6 +74,7 @@ test "and it's read as its small letter in the second lookup" {
   dictionary = tables.read("""
     [roots]
     ẖ-l-d | lasting
+    H\u{331}-l-d | a name
     [kinds]
     noun | STEM
     [irregular]

@@ -40,7 +40,7 @@ test "signs that have no capital may stand in front of a printed one" {
 
 test "a printed capital is read as its small letter would be, even if that's a key" {
   expect second("Xabar", "[keys]\nx | kh\nX | gh") == "khabar"
-  expect second("Maktab", "[irregular]\nMakka | m-l-k | - | noun | Mecca") == "maktab"
+  expect second("Maktab", "[roots]\nM-k-k | Mecca") == "maktab"
 }
 
 test "a word isn't read again if a short vowel keeps a capital from being printed" {
@@ -55,10 +55,10 @@ test "or if a key for a short vowel would become another letter" {
   expect second("DErs", "[keys]\nE | i") == "dirs"
 }
 
-const with_name = "[roots]\nẖ-l-d | lasting\n[irregular]\nH\u{331}ālid | ẖ-l-d | - | noun | a name"
+const with_both = "[roots]\nẖ-l-d | lasting\nH\u{331}-l-d | a name"
 
 test "a printed capital takes its mark with it, as its small letter would" {
-  keyboard = tables.read(with_name + "\n[kinds]\nnoun | STEM").keyboard
+  keyboard = tables.read(with_both).keyboard
   (typed, word) =
     each(("H\u{331}uld", "ẖuld"), ("al-ʿH\u{331}d", "alʿẖd"), ("lH\u{331}d", "lH\u{331}d"))
   expect made_small(keyboard, typed.char_list()).map(keys => keyboard.letters_for(keys)) == word

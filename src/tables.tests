@@ -99,7 +99,9 @@ test "letters that a student couldn't type as they're written are refused in eve
     ("suffixes", "w", " | group | x"),
     ("irregular", "k", " | k-t-b | - | noun | x"),
   )
-  expect mistake_in(table, "{before}A{after}") == "A is the key for ā, so write ā here"
+  as_name = "A is a capital, so write names in small letters. But if you meant the key: "
+  expect mistake_in(table, "{before}A{after}")
+    == "{if table == "irregular" { as_name } else { "" }}A is the key for ā, so write ā here"
   expect mistake_in(table, "{before}aa{after}") == "write a long vowel as one letter, such as ā"
   expect mistake_in(table, "{before}{each("-", " ")}t{after}").contains("no hyphens or spaces")
 }

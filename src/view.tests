@@ -493,7 +493,7 @@ test "otherwise only the first is" {
 }
 
 test "both are given when the capital is one of the tables' letters" {
-  dictionary = tables.read("{tables.sample}\n[irregular]\nMakka | m-l-k | - | noun | Mecca")
+  dictionary = tables.read("{tables.sample}\n[roots]\nM-k-k | Mecca")
   top = without_padding(frame_with(dictionary, "Maktab").text().lines()[1])
   expect top == "Maktab = Maktab or maktab"
 }
