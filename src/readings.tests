@@ -89,3 +89,21 @@ test "the sample has past and present verbs of hollow, doubled, first-w and last
 }
 
 expect described(each("qawaltu", "yaqwulu", "yamruru", "yawṣilu", "yarmiyu")).is_empty()
+
+test "the sample spells roots that are weak in two places" {
+  (word, meaning) = each(
+    ("raw-ā", "to tell"),
+    ("raway-tu", "to tell"),
+    ("ya-rw-ī", "to tell"),
+    ("waf-ā", "to keep faith"),
+    ("wafay-tu", "to keep faith"),
+    ("ya-f-ī", "to keep faith"),
+  )
+  expect described(word.replace("-", "")) == ["{word}: {meaning}"]
+  expect described(each("rāya", "yafiyu")).is_empty()
+}
+
+test "and another that a teacher adds" {
+  rows = "[roots]\nn-w-y | intending\n[words]\nn-w-y | faʿala | to intend"
+  expect described("nawā", rows) == ["naw-ā: to intend"]
+}

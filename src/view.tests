@@ -176,6 +176,11 @@ test "so has the page that it opens" {
   expect without_padding(frame.text()).contains("istaktab-a: possible form, not in the dictionary")
 }
 
+test "the family of a root that's weak in two places has its real verbs" {
+  expect lines_after("rawA" + enter)[2..5]
+    == ["raw-ā r-w-y faʿala, weak to tell", "ya-rw-ī r-w-y yafʿilu, weak to tell", ""]
+}
+
 test "a word with no reading says so, and opens nothing" {
   expect lines_after("xyz").any(line => line.contains("No readings"))
   expect lines_after("xyz" + each(enter, tab)) == lines_after("xyz")
