@@ -1,8 +1,7 @@
 import ./tables
 
 // Describes each reading by its letters, with hyphens at its affixes, and its meaning.
-fn described(typed: Str, more_rows: Str = "") -> List<Text> {
-  dictionary = tables.read(tables.sample + more_rows)
+fn described_in(dictionary: Dictionary, typed: Str) -> List<Text> {
   of(dictionary, typed).map(reading => {
     word = parts.of(dictionary, reading).map(part => match part.role {
       :prefix => "{part.text}-"
@@ -12,6 +11,10 @@ fn described(typed: Str, more_rows: Str = "") -> List<Text> {
 
     "{word.join("")}: {dictionary.gloss(reading.stem)}"
   })
+}
+
+fn described(typed: Str, more_rows: Str = "") -> List<Text> {
+  described_in(tables.read(tables.sample + more_rows), typed)
 }
 
 test "a word with all of its vowels" {
@@ -106,4 +109,37 @@ test "the sample spells roots that are weak in two places" {
 test "and another that a teacher adds" {
   rows = "[roots]\nn-w-y | intending\n[words]\nn-w-y | faʿala | to intend"
   expect described("nawā", rows) == ["naw-ā: to intend"]
+}
+
+// These are from a grammar, with C for the root's one strong consonant.
+test "whatever its other consonant, such a root has just the verbs that a grammar gives" {
+  (root, past, present, wrong) = each(
+    (
+      "C-w-y",
+      "Caw-ā Caw-at Caw-aw Caway-tu Caway-nā",
+      "ya-Cw-ī ya-Cw-iya ya-Cw-ūna ta-Cw-ī-hi",
+      "Cāya Cuytu Cawaya yaCwiyu",
+    ),
+    (
+      "w-C-y",
+      "waC-ā waC-at waC-aw waCay-tu waCay-nā",
+      "ya-C-ī ya-C-iya ya-C-ūna ta-C-ī-hi",
+      "waCaya yaCiyu yawCī yawCiyu",
+    ),
+  )
+  strong = each("b t th j ḥ kh d dh r z s sh ṣ ḍ ṭ ẓ ʿ gh f q k l m n h".words().list())
+  name = root.replace("C", strong)
+  rows = "[roots]\n{name} | x\n[words]\n{name} | faʿala | past\n{name} | yafʿilu | present"
+  others = tables.sample.lines().filter(line => not line.starts_with("{name} ")).join("\n")
+  dictionary = tables.read("{others}\n{rows}")
+  for (words, meaning) in [(past, "past"), (present, "present")] {
+    for word in words.replace("C", strong).words() {
+      expect described_in(dictionary, word.replace("-", "")).has("{word}: {meaning}")
+    }
+  }
+
+  for word in wrong.replace("C", strong).words() {
+    lines = described_in(dictionary, word)
+    expect not lines.any(line => line.ends_with(": past") or line.ends_with(": present"))
+  }
 }
