@@ -119,6 +119,9 @@ longer found. The sample has the kinds and groups that these rows name.
 - The shape's digits are places in the root. It has to use every digit in `roots`.
 - List the word once in `[words]`, by its root and pattern. All its stems have that meaning, and
   pages show it by its first row.
+- The sample's weak rows cover only some roots and patterns, and anything else is spelled as if it
+  were regular, or by a row that was meant for other roots. So when you add a weak root, open its
+  family and check each word.
 
 ### Affixes that change beside a sound
 

@@ -33,6 +33,7 @@ d-kh-l  | entering
 d-r-s   | studying
 dh-h-b  | going
 r-m-y   | throwing
+r-w-y   | telling
 z-w-r   | visiting
 s-k-n   | living somewhere, being still
 s-l-m   | safety, peace
@@ -55,6 +56,7 @@ m-sh-y  | walking
 m-l-k   | owning, ruling
 n-s-w   | womanhood
 w-ṣ-l   | joining, arriving
+w-f-y   | keeping faith
 w-l-d   | giving birth
 
 [prefixes]
@@ -252,6 +254,8 @@ dh-h-b  | faʿal     | gold
 dh-h-b  | mafʿal    | school of thought
 r-m-y   | faʿala    | to throw
 r-m-y   | yafʿilu   | to throw
+r-w-y   | faʿala    | to tell
+r-w-y   | yafʿilu   | to tell
 z-w-r   | faʿala    | to visit
 z-w-r   | yafʿulu   | to visit
 s-k-n   | faʿala    | to live somewhere
@@ -345,6 +349,8 @@ m-l-k   | mafʿala   | kingdom
 w-ṣ-l   | faʿala    | to arrive
 w-ṣ-l   | yafʿilu   | to arrive
 w-ṣ-l   | fuʿūl     | arrival
+w-f-y   | faʿala    | to keep faith
+w-f-y   | yafʿilu   | to keep faith
 w-l-d   | fuʿila    | to be born
 w-l-d   | faʿal     | boy
 w-l-d   | ʾafʿāl    | boys, children
@@ -362,6 +368,15 @@ mīlād | w-l-d | mifʿāl | noun   | time of birth
 [weak]
 # roots | pattern | shape | kind
 # A root that fits takes these shapes and kinds on the pattern, and not the regular one.
+# The earliest roots that fit win. These rows cover only some roots and patterns, so check the
+# family of any weak root that you add.
+# Roots that begin with w and end in y: yafī. Their past, wafā, comes from the next rows.
+w-2-y | yafʿilu | 2     | present-y
+# Roots that end in y: ramā, ramaytu, yarmī. They come before the hollow roots, since r-w-y keeps
+# its w: rawā, rawaytu, yarwī.
+1-2-y | faʿala  | 1a2   | past-y
+1-2-y | faʿala  | 1a2a3 | past-short
+1-2-y | yafʿilu | 12    | present-y
 # Hollow roots: qāla, qultu, yaqūlu, and sāra, sirtu, yasīru.
 1-w-3 | faʿala  | 1ā3   | past-long
 1-w-3 | faʿala  | 1u3   | past-short
@@ -375,10 +390,6 @@ mīlād | w-l-d | mifʿāl | noun   | time of birth
 1-2-2 | yafʿulu | 1u22  | present
 # Roots that begin with w: yaṣilu. Their past, waṣala, is regular.
 w-2-3 | yafʿilu | 2i3   | present
-# Roots that end in y: ramā, ramaytu, yarmī.
-1-2-y | faʿala  | 1a2   | past-y
-1-2-y | faʿala  | 1a2a3 | past-short
-1-2-y | yafʿilu | 12    | present-y
 
 [joins]
 # affix | group | becomes | sounds

@@ -90,7 +90,7 @@ test "an irregular form is in its family, and on its pattern's page" {
 }
 
 test "a form with no pattern has no page to cross to" {
-  women = to_last_root + up + up + enter
+  women = to_last_root + up.repeat(3) + enter
   expect selection_after(women) == "nisāʾ n-s-w irregular women"
   expect lines_after(women + tab) == lines_after(women)
 }
