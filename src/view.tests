@@ -506,3 +506,21 @@ test "both are given when the capital is one of the tables' letters" {
 test "typing goes on at the cursor when the second spelling comes and goes" {
   expect lines_after("Drs" + left + left + "a" + end + "u")[1] == "Darsu = ḍarsu or darsu"
 }
+
+const whole_label = "possible form, not in the dictionary"
+
+fn selection_in(frame: tui.Frame) -> Text { without_padding(ui.highlighted_text(frame)) }
+
+test "a small window shows the selected reading, with its whole label" {
+  size = each((60, 8), (80, 8), (30, 10))
+  expect selection_in(frame_after("miktAb", size)) == "miktāb k-t-b mifʿāl {whole_label}"
+  expect selection_in(frame_after("Dars", size)) == "dars d-r-s faʿl lesson"
+}
+
+test "with 16 letters on keys too, and they're all listed where there's room" {
+  dictionary = tables.read("{tables.sample}[keys]\nV | ṯ\nJ | ǧ\nX | ḫ\nC | š\nE | ḏ\nG | ġ")
+  expect selection_in(frame_with(dictionary, "miktAb", each((30, 12), (80, 24))))
+    == "miktāb k-t-b mifʿāl {whole_label}"
+  expect without_padding(frame_with(dictionary, "miktAb").text())
+    .contains("Keys: A=ā I=ī U=ū H=ḥ S=ṣ D=ḍ T=ṭ Z=ẓ '=ʾ 3=ʿ V=ṯ J=ǧ X=ḫ C=š E=ḏ G=ġ ╰")
+}
