@@ -1,10 +1,13 @@
+import random
 import unicode
 import extra/tui
 import ./changed_sounds
+import ./dictionary { PatternId, RootId }
 import ./lookup
 import ./parts
 import ./random_tables
 import ./rows
+import ./spelling
 import ./tables
 
 const down = "\x1b[B"
@@ -523,4 +526,81 @@ test "with 16 letters on keys too, and they're all listed where there's room" {
     == "miktāb k-t-b mifʿāl {whole_label}"
   expect without_padding(frame_with(dictionary, "miktAb").text())
     .contains("Keys: A=ā I=ī U=ū H=ḥ S=ṣ D=ḍ T=ṭ Z=ẓ '=ʾ 3=ʿ V=ṯ J=ǧ X=ḫ C=š E=ḏ G=ġ ╰")
+}
+
+// The sample, with this many more letters on keys.
+fn with_more_keys(count: Size) -> Dictionary {
+  keys = List.filled_by(count, at => {
+    key = Char.of(u32(0x100 + 2 * at)) else panic("these are all characters")
+    "{Char.of(u32(0x400 + at)) else panic("so are these")} | {key}"
+  })
+
+  tables.read("{tables.sample}[keys]\n{keys.join("\n")}")
+}
+
+// Any screen from 30 by 10 or from 60 by 8, and most often one that's barely large enough.
+fn small_screen(edit rng: random.Rng) -> (Int, Int) {
+  columns = 30 + rng.below(if rng.below(2) == 0 { 16 } else { 70 })
+  (columns, (if columns < 60 { 10 } else { 8 }) + rng.below(1 + rng.below(20)))
+}
+
+// Any root of the sample on any pattern, with its vowels or without, and perhaps with affixes.
+fn any_word(edit rng: random.Rng) -> Text {
+  loop {
+    root = RootId.at(sample.roots, rng.below(sample.roots.size))
+    pattern = PatternId.at(sample.patterns, rng.below(sample.patterns.size))
+    if sample.patterns[pattern].radical_count != sample.roots[root].radicals.size { continue }
+    full = parts.spelled(sample, sample.headword(:regular(root, pattern)))
+    stem = if rng.below(3) == 0 { full } else { spelling.skeleton(full) }
+    (before, after) = [("", ""), ("w", "h"), ("wb", "hm"), ("wb", "āthm")][rng.below(4)]
+    word = "{before}{stem.utf8_lossy()}{after}"
+    if not lookup.of(sample, word.char_list()).readings.is_empty() { return word }
+  }
+}
+
+test "whatever the keys, the word and the screen, the selected reading is in sight with its label" (
+  seed: u32,
+  key_count: u8,
+) {
+  dictionary = with_more_keys(key_count)
+  var rng = random.new(seed), app = App.new(dictionary)
+  var session = ui.Session.new(small_screen(edit rng))
+  session.send_keys(any_word(edit rng), uses_alt: false)
+  for _ in 0..8 {
+    frame =
+      session.render((edit provider) => with ui.View = edit provider { show(dictionary, edit app) })
+
+    // The narrowest screen has 23 columns for a word that goes on past them.
+    reading = app.readings[app.selected]
+    word = cells.colored(dictionary, reading).map(run => run.text).join("")
+    expect selection_in(frame).starts_with(unicode.first_graphemes(word, 23))
+    expect selection_in(frame).contains(dictionary.gloss(reading.stem))
+
+    match rng.below(4) {
+      0 => session.resize(small_screen(edit rng))
+      1 => session.send_keys(up, uses_alt: false)
+      else => session.send_keys(down.repeat(1 + rng.below(6)), uses_alt: false)
+    }
+  }
+}
+
+test "the keys give up no row that the reading doesn't need for its meaning" (
+  seed: u32,
+  key_count: u8,
+) {
+  dictionary = with_more_keys(key_count % 40)
+  var rng = random.new(seed)
+  (word, size) = (any_word(edit rng), small_screen(edit rng))
+  lines = frame_with(dictionary, word, size).text().lines()
+  tall = frame_with(dictionary, word, (size.0, 40)).text().lines()
+  if lines.find_where(line => line.starts_with("╰"))
+      == tall.find_where(line => line.starts_with("╰")) {
+    return
+  }
+
+  // The last three lines are the list's last row, its border and the shortcuts.
+  gloss = dictionary.gloss(lookup.of(dictionary, word.char_list()).readings[0].stem)
+  list = lines[lines.find_last_where(line => line.starts_with("╭")) else panic("no list")..]
+  expect without_padding(list[1..list.size - 2].join("\n")).contains(gloss)
+  expect list.size == 5 or not without_padding(list[1..list.size - 3].join("\n")).contains(gloss)
 }
