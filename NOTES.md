@@ -68,6 +68,9 @@
 - Roots and words keep the teacher's order, and irregular forms come after the regular ones.
 - If a table of words would cut a meaning short, and has less room for it than the label needs, each
   meaning goes under its word. On a short screen, the panel of parts gives way to the list.
+- The list of keys gives up just the rows that the selected reading needs for its word and its
+  meaning or label, and ends in an ellipsis if it's cut. The affixes' meanings get no room from it.
+  While nothing is typed, or a word has no reading, it keeps its rows.
 - A page that's opened from a possible form says at its top that the form isn't in the dictionary.
 - Only the first mistake in the tables is reported, and the exit code is 1. Repeated roots, patterns,
   words, keys and affixes are mistakes. So are a group of affixes that no kind uses and a kind that

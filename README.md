@@ -17,6 +17,10 @@ with marks, such as `A` for ā. Prefixes are cyan, the root is yellow and underl
 green, suffixes are magenta and an irregular form is red. Where a sound has changed, the panel of
 parts also gives the regular stem, or the affix as your teacher listed it.
 
+In a small window, the list of keys gives way to the selected reading. With the sample's words and
+any number of keys, that reading is in sight, with its whole label if it has one, from **30 columns
+by 10 rows** and from **60 by 8**.
+
 You can copy a word with its capitals, such as `Dars` or `Al-Kitāb`. It's looked up both as it's
 typed and without its **printed capitals**. Those begin the word, or follow a hyphen or a space, and
 signs such as ʿ or 3 may stand in front of them. If the second lookup adds a reading, the top of the
@@ -185,8 +189,11 @@ anything is drawn. They don't rule out a crash or a slow lookup. These are only 
 - That the screen lists the readings that were found, with one spelling or both at the top. On a
   narrow screen, long spellings are cut short there.
 - That the text fits on the screen, with every letter's marks. This is tried with words from the
-  sample. From 30 columns by 12 rows, the selected reading has its whole label, and the selected
-  word on a page has its whole meaning. From 45 columns, every label in sight is whole.
+  sample, and up to 255 more keys. From 30 columns by 10 rows and from 60 by 8, the selected reading
+  has its whole meaning or label, though the longest words lose their last letters at 30 columns.
+  From 30 by 12, the selected word on a page has its whole meaning. From 45 by 12, every label in
+  sight in the list is whole. A longer meaning than the sample's may be cut short, and so may the
+  panel of parts.
 - The order of the readings, which part gets which color, the root and pattern columns, and the
   panel of parts.
 - That a page has each word only once, and which affixes it's listed with.

@@ -15,6 +15,12 @@ const no_reading_help = "No root, pattern or irregular form in the tables gives 
 const rows_for_readings = 6
 const rows_for_page = 10
 
+// What a panel's borders and padding take up.
+const panel_rows = 2
+const panel_columns = 4
+
+const input_rows = 1
+
 table shortcut(action: Action) -> (tui.Key, Str) {
   :open_family  => (:enter, "Enter root's family")
   :open_pattern => (:tab, "Tab same pattern")
@@ -27,8 +33,8 @@ pub fn show(dictionary: Dictionary, edit app: App) {
   depth = app.pages.size
 
   // Each page is a component of its own, so that it doesn't inherit another's scrolling.
-  ui.component("page {depth}", () => {
-    if depth == 0 { word_input(dictionary, edit app) }
+  ui.component("page {depth}", () => ui.with_size((all_columns, all_rows) => {
+    if depth == 0 { word_input(dictionary, edit app, all_columns, all_rows) }
     ui.with_size((_, rows) => {
       if depth == 0 {
         search_results(dictionary, edit app)
@@ -41,7 +47,7 @@ pub fn show(dictionary: Dictionary, edit app: App) {
         words_view.explain(dictionary, word, max_rows: max(rows - kept, 0))
       }
     })
-  })
+  }))
 
   shortcuts(dictionary, edit app)
 }
@@ -85,7 +91,8 @@ fn no_reading_hint(dictionary: Dictionary, word: Str) -> Text {
   }
 }
 
-fn word_input(dictionary: Dictionary, edit app: App) {
+// `columns` and `rows` are the room that this shares with the readings.
+fn word_input(dictionary: Dictionary, edit app: App, columns: Size, rows: Size) {
   ui.panel("Arabic Root Finder", padding: (1, 0), () => {
     ui.row(gap: 2, () => {
       var typed = copy app.typed
@@ -104,8 +111,15 @@ fn word_input(dictionary: Dictionary, edit app: App) {
       }
     })
 
-    key_legend(dictionary)
+    ui.column(height: legend_height(dictionary, app, columns, rows), () => key_legend(dictionary))
   })
+}
+
+// The list of keys gives way to the selected reading.
+fn legend_height(dictionary: Dictionary, app: App, columns: Size, rows: Size) -> ui.Length {
+  word = app.selected_word() else return :auto
+  list_rows = words_view.rows_needed(dictionary, word, columns - panel_columns)
+  :at_most(max(rows - (panel_rows + input_rows) - (panel_rows + list_rows), 0))
 }
 
 // Shows the first key for each letter.

@@ -528,6 +528,13 @@ test "with 16 letters on keys too, and they're all listed where there's room" {
     .contains("Keys: A=ā I=ī U=ū H=ḥ S=ṣ D=ḍ T=ṭ Z=ẓ '=ʾ 3=ʿ V=ṯ J=ǧ X=ḫ C=š E=ḏ G=ġ ╰")
 }
 
+test "the keys give way only when the label needs a second line" {
+  (columns, has_all_keys) = each((42, false), (43, true))
+  frame = frame_after(each("istaktaba", "miktAb"), (columns, 10))
+  expect selection_in(frame).ends_with(whole_label)
+  expect frame.text().contains("3=ʿ") == has_all_keys
+}
+
 // The sample, with this many more letters on keys.
 fn with_more_keys(count: Size) -> Dictionary {
   keys = List.filled_by(count, at => {

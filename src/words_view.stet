@@ -13,6 +13,9 @@ import ./parts { Role }
 const margin = 3
 const room_for_label = unicode.display_width(unlisted_label) + margin
 
+// A list keeps this for its scrollbar, even when it has none.
+const scrollbar_columns = 1
+
 const indent = Run { text: "  " }
 
 // A panel's borders, and one line between them.
@@ -47,6 +50,13 @@ pub fn list(dictionary: Dictionary, words: [Reading], widths: Widths, selected: 
   })
 
   now_selected
+}
+
+// The rows that a list this wide needs, to show a word with its meaning or its label.
+pub fn rows_needed(dictionary: Dictionary, word: Reading, columns: Int) -> Size {
+  // A table has a row for its titles, and otherwise the word has one to itself.
+  if columns >= indent.text.size + room_for_label { return 2 }
+  1 + tui.wrap([indent, gloss(dictionary, word.stem)], max(columns - scrollbar_columns, 1)).size
 }
 
 // The meaning gets whatever room the other columns' `widths` leave.
