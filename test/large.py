@@ -101,6 +101,8 @@ STEPS = [
     ("clear", "\x1b", "root0"),
     ("printed capitals", "Wa-Al-Darasu", "word:d-r-s:1a2a3"),
     ("clear", "\x1b", "root0"),
+    ("dictionary words both ways", "Drs", "or drs"),
+    ("clear", "\x1b", "root0"),
     ("long paste with capitals", "\x1b[200~" + "Al-Drs " * 50_000 + "\x1b[201~", "No readings"),
     ("quit", "\x11", "\x1b[?1049l"),
 ]
