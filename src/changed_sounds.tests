@@ -1,5 +1,4 @@
 // Small tables with sound changes, which several modules' tests share.
-import ./tables
 
 pub const text = """
   [roots]
@@ -46,14 +45,3 @@ pub const text = """
   al | article | al | before d
   hu | owner | hi | after i
   """
-
-// Returns what's wrong with rows that are added to these tables, which has to name the last line.
-pub fn mistake_in(table: Str, rows: Str) -> Text {
-  longer = "{text}\n[{table}]\n{rows}"
-  _ = tables.read(longer) catch mistake {
-    expect mistake.line == longer.lines().size
-    return mistake.message
-  }
-
-  "nothing"
-}

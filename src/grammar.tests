@@ -1,4 +1,5 @@
 import ./changed_sounds
+import ./mistakes { mistake_in }
 
 const valid = """
   [prefixes]
@@ -10,23 +11,15 @@ const valid = """
   [kinds]
   noun, past | conjunction? STEM
   past       | STEM subject object?
+  [patterns]
+  faʿl   | 1a23  | noun | basic noun
+  faʿala | 1a2a3 | past | past verb
   """
 
 fn dictionary_of(text: Str) -> Dictionary {
   var dictionary = Dictionary.new()
   _ = read(edit dictionary, rows.split(text))
   dictionary
-}
-
-// Returns what's wrong with a row that's added to valid tables, which has to name that row's line.
-fn mistake_in(table: Str, row: Str) -> Text {
-  text = "{valid}\n[{table}]\n{row}"
-  _ = dictionary_of(text) catch mistake {
-    expect mistake.line == text.lines().size
-    return mistake.message
-  }
-
-  "nothing"
 }
 
 fn choice(id: Size) -> Choice { Choice { affix: AffixId(id) } }
@@ -43,19 +36,21 @@ test "a row may serve several kinds, and a kind may have several rows" {
 }
 
 test "mistakes in affixes" {
-  expect mistake_in("prefixes", "wa | conjunction | and") == "wa is listed twice"
-  expect mistake_in("prefixes", "wa | conjunction | while") == "nothing"
-  expect mistake_in("suffixes", "at | subjct | she") == "no row of [kinds] uses the group subjct"
+  expect mistake_in("prefixes", "wa | conjunction | and", valid) == "wa is listed twice"
+  expect mistake_in("prefixes", "wa | conjunction | while", valid) == "nothing"
+  expect mistake_in("suffixes", "at | subjct | she", valid)
+    == "no row of [kinds] uses the group subjct"
 }
 
 test "mistakes in kinds" {
-  expect mistake_in("kinds", "x | {each("conjunction", "STEM STEM")}").contains("STEM, once")
-  expect mistake_in("kinds", "x | subject STEM") == "[prefixes] has no group subject"
-  expect mistake_in("kinds", "x | STEM conjunction?") == "[suffixes] has no group conjunction"
-  expect mistake_in("kinds", "x, | STEM") == "a kind's name is missing beside a comma"
+  expect mistake_in("kinds", "x | {each("conjunction", "STEM STEM")}", valid).contains("STEM, once")
+  expect mistake_in("kinds", "x | subject STEM", valid) == "[prefixes] has no group subject"
+  expect mistake_in("kinds", "x | STEM conjunction?", valid)
+    == "[suffixes] has no group conjunction"
+  expect mistake_in("kinds", "x, | STEM", valid) == "a kind's name is missing beside a comma"
 }
 
-fn mistake_in_join(rows: Str) -> Text { changed_sounds.mistake_in("joins", rows) }
+fn mistake_in_join(rows: Str) -> Text { mistake_in("joins", rows, changed_sounds.text) }
 
 test "a join's affix has to be in its group, and on the side that it says" {
   expect mistake_in_join("al | artcle | as | before s")

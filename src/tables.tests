@@ -1,36 +1,8 @@
 import random
 import unicode
 import ./characters
+import ./mistakes { mistake_in, mistake_of, valid }
 import ./random_tables
-
-const valid = """
-  [keys]
-  A | ā
-  3 | ʿ
-  [roots]
-  k-t-b | writing
-  sh-r-b | drinking
-  t-r-j-m | translating
-  [kinds]
-  noun | STEM
-  [patterns]
-  faʿʿāl | 1a22ā3 | noun | one who does it often
-  [words]
-  sh-r-b | faʿʿāl | heavy drinker
-  [irregular]
-  turjumān | t-r-j-m | - | noun | interpreter
-  """
-
-// Returns what's wrong with a row that's added to valid tables, which has to name that row's line.
-fn mistake_in(table: Str, row: Str, start: Str = valid) -> Text {
-  text = "{start}\n[{table}]\n{row}"
-  _ = read(text) catch mistake {
-    expect mistake.line == text.lines().size
-    return mistake.message
-  }
-
-  "nothing"
-}
 
 test "a radical may be written with two letters" {
   expect read(valid).roots[1] == Root { radicals: ["sh", "r", "b"], meaning: "drinking" }
@@ -237,11 +209,6 @@ test "no hyphen, space or invisible character is accepted as a letter, in any ta
     if table == "roots" and letter == '-' { continue }  // This one separates the radicals.
     expect read("{valid}\n[{table}]\n{before}{letter}{after}") fails rows.Mistake { .. }
   }
-}
-
-fn mistake_of(text: Str) -> rows.Mistake? {
-  _ = read(text) catch mistake { return mistake }
-  none
 }
 
 test "a comment at the end of a row is refused, with advice" {
