@@ -1,40 +1,34 @@
-import ./cells
 import ./changed_sounds
+import ./descriptions
 import ./readings
 import ./tables
 
-fn text_of(dictionary: Dictionary, word: Reading, column: cells.Column) -> Text {
-  cells.of(dictionary, word, column).map(run => run.text).join("")
-}
-
-// Returns each reading's word and meaning, once `rows` are added to the shared tables.
-fn found(typed: Str, rows: Str = "") -> List<Text> {
+// Describes the readings once `rows` are added to the shared tables.
+fn described(typed: Str, rows: Str = "") -> List<Text> {
   dictionary = tables.read("{changed_sounds.text}\n{rows}")
-  readings.of(dictionary, typed).map(word => {
-    "{text_of(dictionary, word, :word)}: {text_of(dictionary, word, :meaning)}"
-  })
+  descriptions.of(dictionary, readings.of(dictionary, typed), with_affixes: true)
 }
 
 fn words(typed: Str, rows: Str) -> List<Text> {
-  found(typed, rows).map(line => Text(line.cut(':').0))
+  described(typed, rows).map(line => Text(line.cut(':').0))
 }
 
 test "each row for a sound gives a spelling, and an affix is unchanged if no sound fits" {
-  expect found("addarsu") == ["ad-dars-u: lesson · the · nominative"]
-  expect found("aldarsu") == ["al-dars-u: lesson · the · nominative"]
-  expect found("alqawlu") == ["al-qawl-u: a saying · the · nominative"]
-  expect found("adqawlu").is_empty()
+  expect described("addarsu") == ["ad-dars-u: lesson · the · nominative"]
+  expect described("aldarsu") == ["al-dars-u: lesson · the · nominative"]
+  expect described("alqawlu") == ["al-qawl-u: a saying · the · nominative"]
+  expect described("adqawlu").is_empty()
 }
 
 test "the longest sound that fits decides" {
-  expect found("adhdhahabu") == ["adh-dhahab-u: gold · the · nominative"]
-  expect found(each("addhahabu", "aldhahabu")).is_empty()
+  expect described("adhdhahabu") == ["adh-dhahab-u: gold · the · nominative"]
+  expect described(each("addhahabu", "aldhahabu")).is_empty()
 }
 
 test "a suffix meets the vowels that weren't typed" {
   expect words("drsh", "") == ["dars-hu", "dars-u-hu", "dars-i-hi"]
-  expect found("drshi") == ["dars-i-hi: lesson · genitive · his"]
-  expect found(each("darsuhi", "darsihu")).is_empty()
+  expect described("drshi") == ["dars-i-hi: lesson · genitive · his"]
+  expect described(each("darsuhi", "darsihu")).is_empty()
 }
 
 test "an affix meets a weak stem, and not the regular one" {
@@ -72,7 +66,7 @@ test "a row covers every meaning of its affix, in its own group alone" {
     [kinds]
     past | STEM case object
     """
-  expect found("darsihi", rows)
+  expect described("darsihi", rows)
     == ["dars-i-hi: lesson · genitive · his", "dars-i-hi: lesson · genitive · its"]
   expect words("katabih", rows) == ["katab-i-hu"]
 }
@@ -125,6 +119,6 @@ test "a word is listed by the first row that applies to each affix" {
     """)
   expect dictionary.words.keys()
       .last_items(3)
-      .map(stem => { text_of(dictionary, dictionary.headword(stem), :word) })
+      .map(stem => descriptions.cell_text(dictionary, dictionary.headword(stem), :word))
     == ["w-ad-dāli-i-hi", "w-adh-dhū-u-hu", "wa-al-bū-u-hu"]
 }

@@ -1,6 +1,6 @@
 import random
 import unicode
-import ./cells
+import ./descriptions
 import ./parts
 import ./random_tables
 import ./tables
@@ -26,15 +26,11 @@ const label = "possible form, not in the dictionary"
 
 fn found(typed: Str) -> Found { of(sample, typed.char_list()) }
 
-// Returns each reading's word and meaning.
 fn described_in(dictionary: Dictionary, typed: Str) -> List<Text> {
-  of(dictionary, typed.char_list()).readings.map(reading => {
-    word = cells.colored(dictionary, reading).map(run => run.text).join("")
-    "{word}: {dictionary.gloss(reading.stem)}"
-  })
+  descriptions.of(dictionary, of(dictionary, typed.char_list()).readings)
 }
 
-// The same, once `rows` are added to the tables with two roots.
+// Describes the readings once `rows` are added to the tables with two roots.
 fn described(typed: Str, rows: Str = "") -> List<Text> {
   described_in(tables.read("{two_roots}\n{rows}"), typed)
 }
@@ -89,7 +85,7 @@ test "a name that's listed in small letters is found as it's printed" {
   dictionary = tables.read(tables.sample + rows)
   all = of(dictionary, each("Al-Qāhira", "al-Qāhira", "al-qāhira").char_list()).readings
   expect all.size == 7
-  expect cells.of(dictionary, all[0], :meaning).map(run => run.text).join("") == "Cairo · the"
+  expect descriptions.cell_text(dictionary, all[0], :meaning) == "Cairo · the"
 }
 
 test "other capitals stay, and the printed ones become small together" {

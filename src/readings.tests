@@ -1,16 +1,8 @@
+import ./descriptions
 import ./tables
 
-// Describes each reading by its letters, with hyphens at its affixes, and its meaning.
 fn described_in(dictionary: Dictionary, typed: Str) -> List<Text> {
-  of(dictionary, typed).map(reading => {
-    word = parts.of(dictionary, reading).map(part => match part.role {
-      :prefix => "{part.text}-"
-      :suffix => "-{part.text}"
-      else => part.text
-    })
-
-    "{word.join("")}: {dictionary.gloss(reading.stem)}"
-  })
+  descriptions.of(dictionary, of(dictionary, typed))
 }
 
 fn described(typed: Str, more_rows: Str = "") -> List<Text> {
