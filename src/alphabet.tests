@@ -1,4 +1,5 @@
 import random
+import ./changed_sounds
 import ./characters
 import ./mistakes { mistake_in, mistake_of, valid }
 import ./random_tables
@@ -71,6 +72,38 @@ test "punctuation among letters is refused by name" {
 }
 
 const signs: List<Text> = ["#", ",", ";", "/", "(", ")", "\u{60c}", "\u{61b}"]
+
+const advice_for_sounds = ", so put spaces between the sounds, and no commas or other signs"
+const advice_for_comment = ", and a comment needs a line of its own"
+
+test "a sign among a join's sounds is refused, with advice to write just spaces" {
+  sign = each(signs)
+  sounds = each("m{sign} b", "m{sign}b", "m {sign} b", "m b{sign}", sign)
+  advice = if sign == "#" { advice_for_comment } else { advice_for_sounds }
+  expect mistake_in("joins", "al | article | am | before {sounds}", changed_sounds.text)
+    == "the sign {sign} is never a letter{advice}"
+}
+
+test "a join's sounds are accepted with just spaces between them" {
+  expect mistake_in("joins", "al | article | am | before m b", sample) == "nothing"
+}
+
+test "no table can have a sign as a letter" {
+  sign = each(signs)
+  (table, row) = each(
+    ("keys", "x | {sign}"),
+    ("roots", "{sign}-m-l | working"),
+    ("prefixes", "{sign}a | article | x"),
+    ("suffixes", "u{sign} | case | x"),
+    ("patterns", "x | {sign}a12a3 | noun | x"),
+    ("irregular", "qā{sign}il | q-w-l | - | noun | x"),
+    ("weak", "1-w-3 | faʿl | 1ā{sign}i3 | noun"),
+    ("joins", "hu | owner | {sign}u | after u"),
+  )
+  if row.starts_with("#") { return }  // This makes the whole row a comment.
+  expect mistake_in(table, row, changed_sounds.text)
+    == "the sign {sign} is never a letter{if sign == "#" { advice_for_comment } else { "" }}"
+}
 
 // Every column has letters, but for these. So one that's added later is tried too.
 const free_columns = ["key", "meaning", "description", "name", "pattern", "group", "kind", "layout"]

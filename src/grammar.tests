@@ -88,25 +88,3 @@ test "letters that no word could have are refused in a join" {
   expect mistake_in_join("[keys]\nI | ī\n[joins]\nhu | owner | hi | after I")
     == "I is the key for ī, so write ī here"
 }
-
-const comma_in_sounds =
-  "the sign , is never a letter, so put spaces between the sounds, and no commas or other signs"
-
-test "a comma in a sound is a mistake" {
-  sounds = each("m, b", "m,b", "m , b", "m b,", ",")
-  expect mistake_in_join("al | article | am | before {sounds}") == comma_in_sounds
-}
-
-test "and no table can have the comma as a letter" {
-  rows = each(
-    "[keys]\nx | ,",
-    "[roots]\n,-m-l | working",
-    "[prefixes]\n,a | article | x",
-    "[suffixes]\nu, | case | x",
-    "[patterns]\nx | ,a12a3 | noun | x",
-    "[irregular]\nqā,il | q-w-l | - | noun | x",
-    "[weak]\n1-w-3 | faʿl | 1ā,i3 | noun",
-    "[joins]\nhu | owner | ,u | after u",
-  )
-  expect mistake_in_join(rows) == "the sign , is never a letter"
-}

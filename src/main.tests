@@ -30,6 +30,7 @@ test "the teacher's tables replace the sample" {
   give_tables("[roots]\nr-q-ṣ | dancing")
   Stdin.after(1s, ctrl_q)
   expect main() == 0 and Stdout.out.contains("dancing") and not Stdout.out.contains("dwelling")
+  expect Log.lines.is_empty()
 }
 
 test "a mistake in the tables is reported, and the screen doesn't open" {
@@ -39,21 +40,11 @@ test "a mistake in the tables is reported, and the screen doesn't open" {
   expect Log.lines == ["rootfinder: line 3: the root k-t-b is listed twice"]
 }
 
-test "a comma between a join's sounds stops the program" {
+test "punctuation is reported alone, even if an earlier line has another mistake" {
   run_as_written()
-  text = "{tables.sample}al | article | am | before m, b"
-  give_tables(text)
+  give_tables("[roots]\nk-t-b | writing\nk-t-b | books\n[suffixes]\na(h) | feminine | feminine")
   expect main() == 1 and Stdout.out.is_empty()
-  message =
-    "the sign , is never a letter, so put spaces between the sounds, and no commas or other signs"
-  expect Log.lines == ["rootfinder: line {text.lines().size}: {message}"]
-}
-
-test "the same row is accepted without its comma" {
-  run_as_written()
-  give_tables("{tables.sample}al | article | am | before m b")
-  Stdin.after(1s, ctrl_q)
-  expect main() == 0 and Log.lines.is_empty()
+  expect Log.lines == ["rootfinder: line 5: the sign ( is never a letter"]
 }
 
 test "a missing file is reported" {
