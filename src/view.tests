@@ -7,42 +7,14 @@ import ./lookup
 import ./parts
 import ./random_tables
 import ./rows
+import ./screens {
+  backspace, down, end, enter, escape, frame_after, frame_with, home, label, left, lines_after,
+  lines_in, page_down, render, sample, selection_after, selection_in, tab, up, without_padding,
+}
 import ./spelling
 import ./tables
 
-const down = "\x1b[B"
-const up = "\x1b[A"
-const home = "\x1b[H"
-const end = "\x1b[F"
-const to_last_root = "\x1b[6~".repeat(3)  // This is Page Down, since End would go to the input.
-const left = "\x1b[D"
-const backspace = "\x7f"
-const enter = "\r"
-const tab = "\t"
-const escape = "\x1b"
-
-const sample = tables.read(tables.sample)
-
-// Returns the screen after these keys are typed.
-fn frame_with(dictionary: Dictionary, keys: Str, size: (Int, Int) = (80, 24)) -> tui.Frame {
-  var app = App.new(dictionary), session = ui.Session.new(size)
-  session.send_keys(keys, uses_alt: false)
-  session.render((edit provider) => with ui.View = edit provider { show(dictionary, edit app) })
-}
-
-fn frame_after(keys: Str, size: (Int, Int) = (80, 24)) -> tui.Frame {
-  frame_with(sample, keys, size)
-}
-
-// Also drops the borders and the scrollbar.
-fn without_padding(text: Str) -> Text {
-  text.replace("│", " ").replace("┃", " ").words().list().join(" ")
-}
-
-fn lines_after(keys: Str) -> List<Text> { frame_after(keys).text().lines().map(without_padding) }
-
-// Returns the words of the selected row, with one space between them.
-fn selection_after(keys: Str) -> Text { without_padding(ui.highlighted_text(frame_after(keys))) }
+const to_last_root = page_down.repeat(3)  // End would go to the input.
 
 test "the first screen lists the roots" {
   expect selection_after("") == "ʾ-k-l eating"
@@ -132,7 +104,6 @@ test "Esc returns to the readings, and then clears the word" {
 }
 
 test "a possible form is labeled in the list, in its parts and on the pages that it opens" {
-  label = "possible form, not in the dictionary"
   expect selection_after("miktāb") == "miktāb k-t-b mifʿāl {label}"
   expect lines_after("miktāb").has("word miktāb {label}")
 
@@ -141,19 +112,19 @@ test "a possible form is labeled in the list, in its parts and on the pages that
 }
 
 test "on a narrow screen, a reading's label goes under its word" {
-  lines = frame_after("wastktbthm", size: (60, 12)).text().lines().map(without_padding)
+  lines = lines_in(frame_after("wastktbthm", size: (60, 12)))
   expect lines[5..10] == [
     "wa-istaktab-at-hum k-t-b istafʿala",
-    "possible form, not in the dictionary · and · she · t…",
+    "{label} · and · she · t…",
     "wa-istaktab-tu-hum k-t-b istafʿala",
-    "possible form, not in the dictionary · and · I · them",
+    "{label} · and · I · them",
     "",
   ]
 }
 
 test "so does a dictionary word's meaning" {
   frame = frame_after("wabimaktabatihi", size: (50, 12))
-  expect without_padding(ui.highlighted_text(frame)).contains("mafʿala library, bookshop")
+  expect selection_in(frame).contains("mafʿala library, bookshop")
 }
 
 test "every possible form in sight has its whole label, on any screen from 45 by 12" {
@@ -161,7 +132,7 @@ test "every possible form in sight has its whole label, on any screen from 45 by
   text = frame_after("wastktbthm" + down.repeat(each(0, 2, 3)), size).text()
   (list, _) = text.cut_text("Parts")
   expect list.count("wa-istaktab") > 0
-  expect list.count("wa-istaktab") == list.count("possible form, not in the dictionary")
+  expect list.count("wa-istaktab") == list.count(label)
 }
 
 test "the selected possible form has its whole label, on any screen from 30 by 12" {
@@ -170,13 +141,13 @@ test "the selected possible form has its whole label, on any screen from 30 by 1
   // The last of these has had a wider word in the table before it.
   keys = each("wastktbthm", "wastktbthm" + down + down, "miktAb", "wastktbthm" + "\x15miktAb")
   size = (each(30..=80), each(12, 13, 15, 24))
-  selection = without_padding(ui.highlighted_text(frame_after(keys, size)))
-  expect selection.contains("possible form, not in the dictionary")
+  selection = selection_in(frame_after(keys, size))
+  expect selection.contains(label)
 }
 
 test "so has the page that it opens" {
   frame = frame_after("wastktbthm" + each(enter, tab), size: (each(30, 45, 60), each(12, 13, 24)))
-  expect without_padding(frame.text()).contains("istaktab-a: possible form, not in the dictionary")
+  expect without_padding(frame.text()).contains("istaktab-a: {label}")
 }
 
 test "the family of a root that's weak in two places has its real verbs" {
@@ -228,8 +199,7 @@ test "on made-up tables, a typed word has a row with its own root, pattern and m
   dictionary = tables.read(made.text)
   var app = App.new(dictionary), session = ui.Session.new((if is_narrow { 50 } else { 120 }, 200))
   session.send_keys(word.letters, uses_alt: false)
-  frame =
-    session.render((edit provider) => with ui.View = edit provider { show(dictionary, edit app) })
+  frame = render(edit session, dictionary, edit app)
 
   // The affixes' meanings are in parentheses, and the rest is about the stem.
   about =
@@ -288,9 +258,7 @@ test "whatever is pressed, on any screen, the readings are those of the typed wo
   for step in steps {
     before = app.readings
     session.send_keys(keys_of(step), uses_alt: false)
-    _ = session.render((edit provider) => with ui.View = edit provider {
-      show(dictionary, edit app)
-    })
+    _ = render(edit session, dictionary, edit app)
 
     expect app.readings.value == lookup.of(dictionary, app.typed.char_list()).readings
     expect step is not :a or app.readings.all(reading => before.has(reading))
@@ -314,8 +282,8 @@ test "a letter and its mark may be typed or pasted as two characters" {
 
 test "a pattern's letter keeps a mark that Unicode can't join to it" {
   dictionary = tables.read("{tables.sample}\n[patterns]\nstressed | 1i2ā\u{301}3 | noun | noun")
-  row = without_padding(ui.highlighted_text(frame_with(dictionary, "ktā\u{301}b")))
-  expect row == "kitā\u{301}b k-t-b stressed possible form, not in the dictionary"
+  row = selection_in(frame_with(dictionary, "ktā\u{301}b"))
+  expect row == "kitā\u{301}b k-t-b stressed {label}"
 }
 
 test "wherever a mark follows a letter in the tables, the word is found and drawn with it" {
@@ -363,7 +331,7 @@ test "a capital counts as a small letter, when that's a key or has a mark" {
   // Unicode has one character for a small h with a line below, but none for the capital.
   dictionary = tables.read("{tables.sample}\n[keys]\nx | kh\n[roots]\nẖ-b-r | news")
   (typed, row) = each(("Xaraja", "kharaj-a kh-r-j"), ("H\u{331}abar", "ẖabar ẖ-b-r"))
-  expect without_padding(ui.highlighted_text(frame_with(dictionary, typed))).starts_with(row)
+  expect selection_in(frame_with(dictionary, typed)).starts_with(row)
 }
 
 test "a key and a meaning may have punctuation" {
@@ -371,13 +339,12 @@ test "a key and a meaning may have punctuation" {
   dictionary = tables.read("{tables.sample}[keys]\n; | ʿ\n[words]\nk-t-b | faʿl | {meaning}")
   expect frame_with(dictionary, ";ilm").runs()[3..] == frame_after("ʿilm").runs()[3..]
   expect frame_with(dictionary, ";ilm").text().contains(" 4 readings ")
-  expect without_padding(ui.highlighted_text(frame_with(dictionary, "katb")))
-    == "katb k-t-b faʿl {meaning}"
+  expect selection_in(frame_with(dictionary, "katb")) == "katb k-t-b faʿl {meaning}"
 }
 
 test "on a narrow screen, a family still has its meanings" {
   frame = frame_after("istakhraja" + enter, size: (30, 12))
-  expect without_padding(ui.highlighted_text(frame)).contains("to extract")
+  expect selection_in(frame).contains("to extract")
 }
 
 test "every word of the sample is whole on its pages, with its meaning, from 30 by 12" {
@@ -392,18 +359,15 @@ test "every word of the sample is whole on its pages, with its meaning, from 30 
     app.look_up(sample, letters)
     app.selected = app.readings.find(word) else panic("{letters} has no reading")
     app.act(sample, action)
-    frame =
-      session.render((edit provider) => with ui.View = edit provider { show(sample, edit app) })
-    selection = without_padding(ui.highlighted_text(frame))
+    frame = render(edit session, sample, edit app)
+    selection = selection_in(frame)
     expect selection.replace("-", "").starts_with("{letters} ") and selection.ends_with(meaning)
   }
 }
 
 const changed = tables.read(changed_sounds.text)
 
-fn changed_lines(keys: Str) -> List<Text> {
-  frame_with(changed, keys, (100, 24)).text().lines().map(without_padding)
-}
+fn changed_lines(keys: Str) -> List<Text> { lines_in(frame_with(changed, keys, (100, 24))) }
 
 // Returns the rows of the list of readings, or of a page.
 fn changed_rows(keys: Str) -> List<Text> {
@@ -412,9 +376,7 @@ fn changed_rows(keys: Str) -> List<Text> {
   lines[titles + 1..].split_where(line => line.is_empty())[0]
 }
 
-fn changed_selection(keys: Str) -> Text {
-  without_padding(ui.highlighted_text(frame_with(changed, keys, (100, 24))))
-}
+fn changed_selection(keys: Str) -> Text { selection_in(frame_with(changed, keys, (100, 24))) }
 
 test "a weak root has its rows' stems, with their kinds, and not the regular one" {
   expect changed_rows("qāla") == ["qāl-a q-w-l faʿala, weak to say"]
@@ -424,7 +386,6 @@ test "a weak root has its rows' stems, with their kinds, and not the regular one
 }
 
 test "a weak stem that isn't in the dictionary is labeled, and the earliest roots win" {
-  label = "possible form, not in the dictionary"
   expect changed_rows("zurtu") == ["zur-tu z-w-r faʿala, weak {label} · I"]
   expect changed_rows("ʿawira") == ["ʿawir-a ʿ-w-r faʿala, weak {label}"]
   expect changed_rows("ʿāra").is_empty()
@@ -489,7 +450,7 @@ test "the input keeps its capitals, and both spellings are given if the second a
   expect lines_after("ʿIlm")[1] == "ʿIlm = ʿīlm or ʿilm"
   expect lines_after("3Ilm")[1] == "3Ilm = ʿīlm or ʿilm"
   expect lines_after("ʿAmal")[1] == "ʿAmal = ʿāmal or ʿamal"
-  expect without_padding(frame_after("Dars", (30, 12)).text().lines()[1]) == "Dars = ḍars or dars"
+  expect lines_in(frame_after("Dars", (30, 12)))[1] == "Dars = ḍars or dars"
 }
 
 test "otherwise only the first is" {
@@ -502,7 +463,7 @@ test "otherwise only the first is" {
 
 test "both are given when the capital is one of the tables' letters" {
   dictionary = tables.read("{tables.sample}\n[roots]\nM-k-k | Mecca")
-  top = without_padding(frame_with(dictionary, "Maktab").text().lines()[1])
+  top = lines_in(frame_with(dictionary, "Maktab"))[1]
   expect top == "Maktab = Maktab or maktab"
 }
 
@@ -510,20 +471,16 @@ test "typing goes on at the cursor when the second spelling comes and goes" {
   expect lines_after("Drs" + left + left + "a" + end + "u")[1] == "Darsu = ḍarsu or darsu"
 }
 
-const whole_label = "possible form, not in the dictionary"
-
-fn selection_in(frame: tui.Frame) -> Text { without_padding(ui.highlighted_text(frame)) }
-
 test "a small window shows the selected reading, with its whole label" {
   size = each((60, 8), (80, 8), (30, 10))
-  expect selection_in(frame_after("miktAb", size)) == "miktāb k-t-b mifʿāl {whole_label}"
+  expect selection_in(frame_after("miktAb", size)) == "miktāb k-t-b mifʿāl {label}"
   expect selection_in(frame_after("Dars", size)) == "dars d-r-s faʿl lesson"
 }
 
 test "with 16 letters on keys too, and they're all listed where there's room" {
   dictionary = tables.read("{tables.sample}[keys]\nV | ṯ\nJ | ǧ\nX | ḫ\nC | š\nE | ḏ\nG | ġ")
   expect selection_in(frame_with(dictionary, "miktAb", each((30, 12), (80, 24))))
-    == "miktāb k-t-b mifʿāl {whole_label}"
+    == "miktāb k-t-b mifʿāl {label}"
   expect without_padding(frame_with(dictionary, "miktAb").text())
     .contains("Keys: A=ā I=ī U=ū H=ḥ S=ṣ D=ḍ T=ṭ Z=ẓ '=ʾ 3=ʿ V=ṯ J=ǧ X=ḫ C=š E=ḏ G=ġ ╰")
 }
@@ -531,7 +488,7 @@ test "with 16 letters on keys too, and they're all listed where there's room" {
 test "the keys give way only when the label needs a second line" {
   (columns, has_all_keys) = each((42, false), (43, true))
   frame = frame_after(each("istaktaba", "miktAb"), (columns, 10))
-  expect selection_in(frame).ends_with(whole_label)
+  expect selection_in(frame).ends_with(label)
   expect frame.text().contains("3=ʿ") == has_all_keys
 }
 
@@ -574,8 +531,7 @@ test "whatever the keys, the word and the screen, the selected reading is in sig
   var session = ui.Session.new(small_screen(edit rng))
   session.send_keys(any_word(edit rng), uses_alt: false)
   for _ in 0..8 {
-    frame =
-      session.render((edit provider) => with ui.View = edit provider { show(dictionary, edit app) })
+    frame = render(edit session, dictionary, edit app)
 
     // The narrowest screen has 23 columns for a word that goes on past them.
     reading = app.readings[app.selected]
