@@ -5,7 +5,7 @@ import ./mistakes { mistake_in, mistake_of, valid }
 import ./random_tables
 import ./tables { sample }
 
-test "mistakes in keys" {
+test "a key that's too long, reserved, repeated or for a bare mark is refused" {
   expect mistake_in("keys", "aa | ā") == "a key has to be one character"
   expect mistake_in("keys", "{each("a", "i", "u", "-")} | ā").contains("can't stand for")
   expect mistake_in("keys", "A | â") == "the key A is listed twice"
@@ -135,7 +135,7 @@ test "wherever a sign is put among the letters of made-up tables, its line and n
   }
 }
 
-test "a comment after a key's letter gets the same advice, whatever it says" {
+test "a comment after a key's letter is told to take a line of its own, whatever it says" {
   expect mistake_in("keys", "X | kh  # as in loch; a-b (aa)").contains("a line of its own")
 }
 
@@ -175,13 +175,13 @@ test "a name that's listed with its capital is refused" {
     == "Q is a capital, so write names in small letters"
 }
 
-test "if the capital is a key, that's said too" {
+test "the message for a name's capital also says if that capital is a key" {
   expect mistake_in("irregular", "Dimashq | d-r-s | - | noun | Damascus", sample)
     == "D is a capital, so write names in small letters. "
       + "But if you meant the key: D is the key for ḍ, so write ḍ here"
 }
 
-test "it's accepted if a root has that capital" {
+test "a name with a capital is accepted if a root has that capital" {
   start = "{with_cairo_root}\nQ-h-r | conquering"
   expect mistake_in("irregular", "Qāhira | q-h-r | - | noun | Cairo", start) == "nothing"
 }
@@ -214,7 +214,7 @@ test "a capital is a letter if a root, a shape or an affix has it, with the same
   expect (mistake_of(text) is none) == (listed == used)
 }
 
-test "but not if it's only in a key, a sound, a name or a meaning" {
+test "a capital isn't a letter if it's only in a key, a sound, a name or a meaning" {
   rows = each(
     "[keys]\nx | H",
     "[keys]\nH | H",

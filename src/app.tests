@@ -20,7 +20,7 @@ test "a short vowel isn't joined to a mark that was there before it" {
   expect app_after(["kitab", "kita\u{304}b"]).readings.size == 5
 }
 
-test "nor is a capital that counts as a short vowel" {
+test "a capital that counts as a short vowel isn't joined to a mark that was there before it" {
   dictionary = tables.read("""
     [roots]
     k-t-b | writing
@@ -70,7 +70,7 @@ test "a capital with a mark stays as it is if the tables have it" {
   expect app.word == "H\u{331}ẖ"
 }
 
-test "and it's read as its small letter in the second lookup" {
+test "the second lookup reads a capital with a mark as its small letter, though the tables have it" {
   dictionary = tables.read("""
     [roots]
     ẖ-l-d | lasting

@@ -28,7 +28,7 @@ test "a capital is printed after every kind of hyphen and space" {
   }
 }
 
-test "but not after an invisible character, or a dash that's a key" {
+test "a capital isn't printed after an invisible character, or a dash that's a key" {
   expect not is_printed_after(each("b\u{ad}", "b\u{200b}"))
   expect second("b–D", "[keys]\n– | ʿ") == "bʿḍ"
 }
@@ -49,7 +49,7 @@ test "a word isn't read again if a short vowel keeps a capital from being printe
   expect second("Al-biSr") == "albiṣr"
 }
 
-test "or if a key for a short vowel would become another letter" {
+test "a word isn't read again if a key for a short vowel would become another letter" {
   expect second("Ebn", "[keys]\nE | i") is none
   expect second("Ebn", "[keys]\nE | i\ne | a") == "abn"
   expect second("DErs", "[keys]\nE | i") == "dirs"
@@ -65,6 +65,6 @@ test "a printed capital takes its mark with it, as its small letter would" {
   expect made_small(keyboard, each("Hu\u{331}ld", "aH\u{331}ld").char_list()) is none
 }
 
-test "but a stray mark that the input kept apart stays apart" {
+test "a stray mark that the input kept apart from a printed capital stays apart" {
   expect second("D\u{323}rb") == "d\u{323}rb"
 }

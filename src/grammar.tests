@@ -35,14 +35,14 @@ test "a row may serve several kinds, and a kind may have several rows" {
   ]
 }
 
-test "mistakes in affixes" {
+test "an affix is refused if it's repeated with the same meaning, or no kind uses its group" {
   expect mistake_in("prefixes", "wa | conjunction | and", valid) == "wa is listed twice"
   expect mistake_in("prefixes", "wa | conjunction | while", valid) == "nothing"
   expect mistake_in("suffixes", "at | subjct | she", valid)
     == "no row of [kinds] uses the group subjct"
 }
 
-test "mistakes in kinds" {
+test "a kind needs a name, one STEM, and each group on its own side" {
   expect mistake_in("kinds", "x | {each("conjunction", "STEM STEM")}", valid).contains("STEM, once")
   expect mistake_in("kinds", "x | subject STEM", valid) == "[prefixes] has no group subject"
   expect mistake_in("kinds", "x | STEM conjunction?", valid)
@@ -68,7 +68,7 @@ test "a join needs every column, and at least one sound" {
     .contains("write before or after, and then the sounds")
 }
 
-test "the same spelling twice for one affix and sound" {
+test "the same spelling twice for one affix and sound is refused" {
   expect mistake_in_join("hu | owner | hi | after ī i") == "hi is listed twice for hu and i"
   expect mistake_in_join("hu | owner | hi | after y y") == "hi is listed twice for hu and y"
   expect mistake_in_join("al | article | al | before d") == "al is listed twice for al and d"

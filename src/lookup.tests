@@ -113,7 +113,7 @@ test "a short vowel narrows both lookups" {
   expect described("Dars", molar) == ["dars: lesson", "ḍars: {label}"]
 }
 
-test "and it doesn't bring up a reading by keeping one capital from becoming small" {
+test "a short vowel doesn't bring up a reading by keeping one capital from becoming small" {
   rows = """
     [keys]
     A | ā

@@ -9,7 +9,7 @@ fn described(typed: Str, more_rows: Str = "") -> List<Text> {
   described_in(tables.read(tables.sample + more_rows), typed)
 }
 
-test "a word with all of its vowels" {
+test "a word with all of its vowels has just its own reading" {
   expect described("wabikitābihi") == ["wa-bi-kitāb-i-hi: book"]
   expect described("sayaktubūna") == ["sa-ya-ktub-ūna: to write"]
   expect described("mutarjimūna") == ["mutarjim-ūna: translator"]
@@ -37,7 +37,7 @@ test "an irregular form takes the affixes of its own kind" {
   expect described("maqālūna").is_empty()
 }
 
-test "so does each stem of a weak root" {
+test "each stem of a weak root takes the affixes of its own kind" {
   expect described("waqālat") == ["wa-qāl-at: to say"]
   expect described("qultum") == ["qul-tum: to say"]
   expect described("qāltum").is_empty()
@@ -98,13 +98,13 @@ test "the sample spells roots that are weak in two places" {
   expect described(each("rāya", "yafiyu")).is_empty()
 }
 
-test "and another that a teacher adds" {
+test "the sample's weak rows spell a teacher's new root that's weak in two places" {
   rows = "[roots]\nn-w-y | intending\n[words]\nn-w-y | faʿala | to intend"
   expect described("nawā", rows) == ["naw-ā: to intend"]
 }
 
 // These are from a grammar, with C for the root's one strong consonant.
-test "whatever its other consonant, such a root has just the verbs that a grammar gives" {
+test "any root that's weak in two places has just the verbs that a grammar gives" {
   (root, past, present, wrong) = each(
     (
       "C-w-y",

@@ -35,6 +35,6 @@ test "a line break that isn't LF or CR LF can't hide rows in a comment" {
   }
 }
 
-test "nor can a word processor's manual line break" {
+test "a word processor's manual line break can't hide rows in a comment" {
   expect split("[roots]\n# root | meaning\u{b}k-t-b | writing") fails Mistake { line: 2, .. }
 }

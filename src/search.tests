@@ -111,7 +111,7 @@ test "every spelling of every word has exactly the model's readings" {
   for typed, _ in expected { expect_as_modeled(dictionary, typed) }
 }
 
-test "so has every text of up to five letters" {
+test "every text of up to five letters has exactly the model's readings" {
   dictionary = tables.read(awkward)
   var texts: List<Text> = [""]
   for _ in 0..5 {
@@ -120,7 +120,11 @@ test "so has every text of up to five letters" {
   }
 }
 
-test "so has a word with any one letter added" (choice: u16, place: u8, letter: u8) {
+test "a word with any one letter added has exactly the model's readings" (
+  choice: u16,
+  place: u8,
+  letter: u8,
+) {
   var letters = expected.keys()[choice % expected.size].char_list()
   letters.insert(place % (letters.size + 1), "shbaiuā".char_list()[letter % 7])
   expect_as_modeled(tables.read(awkward), letters.map(each => "{each}").join(""))

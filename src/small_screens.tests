@@ -25,7 +25,7 @@ test "on a narrow screen, a reading's label goes under its word" {
   ]
 }
 
-test "so does a dictionary word's meaning" {
+test "on a narrow screen, a dictionary word's meaning goes under its word" {
   frame = frame_after("wabimaktabatihi", size: (50, 12))
   expect selection_in(frame).contains("mafʿala library, bookshop")
 }
@@ -48,7 +48,7 @@ test "the selected possible form has its whole label, on any screen from 30 by 1
   expect selection.contains(label)
 }
 
-test "so has the page that it opens" {
+test "on a small screen, a page that's opened from a possible form has its whole label" {
   frame = frame_after("wastktbthm" + each(enter, tab), size: (each(30, 45, 60), each(12, 13, 24)))
   expect without_padding(frame.text()).contains("istaktab-a: {label}")
 }
@@ -91,7 +91,7 @@ test "a small window shows the selected reading, with its whole label" {
   expect selection_in(frame_after("Dars", size)) == "dars d-r-s faʿl lesson"
 }
 
-test "with 16 letters on keys too, and they're all listed where there's room" {
+test "16 letters on keys don't hide the selected reading, and are all listed where there's room" {
   dictionary = tables.read("{tables.sample}[keys]\nV | ṯ\nJ | ǧ\nX | ḫ\nC | š\nE | ḏ\nG | ġ")
   expect selection_in(frame_with(dictionary, "miktAb", each((30, 12), (80, 24))))
     == "miktāb k-t-b mifʿāl {label}"

@@ -5,7 +5,7 @@ test "a radical may be written with two letters" {
   expect read(valid).roots[1] == Root { radicals: ["sh", "r", "b"], meaning: "drinking" }
 }
 
-test "mistakes in roots" {
+test "a root is refused if it lacks its hyphens, has a short vowel or is repeated" {
   expect mistake_in("roots", "{each("drs", "d--s", "d-r-")} | studying").contains("with hyphens")
   expect mistake_in("roots", "da-r-s | studying") == "a root can't have a short vowel"
   expect mistake_in("roots", "k-t-b | books") == "the root k-t-b is listed twice"
@@ -32,21 +32,21 @@ test "the tables may come in any order" {
   expect read(text).words.values() == ["book"]
 }
 
-test "mistakes in patterns" {
+test "a pattern needs its digits in order, a name of its own and a known kind" {
   expect mistake_in("patterns", "x | {each("1a3", "2a1", "0a1a2")} | noun | x").contains("in order")
   expect mistake_in("patterns", "x | {each("CaCC", "1a1")} | noun | x").contains("needs digits")
   expect mistake_in("patterns", "faʿʿāl | 1a23 | noun | x").contains("listed twice")
   expect mistake_in("patterns", "faʿl | 1a23 | verb | x") == "verb isn't in [kinds]"
 }
 
-test "mistakes in words" {
+test "a word needs a known root and a pattern that fits it, and can't be repeated" {
   expect mistake_in("words", "d-r-s | faʿʿāl | student") == "d-r-s isn't in [roots]"
   expect mistake_in("words", "k-t-b | fāʿil | writer") == "fāʿil isn't in [patterns]"
   expect mistake_in("words", "t-r-j-m | faʿʿāl | translator").contains("a root with 3 consonants")
   expect mistake_in("words", "sh-r-b | faʿʿāl | drunkard").contains("listed twice")
 }
 
-test "mistakes in irregular forms" {
+test "an irregular form needs more than short vowels and known names, and can't be repeated" {
   expect mistake_in("irregular", "ai | k-t-b | - | noun | x").contains("more than short vowels")
   expect mistake_in("irregular", "qāl | q-w-l | - | noun | x") == "q-w-l isn't in [roots]"
   expect mistake_in("irregular", "ktāb | k-t-b | fiʿāl | noun | x") == "fiʿāl isn't in [patterns]"
@@ -158,7 +158,7 @@ test "the sample is refused if any name that links two tables is misspelled" {
   expect_misspellings_are_refused(sample)
 }
 
-test "so are made-up tables" (seed: u32) {
+test "made-up tables are refused if any name that links two tables is misspelled" (seed: u32) {
   text = random_tables.make(seed).text
   _ = read(text)
   expect_misspellings_are_refused(text)

@@ -189,7 +189,7 @@ test "a reading without its printed capital has its colors, label, parts and pag
   expect frame_after("Dars" + page).runs() == frame_after("dars" + page).runs()
 }
 
-test "Enter opens its family, with the word selected" {
+test "Enter opens the family of a word with a printed capital, with the word selected" {
   expect selection_after("Dars" + each("", enter)) == "dars d-r-s faʿl lesson"
   expect lines_after("Dars" + enter)[0].contains("Family of d-r-s")
   expect selection_after(each("ʿIlm", "3Ilm")) == "ʿilm ʿ-l-m fiʿl knowledge, science"
@@ -202,7 +202,7 @@ test "the input keeps its capitals, and both spellings are given if the second a
   expect lines_after("ʿAmal")[1] == "ʿAmal = ʿāmal or ʿamal"
 }
 
-test "otherwise only the first is" {
+test "only the spelling as typed is given if the second lookup adds no reading" {
   expect lines_after("Darb")[1] == "Darb = ḍarb"
   expect lines_after("Al-TAlib")[1] == "Al-TAlib = ālṭālib"
   expect lines_after("Kitāb")[1] == "Kitāb = kitāb"
@@ -210,7 +210,7 @@ test "otherwise only the first is" {
   expect lines_after("Dars" + escape) == lines_after("")
 }
 
-test "both are given when the capital is one of the tables' letters" {
+test "both spellings are given when the capital is one of the tables' letters" {
   dictionary = tables.read("{tables.sample}\n[roots]\nM-k-k | Mecca")
   top = lines_in(frame_with(dictionary, "Maktab"))[1]
   expect top == "Maktab = Maktab or maktab"

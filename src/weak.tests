@@ -14,13 +14,13 @@ test "a row belongs to its pattern, and a kind that only weak rows have counts a
   }
 }
 
-test "unknown names and empty columns" {
+test "a weak row with an unknown name or an empty column is refused" {
   expect mistake_in_weak("1-w-3 | fāʿil | 1āʾi3 | noun") == "fāʿil isn't in [patterns]"
   expect mistake_in_weak("1-w-3 | faʿl | 1ā3 | nuon") == "nuon isn't in [kinds]"
   expect mistake_in_weak("1-w-3 | faʿl | | noun").contains("needs exactly these columns")
 }
 
-test "mistakes in roots" {
+test "a weak row's roots need one place for each consonant, and no digit of a later place" {
   expect mistake_in_weak("{each("1-w", "1-w-3-4", "1w3")} | faʿl | 1ā3 | noun")
     == "the pattern faʿl needs roots with 3 places"
   expect mistake_in_weak(
@@ -34,7 +34,7 @@ test "a digit is never a consonant, even if a root has it" {
     .contains("has to be its own place's")
 }
 
-test "mistakes in shapes" {
+test "a weak shape needs its roots' digits, no place that they lack, and letters that can be typed" {
   expect mistake_in_weak("1-w-3 | faʿl | 1ā | noun") == "the shape has to use the 3 in 1-w-3"
   expect mistake_in_weak("1-2-2 | faʿl | 1a33 | noun") == "the shape has to use the 2 in 1-2-2"
   expect mistake_in_weak("1-w-3 | faʿl | 1ā3{each(0, 4)} | noun").contains("the root has no place")
@@ -55,13 +55,13 @@ test "a shape may use any of the root's places, in any order" {
   expect mistake_in_weak("{row} | noun") == "nothing"
 }
 
-test "a row that no listed root takes" {
+test "a weak row that no listed root takes is refused" {
   expect mistake_in_weak("1-y-3 | faʿala | 1ā3 | past-long") == "no root in [roots] fits 1-y-3"
   expect mistake_in_weak("m-r-r | faʿala | 1a2u3 | past").contains("fits an earlier row")
   expect mistake_in_weak("m-r-r | faʿl | 1u23 | noun") == "nothing"
 }
 
-test "the same shape twice, whatever its kind" {
+test "the same shape twice for one roots and pattern is refused, whatever its kind" {
   expect mistake_in_weak("1-w-3 | faʿala | 1ā3 | {each("past", "past-long")}")
     .contains("listed twice")
   expect mistake_in_weak("1-w-3 | faʿl | 1ā3 | noun") == "nothing"
