@@ -13,8 +13,8 @@ with Env = FakeEnv.new(),
 
 const ctrl_q = "\x11"
 
-fn give_tables(text: Str) {
-  Fs.files["tables.txt"] = copy text.bytes
+fn give_tables(contents: [u8]) {
+  Fs.files["tables.txt"] = copy contents
   Env.arguments = ["tables.txt"]
 }
 
@@ -45,6 +45,13 @@ test "punctuation is reported alone, even if an earlier line has another mistake
   give_tables("[roots]\nk-t-b | writing\nk-t-b | books\n[suffixes]\na(h) | feminine | feminine")
   expect main() == 1 and Stdout.out.is_empty()
   expect Log.lines == ["rootfinder: line 5: the sign ( is never a letter"]
+}
+
+test "a file that isn't UTF-8 is refused as a whole, with no line named" {
+  run_as_written()
+  give_tables(concat(["[roots]\nk-t-b | caf", [u8(0xe9)]]))
+  expect main() == 1 and Stdout.out.is_empty()
+  expect Log.lines == [`rootfinder: can't read the tables: "tables.txt": it isn't UTF-8 text`]
 }
 
 test "a missing file is reported" {

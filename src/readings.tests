@@ -1,4 +1,4 @@
-import ./descriptions
+import ./descriptions { cell_text }
 import ./tables
 
 fn described_in(dictionary: Dictionary, typed: Str) -> List<Text> {
@@ -35,6 +35,43 @@ test "two letters may be one consonant or two" {
 test "an irregular form takes the affixes of its own kind" {
   expect described("waqāʾilūna") == ["wa-qāʾil-ūna: speaker"]
   expect described("maqālūna").is_empty()
+}
+
+test "an irregular form doesn't hide the regular one" {
+  dictionary = tables.read(tables.sample)
+  (irregular, regular) = (of(dictionary, "maqāl"), of(dictionary, "maqwal"))
+  expect irregular.size == 4 and described("maqāl")[0] == "maqāl: article, essay"
+  expect cell_text(dictionary, irregular[0], :pattern) == "mafʿal, irregular"
+
+  expect regular.size == 5 and regular.all(reading => not dictionary.is_listed(reading.stem))
+  expect cell_text(dictionary, regular[0], :root) == "q-w-l"
+  expect cell_text(dictionary, regular[0], :pattern) == "mafʿal"
+}
+
+test "two weak shapes that spell the same word each give a reading" {
+  rows = "[weak]\n1-2-2 | faʿl | 1a22 | noun\n1-2-2 | faʿl | 1a23 | noun"
+  dictionary = tables.read(tables.sample + rows)
+  all = of(dictionary, "marr")
+  bare = all.filter(reading => cell_text(dictionary, reading, :word) == "marr")
+  expect all.size == 18
+  expect bare.map(reading => cell_text(dictionary, reading, :pattern))
+    == ["faʿl, weak", "faʿl, weak"]
+}
+
+test "of a long vowel that's written with two signs, just the a, i or u may be left out" {
+  dictionary = tables.read("""
+    [roots]
+    k-b-r | greatness
+    k-t-b | writing
+    [kinds]
+    noun | STEM
+    [patterns]
+    faʿīl | 1a2iy3 | noun | adjective
+    fiʿāl | 1i2a:3 | noun | basic noun
+    """)
+  expect described_in(dictionary, "kbyr") == ["kabiyr: possible form, not in the dictionary"]
+  expect described_in(dictionary, "kt:b") == ["kita:b: possible form, not in the dictionary"]
+  expect described_in(dictionary, each("kbr", "ktab")).is_empty()
 }
 
 test "each stem of a weak root takes the affixes of its own kind" {

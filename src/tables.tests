@@ -39,6 +39,16 @@ test "a pattern needs its digits in order, a name of its own and a known kind" {
   expect mistake_in("patterns", "faʿl | 1a23 | verb | x") == "verb isn't in [kinds]"
 }
 
+test "a pattern's shape and a weak row's have different rules" {
+  expect mistake_in("patterns", "x | 3a21 | noun | x", sample)
+    == "a shape has to bring in its radicals in order: 1, 2, 3"
+  expect mistake_in("weak", "1-w-3 | faʿl | 3a21 | noun", sample) == "nothing"
+  expect mistake_in("patterns", "x | ai | noun | x", sample)
+    == "a shape needs digits for the radicals, as in ma12ū3"
+  expect mistake_in("weak", "q-w-l | faʿl | ai | noun", sample)
+    == "a shape needs more than short vowels"
+}
+
 test "a word needs a known root and a pattern that fits it, and can't be repeated" {
   expect mistake_in("words", "d-r-s | faʿʿāl | student") == "d-r-s isn't in [roots]"
   expect mistake_in("words", "k-t-b | fāʿil | writer") == "fāʿil isn't in [patterns]"

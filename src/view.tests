@@ -1,7 +1,7 @@
 import ./lookup
 import ./screens {
-  backspace, down, end, enter, escape, frame_after, frame_with, home, left, lines_after, lines_in,
-  page_down, render, selection_after, selection_in, tab, up, without_padding,
+  backspace, down, end, enter, escape, frame_after, frame_with, home, label, left, lines_after,
+  lines_in, page_down, page_up, render, selection_after, selection_in, tab, up, without_padding,
 }
 import ./tables
 
@@ -66,6 +66,28 @@ test "Enter and Tab open the dictionary at the selected reading" {
 test "Esc returns to the readings, and then clears the word" {
   expect lines_after("ktb" + down + enter + escape) == lines_after("ktb" + down)
   expect lines_after("ktb" + down + escape) == lines_after("")
+}
+
+test "Page Down and Page Up move through the readings, and stop at the ends" {
+  expect frame_after("drs").text().contains(" 27 readings ")
+  expect selection_after("drs" + page_down).starts_with("daris-a ")
+  to_last = "drs" + page_down.repeat(10)
+  expect selection_after(to_last).starts_with("durus-i d-r-s fuʿul ")
+  expect selection_after(to_last) == selection_after("drs" + down.repeat(26))
+  expect selection_after(to_last + page_up.repeat(9)) == "dars d-r-s faʿl lesson"
+}
+
+test "the family of a root with no words says so, and has no pattern to cross to" {
+  dictionary = tables.read("{tables.sample}[roots]\nr-q-ṣ | dancing")
+  found = lines_in(frame_with(dictionary, "raqaṣa"))
+  expect found.any(line => line.contains(" 2 readings "))
+  expect found.count(line => line.starts_with("raqaṣ-a ") and line.contains(label)) == 2
+
+  family = lines_in(frame_with(dictionary, "raqaṣa" + enter))
+  expect family[0].contains("Family of r-q-ṣ: dancing")
+  expect family[1] == "raqaṣ-a: {label}" and family[3] == "The dictionary has no words here yet."
+  expect family.last() == "↑↓ select Esc back Ctrl-Q quit"
+  expect lines_in(frame_with(dictionary, "raqaṣa" + enter + tab)) == family
 }
 
 test "a word with no reading says so, and opens nothing" {
