@@ -117,13 +117,13 @@ test "wherever a sign is put among the letters of made-up tables, its line and n
   for at in 1..lines.size by 2 {
     table = Table.from_name(lines[at - 1].trim_prefix("[").trim_suffix("]"))
       else panic("{lines[at - 1]} isn't a heading")
-    for column, title in table.columns.split('|').list() {
-      if free_columns.has(title.trim()) { continue }
+    for place, column in table.columns {
+      if free_columns.has(column.name) { continue }
       sign = signs[rng.below(signs.size)]
       var cells = lines[at].split('|').map(cell => Text(cell))
-      var letters = cells[column].char_list().map(letter => "{letter}")
+      var letters = cells[place].char_list().map(letter => "{letter}")
       letters.insert(rng.below(letters.size + 1), sign)
-      cells[column] = letters.join("")
+      cells[place] = letters.join("")
       row = cells.join("|")
       if row.starts_with("#") { continue }  // This makes the whole row a comment.
 

@@ -3,7 +3,7 @@
 import unicode
 import ./alphabet
 import ./dictionary { Affix, AffixId, Choice, Dictionary, Join, Kind, KindId, Layout, Slot }
-import ./rows { Row, Rows, Table }
+import ./rows { Column, Row, Rows, Table }
 
 // A group is named within its table, so prefixes and suffixes may use the same name.
 type GroupName = (Table, Text)
@@ -54,10 +54,10 @@ pub fn check_kinds_are_used(dictionary: Dictionary, all: Rows, kind_ids: Map<Tex
 fn read_affixes(edit dictionary: Dictionary, all: Rows) -> Map<GroupName, Group> {
   // An affix that's in several groups gets one id, so that it doesn't give the same reading twice.
   var ids = Map<Affix, AffixId>(), groups = Map<GroupName, Group>()
-  for table in [Table.prefixes, Table.suffixes] {
+  for (table, column) in [(Table.prefixes, Column.prefix), (Table.suffixes, Column.suffix)] {
     for row in all.of(table) {
       [text, group_name, meaning] = row.cells else panic("an affix has three columns")
-      alphabet.include(edit dictionary.keyboard, row, text)
+      alphabet.include(edit dictionary.keyboard, row, column, text)
       id = ids.get_or_insert(Affix { text, meaning }, AffixId(ids.size))
       edit group = groups.get_or_insert((table, group_name), Group { first_row: row })
       if group.choices.any(choice => choice.affix == id) {
@@ -83,7 +83,7 @@ fn read_join(
   [text, group_name, becomes, sounds_text] = row.cells else panic("a join has four columns")
   (table, sounds) = read_sounds(dictionary, row, sounds_text)
   check_affix(dictionary, row, groups, table)
-  alphabet.include(edit dictionary.keyboard, row, becomes)
+  alphabet.include(edit dictionary.keyboard, row, :becomes, becomes)
   edit group = groups.get((table, group_name)) else panic("the affix was found in this group")
   for edit choice in group.choices {
     listed = dictionary.affixes[choice.affix]
@@ -116,7 +116,8 @@ fn read_sounds(dictionary: Dictionary, row: Row, text: Str) -> (Table, List<Text
     else => fail row.mistake("write before or after, and then the sounds, as in: after i ī y")
   }
 
-  for sound in words[1..] { alphabet.check_sound(dictionary.keyboard, row, sound) }
+  // A sound needn't occur in any word, so its letters aren't added to the alphabet.
+  for sound in words[1..] { alphabet.check(dictionary.keyboard, row, :sounds, sound) }
   (table, words[1..].map(sound => Text(sound)))
 }
 

@@ -2,17 +2,38 @@
 // what they mean.
 import unicode
 
-pub table Table | columns: Str {
-  keys          | "key | letter"
-  roots         | "root | meaning"
-  prefixes      | "prefix | group | meaning"
-  suffixes      | "suffix | group | meaning"
-  kinds         | "kind | layout"
-  patterns      | "name | shape | kind | description"
-  words         | "root | pattern | meaning"
-  irregular     | "form | root | pattern | kind | meaning"
-  weak          | "roots | pattern | shape | kind"
-  joins         | "affix | group | becomes | sounds"
+// The case's name is the column's title, as the teacher knows it.
+pub type Column =
+  | key
+  | letter
+  | root
+  | meaning
+  | prefix
+  | suffix
+  | group
+  | kind
+  | layout
+  | name
+  | shape
+  | description
+  | pattern
+  | form
+  | roots
+  | affix
+  | becomes
+  | sounds
+
+pub table Table | columns: List<Column> {
+  keys          | [:key, :letter]
+  roots         | [:root, :meaning]
+  prefixes      | [:prefix, :group, :meaning]
+  suffixes      | [:suffix, :group, :meaning]
+  kinds         | [:kind, :layout]
+  patterns      | [:name, :shape, :kind, :description]
+  words         | [:root, :pattern, :meaning]
+  irregular     | [:form, :root, :pattern, :kind, :meaning]
+  weak          | [:roots, :pattern, :shape, :kind]
+  joins         | [:affix, :group, :becomes, :sounds]
 }
 
 // It has a cell for each of its table's columns, and none of them is empty.
@@ -63,7 +84,8 @@ pub fn split(text: Str) -> Rows {
 fn headings() -> Text { Table.all.map(table => "[{table.name}]").join(", ") }
 
 fn check_cells(table: Table, row: Row) {
-  if row.cells.size != table.columns.split('|').count() or row.cells.any(cell => cell.is_empty()) {
-    fail row.mistake("a row of [{table.name}] needs exactly these columns: {table.columns}")
+  if row.cells.size != table.columns.size or row.cells.any(cell => cell.is_empty()) {
+    titles = table.columns.map(column => column.name).join(" | ")
+    fail row.mistake("a row of [{table.name}] needs exactly these columns: {titles}")
   }
 }

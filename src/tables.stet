@@ -30,8 +30,8 @@ pub fn read(text: Str) -> Dictionary {
   for row in all.of(:patterns) { builder.add_pattern(row) }
   for row in all.of(:weak) { builder.add_weak(row) }
   for row in all.of(:words) { builder.add_word(row) }
-  letters = regular_letters(builder.dictionary)
-  for row in all.of(:irregular) { builder.add_irregular(row, letters) }
+  regular = alphabet.regular_letters(builder.dictionary)
+  for row in all.of(:irregular) { builder.add_irregular(row, regular) }
   grammar.check_kinds_are_used(builder.dictionary, all, builder.kind_ids)
   builder.dictionary
 }
@@ -51,7 +51,10 @@ fn Builder.add_root(edit self, row: Row) {
 
   if @dictionary.root_ids.has(radicals) { fail row.mistake("the root {name} is listed twice") }
 
-  for radical in radicals { alphabet.include(edit @dictionary.keyboard, row, radical) }
+  for radical in radicals {
+    alphabet.include(edit @dictionary.keyboard, row, :root, radical)
+  }
+
   @dictionary.add_root(Root { radicals, meaning })
 }
 
@@ -102,7 +105,7 @@ fn Builder.add_weak(edit self, row: Row) {
 
 fn Builder.include_shape(edit self, row: Row, text: Str) {
   for letters in unicode.split_where(text, letter => letter.is_digit()) {
-    alphabet.include(edit @dictionary.keyboard, row, letters)
+    alphabet.include(edit @dictionary.keyboard, row, :shape, letters)
   }
 }
 
@@ -135,26 +138,13 @@ fn Builder.add_word(edit self, row: Row) {
   @define(row, :regular(root, @pattern_for(row, pattern_name, root)), meaning)
 }
 
-// The letters of the roots, the shapes and the affixes, each with its marks.
-fn regular_letters(dictionary: Dictionary) -> Set<Text> {
-  var texts = dictionary.consonants.keys() + dictionary.affixes.map(affix => affix.text)
-  for pattern in dictionary.patterns {
-    for segment in pattern.shape + pattern.weak.flat_map(row => row.shape) {
-      if segment is :letter(text) { texts.push(text) }
-    }
-  }
-
-  Set.of(texts.flat_map(text => unicode.graphemes(text).map(letter => Text(letter))))
-}
-
-fn Builder.add_irregular(edit self, row: Row, letters: Set<Text>) {
+fn Builder.add_irregular(edit self, row: Row, regular_letters: Set<Text>) {
   [text, root_name, pattern_name, kind_name, meaning] =
     row.cells else panic("an irregular form has five columns")
   if spelling.skeleton(text).is_empty() { fail row.mistake("a form needs more than short vowels") }
   root = @find_root(row, root_name)
   pattern = if pattern_name == "-" { none } else { some(@pattern_for(row, pattern_name, root)) }
-  alphabet.check_capitals(@dictionary.keyboard, row, text, letters)
-  alphabet.include(edit @dictionary.keyboard, row, text)
+  alphabet.include(edit @dictionary.keyboard, row, :form, text, regular_letters)
   form = Irregular { text, root, pattern, kind: @find_kind(row, kind_name) }
   id = @irregular_ids.get_or_insert(form, IrregularId(@dictionary.irregulars.size))
   @define(row, :irregular(id), meaning)
