@@ -35,7 +35,8 @@ pub fn read(edit dictionary: Dictionary, all: Rows) -> Map<Text, KindId> {
 }
 
 fn kind_names(row: Row) -> List<Text> {
-  row.cells[0].split(',').map(name => Text(unicode.trim(name)))
+  [names, _] = row.cells else panic("a kind has two columns")
+  names.split(',').map(name => Text(unicode.trim(name)))
 }
 
 // An unused kind is most likely a misspelled one, whose layout the real kind would silently lack.

@@ -1,12 +1,11 @@
 // Builds the dictionary from the teacher's file, and stops at the first mistake in it.
-import unicode
 import ./alphabet
 import ./dictionary {
-  Dictionary, Irregular, IrregularId, KindId, Pattern, PatternId, Root, RootId, Segment, Stem,
-  radicals_in,
+  Dictionary, Irregular, IrregularId, KindId, Pattern, PatternId, Root, RootId, Stem,
 }
 import ./grammar
 import ./rows { Row }
+import ./shapes
 import ./spelling
 import ./weak
 
@@ -58,36 +57,10 @@ fn Builder.add_root(edit self, row: Row) {
   @dictionary.add_root(Root { radicals, meaning })
 }
 
-// Reads a shape such as ma12ū3, in which the digits stand for the radicals, and counts those.
-fn read_shape(row: Row, text: Str) -> (List<Segment>, Size) {
-  claim if succeeds { radicals_in(result.0) == result.1 }
-
-  // A letter stays with its marks, since a mark that's a part by itself wouldn't be drawn.
-  var shape = List<Segment>(), radical_count: Size = 0
-  for letter in unicode.graphemes(text) {
-    if letter.parse_digits(10) is some(number) {
-      if not 1 <= number <= radical_count + 1 {
-        fail row.mistake("a shape has to bring in its radicals in order: 1, 2, 3")
-      }
-
-      radical_count = max(radical_count, number)
-      shape.push(:radical(number - 1))
-    } else {
-      shape.push(:letter(letter))
-    }
-  }
-
-  if radical_count < 2 {
-    fail row.mistake("a shape needs digits for the radicals, as in ma12ū3")
-  }
-
-  (shape, radical_count)
-}
-
 fn Builder.add_pattern(edit self, row: Row) {
   [name, shape_text, kind_name, description] = row.cells else panic("a pattern has four columns")
-  @include_shape(row, shape_text)
-  (shape, radical_count) = read_shape(row, shape_text)
+  shapes.include_letters(edit @dictionary.keyboard, row, shape_text)
+  (shape, radical_count) = shapes.of_pattern(row, shape_text)
   kind = @find_kind(row, kind_name)
   if @pattern_ids.has(name) { fail row.mistake("the pattern {name} is listed twice") }
 
@@ -99,14 +72,8 @@ fn Builder.add_weak(edit self, row: Row) {
   [_, pattern_name, shape_text, kind_name] = row.cells else panic("a weak row has four columns")
   pattern = @find_pattern(row, pattern_name)
   kind = @find_kind(row, kind_name)
-  @include_shape(row, shape_text)
+  shapes.include_letters(edit @dictionary.keyboard, row, shape_text)
   weak.add_row(edit @dictionary.patterns[pattern], row, kind, @dictionary.roots)
-}
-
-fn Builder.include_shape(edit self, row: Row, text: Str) {
-  for letters in unicode.split_where(text, letter => letter.is_digit()) {
-    alphabet.include(edit @dictionary.keyboard, row, :shape, letters)
-  }
 }
 
 fn Builder.find_kind(self, row: Row, name: Str) -> KindId {

@@ -1,24 +1,24 @@
 // Reads the rows of [weak], which give some roots other shapes on a pattern.
-import unicode
 import ./dictionary { KindId, Pattern, Root, Segment, Weak, is_weak_row, stays_within }
 import ./rows { Row }
-import ./spelling
+import ./shapes
 
 // Only earlier rows can keep a root from this one, so it can be checked as soon as it's added.
 pub fn add_row(edit pattern: Pattern, row: Row, kind: KindId, roots: [Root]) {
+  [roots_text, _, _, _] = row.cells else panic("a weak row has four columns")
   weak = read_row(row, pattern.radical_count, kind)
   if pattern.weak.any(earlier => earlier.roots == weak.roots and earlier.shape == weak.shape) {
     fail row.mistake("this shape is listed twice for these roots and this pattern")
   }
 
   if not roots.any(root => weak.fits(root.radicals)) {
-    fail row.mistake("no root in [roots] fits {row.cells[0]}")
+    fail row.mistake("no root in [roots] fits {roots_text}")
   }
 
   at = pattern.weak.size
   pattern.add_weak(weak)
   if not roots.any(root => pattern.gives(at, root.radicals)) {
-    fail row.mistake("every root that fits {row.cells[0]} fits an earlier row, so move this one up")
+    fail row.mistake("every root that fits {roots_text} fits an earlier row, so move this one up")
   }
 }
 
@@ -31,7 +31,7 @@ fn read_row(row: Row, radical_count: Size, kind: KindId) -> Weak {
     fail row.mistake("the pattern {pattern_name} needs roots with {radical_count} places")
   }
 
-  shape = read_shape(row, shape_text, radical_count)
+  shape = shapes.of_weak_row(row, shape_text, radical_count)
   for place in roots {
     if place is :radical(at) and not shape.has(place) {
       fail row.mistake("the shape has to use the {at + 1} in {roots_text}")
@@ -63,22 +63,4 @@ fn read_roots(row: Row, text: Str) -> List<Segment> {
   }
 
   places
-}
-
-// Unlike a pattern's shape, this may leave out a place, and have the others in any order.
-fn read_shape(row: Row, text: Str, radical_count: Size) -> List<Segment> {
-  claim if succeeds { stays_within(result, radical_count) }
-
-  if spelling.skeleton(text).is_empty() { fail row.mistake("a shape needs more than short vowels") }
-  var shape = List<Segment>()
-  for letter in unicode.graphemes(text) {
-    if letter.parse_digits(10) is some(number) {
-      if not 1 <= number <= radical_count { fail row.mistake("the root has no place {number}") }
-      shape.push(:radical(number - 1))
-    } else {
-      shape.push(:letter(letter))
-    }
-  }
-
-  shape
 }
