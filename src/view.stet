@@ -5,6 +5,7 @@ import ./app { Action, App, Page }
 import ./cells { Widths }
 import ./dictionary { Dictionary, Topic }
 import ./keyboard { is_mark }
+import ./spacing { padding, panel_columns, panel_rows }
 import ./words_view
 
 const no_reading_help = "No root, pattern or irregular form in the tables gives this word.\n\n"
@@ -14,10 +15,6 @@ const no_reading_help = "No root, pattern or irregular form in the tables gives 
 // On a short screen, a word's parts give way to the first rows of the list above them.
 const rows_for_readings = 6
 const rows_for_page = 10
-
-// What a panel's borders and padding take up.
-const panel_rows = 2
-const panel_columns = 4
 
 const input_rows = 1
 
@@ -71,11 +68,11 @@ fn search_results(dictionary: Dictionary, edit app: App) {
   if app.is_listing_roots() {
     root_list(dictionary, edit app)
   } else if app.readings.is_empty() {
-    ui.panel("No readings", height: :fill, padding: (1, 0), () => {
+    ui.panel("No readings", height: :fill, padding: padding, () => {
       ui.text(no_reading_hint(dictionary, app.word))
     })
   } else {
-    ui.panel(app.readings.size.with_noun("reading", "readings"), padding: (1, 0), () => {
+    ui.panel(app.readings.size.with_noun("reading", "readings"), padding: padding, () => {
       widths = Widths(dictionary, app.readings.value)
       app.selected = words_view.list(dictionary, app.readings.value, widths, app.selected)
     })
@@ -93,7 +90,7 @@ fn no_reading_hint(dictionary: Dictionary, word: Str) -> Text {
 
 // `columns` and `rows` are the room that this shares with the readings.
 fn word_input(dictionary: Dictionary, edit app: App, columns: Size, rows: Size) {
-  ui.panel("Arabic Root Finder", padding: (1, 0), () => {
+  ui.panel("Arabic Root Finder", padding: padding, () => {
     ui.row(gap: 2, () => {
       var typed = copy app.typed
       _ = ui.text_input(
@@ -118,7 +115,7 @@ fn word_input(dictionary: Dictionary, edit app: App, columns: Size, rows: Size) 
 // The list of keys gives way to the selected reading.
 fn legend_height(dictionary: Dictionary, app: App, columns: Size, rows: Size) -> ui.Length {
   word = app.selected_word() else return :auto
-  list_rows = words_view.rows_needed(dictionary, word, columns - panel_columns)
+  list_rows = spacing.rows_needed(cells.gloss(dictionary, word.stem), columns - panel_columns)
   :at_most(max(rows - (panel_rows + input_rows) - (panel_rows + list_rows), 0))
 }
 
@@ -133,7 +130,7 @@ fn key_legend(dictionary: Dictionary) {
 
 fn root_list(dictionary: Dictionary, edit app: App) {
   columns = [ui.TableColumn { title: "Root", width: :fit }, ui.TableColumn { title: "Meaning" }]
-  ui.panel("Roots", padding: (1, 0), () => {
+  ui.panel("Roots", padding: padding, () => {
     count = dictionary.roots.size
     app.selected = ui.table_list(
       "roots",
@@ -157,7 +154,7 @@ fn title_of(dictionary: Dictionary, topic: Topic) -> Text {
 }
 
 fn page_list(dictionary: Dictionary, edit page: Page) {
-  ui.panel(title_of(dictionary, page.topic), height: :fill, padding: (1, 0), () => {
+  ui.panel(title_of(dictionary, page.topic), height: :fill, padding: padding, () => {
     if page.unlisted is some(word) {
       words_view.show_unlisted(dictionary, word)
       ui.separator()

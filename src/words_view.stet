@@ -1,25 +1,13 @@
 // Draws words in their colored parts: many in a list, or one with each part explained.
-import unicode
 import extra/term_ui as ui
 import extra/tui { Run }
 import ./cells {
   Column, Widths, colored, colored_letters, gloss, is_cell, is_gloss, style_of, width_of,
 }
-import ./dictionary { Affix, Dictionary, Reading, Stem, unlisted_label }
+import ./dictionary { Affix, Dictionary, Reading, Stem }
 import ./forms { letters_of }
 import ./parts { Role }
-
-// A meaning may be followed by an ellipsis, and then a gap and a scrollbar.
-const margin = 3
-const room_for_label = unicode.display_width(unlisted_label) + margin
-
-// A list keeps this for its scrollbar, even when it has none.
-const scrollbar_columns = 1
-
-const indent = Run { text: "  " }
-
-// A panel's borders, and one line between them.
-const min_panel_rows = 3
+import ./spacing { indent, padding, panel_rows, unwrapped_rows }
 
 const label_width = "irregular".size
 
@@ -34,41 +22,26 @@ pub fn show_unlisted(dictionary: Dictionary, word: Reading) {
   ui.styled_text(colored(dictionary, word) + [Run { text: ": " }, gloss(dictionary, word.stem)])
 }
 
-// Lists words, and returns the position that's selected now. On a narrow screen a table would cut a
-// meaning or a possible form's label short, so there those go under the word.
+// Lists words, and returns the position that's selected now.
 pub fn list(dictionary: Dictionary, words: [Reading], widths: Widths, selected: Size) -> Size {
-  // These are fixed, since a `:fit` column would stay as wide as an earlier word made it.
-  fixed = [widths.word, widths.root, widths.pattern]
-  room = min(widths.meaning + margin, room_for_label)
   var now_selected = selected
   ui.with_size((columns, rows) => {
-    now_selected = if columns < fixed.sum() + fixed.size + room {
-      show_stacked(dictionary, words, selected, rows, wraps: columns < indent.text.size + room)
-    } else {
-      show_table(dictionary, words, fixed.map(width => ui.Length.fixed(width)), selected)
+    now_selected = match spacing.arrangement(widths, columns) {
+      :table => show_table(dictionary, words, widths, selected)
+      :two_lines => show_stacked(dictionary, words, selected, rows, wraps: false)
+      :wrapped => show_stacked(dictionary, words, selected, rows, wraps: true)
     }
   })
 
   now_selected
 }
 
-// The rows that a list this wide needs, to show a word with its meaning or its label.
-pub fn rows_needed(dictionary: Dictionary, word: Reading, columns: Int) -> Size {
-  // A table has a row for its titles, and otherwise the word has one to itself.
-  if columns >= indent.text.size + room_for_label { return 2 }
-  1 + tui.wrap([indent, gloss(dictionary, word.stem)], max(columns - scrollbar_columns, 1)).size
-}
-
-// The meaning gets whatever room the other columns' `widths` leave.
-fn show_table(
-  dictionary: Dictionary,
-  words: [Reading],
-  widths: [ui.Length],
-  selected: Size,
-) -> Size {
+fn show_table(dictionary: Dictionary, words: [Reading], widths: Widths, selected: Size) -> Size {
+  // These are fixed, since a `:fit` column would stay as wide as an earlier word made it.
+  fixed = spacing.fixed_columns(widths).map(width => ui.Length.fixed(width))
   columns = Column.all.map(column => ui.TableColumn {
     title: column.title,
-    width: widths.get(Int(column)) else :fill,
+    width: fixed.get(Int(column)) else :fill,
   })
 
   ui.table_list("words", columns, words.size, selected, takes_focus: false, (row, column) => {
@@ -92,7 +65,7 @@ fn show_stacked(
   wraps: Bool,
 ) -> Size {
   // An odd row at the bottom would show a word without its meaning.
-  height = if wraps { rows } else { rows - rows % 2 }
+  height = if wraps { rows } else { rows - rows % unwrapped_rows }
   ui.list("stacked", words.size, selected, takes_focus: false, height: :fixed(height), row => {
     show_stacked_word(dictionary, words[row], wraps)
   })
@@ -172,10 +145,10 @@ fn explanations(dictionary: Dictionary, word: Reading) -> List<Explanation> {
 }
 
 pub fn explain(dictionary: Dictionary, word: Reading, max_rows: Size) {
-  if max_rows < min_panel_rows { return }
+  if max_rows <= panel_rows { return }
   lines = explanations(dictionary, word)
   width = lines.map(line => width_of(line.subject)).max() else panic("the word itself has a line")
-  ui.panel("Parts", height: :at_most(max_rows), padding: (1, 0), () => {
+  ui.panel("Parts", height: :at_most(max_rows), padding: padding, () => {
     for line in lines {
       ui.row(gap: 2, () => {
         ui.label(line.label, style: ui.theme().muted, width: :fixed(label_width))

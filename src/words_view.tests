@@ -1,3 +1,4 @@
+import unicode
 import ./app { App }
 import ./changed_sounds
 import ./random_tables
