@@ -112,6 +112,24 @@ fn regular_stem(dictionary: Dictionary, stem: Stem) -> Explanation {
   }
 }
 
+fn stem_lines(dictionary: Dictionary, stem: Stem) -> List<Explanation> {
+  root = dictionary.roots[dictionary.root_of(stem)]
+  root_line = Explanation(:root, root.name(), root.meaning)
+  match stem {
+    :regular(_, pattern) => [root_line, Explanation(:pattern, pattern.name, pattern.description)]
+    :weak(_, pattern, _) => [
+      root_line,
+      Explanation(:pattern, cells.pattern_name(dictionary, stem), pattern.description),
+      regular_stem(dictionary, stem),
+    ]
+    :irregular(form) => {
+      form_line = Explanation(:irregular, form.text, "listed by your teacher")
+      pattern = form.pattern else return [form_line, root_line]
+      [form_line, root_line, Explanation(:pattern, pattern.name, pattern.description)]
+    }
+  }
+}
+
 // The meaning stands beside the headword, and the affixes' meanings are never merged into it.
 fn explanations(dictionary: Dictionary, word: Reading) -> List<Explanation> {
   claim result.size > 0 and is_gloss(dictionary, word.stem, result[0].meaning)
@@ -123,24 +141,7 @@ fn explanations(dictionary: Dictionary, word: Reading) -> List<Explanation> {
     Explanation { label: "word", subject, meaning: gloss(dictionary, stem) },
   ]
   lines += word.prefixes.map(id => affix_line(:prefix, dictionary.affixes[id]))
-  if stem is :irregular(id) {
-    lines.push(Explanation(:irregular, id.text, "listed by your teacher"))
-  }
-
-  root = dictionary.root_of(stem)
-  lines.push(Explanation(:root, dictionary.roots[root].name(), root.meaning))
-  if dictionary.pattern_of(stem) is some(pattern) {
-    is_weak = stem is :weak(_, _, _)
-    name = if is_weak {
-      cells.pattern_name(dictionary, stem)
-    } else {
-      dictionary.patterns[pattern].name
-    }
-
-    lines.push(Explanation(:pattern, name, pattern.description))
-    if is_weak { lines.push(regular_stem(dictionary, stem)) }
-  }
-
+  lines += stem_lines(dictionary, stem)
   lines + word.suffixes.map(id => affix_line(:suffix, dictionary.affixes[id]))
 }
 
