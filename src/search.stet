@@ -236,6 +236,17 @@ fn match_stems(dictionary: Dictionary, kind: KindId, letters: [u8]) -> List<Matc
   claim every each in result { is_stem(dictionary, kind, each.found) }
   claim has_all_stems(result, dictionary, kind, letters)
 
+  match_regular_stems(dictionary, kind, letters)
+    + match_weak_stems(dictionary, kind, letters)
+    + match_irregular_stems(dictionary, kind, letters)
+}
+
+fn match_regular_stems(dictionary: Dictionary, kind: KindId, letters: [u8]) -> List<Match<Stem>> {
+  claim every each in result { is_stem(dictionary, kind, each.found) }
+  claim every id: PatternId, pattern in dictionary.patterns {
+    if pattern.kind == kind { has_all_roots(result, dictionary, id, letters) }
+  }
+
   var matches = List<Match<Stem>>()
   for id: PatternId, pattern in dictionary.patterns {
     invariant every earlier: PatternId, done in dictionary.patterns {
@@ -245,26 +256,6 @@ fn match_stems(dictionary: Dictionary, kind: KindId, letters: [u8]) -> List<Matc
     }
 
     if pattern.kind == kind { matches += match_pattern(dictionary, id, letters) }
-  }
-
-  matches += match_weak_stems(dictionary, kind, letters)
-  prove every id: PatternId, pattern in dictionary.patterns {
-    has_all_rows(matches, dictionary, kind, id, pattern.weak, letters)
-      and if pattern.kind == kind { has_all_roots(matches, dictionary, id, letters) }
-  }
-
-  spec regular = matches
-  for id: IrregularId, irregular in dictionary.irregulars {
-    invariant every each in regular { matches.has(each) }
-    invariant every earlier: IrregularId, done in dictionary.irregulars {
-      if Int(earlier) < id and done.kind == kind {
-        has_stem(matches, :irregular(earlier), done.text, letters)
-      }
-    }
-
-    if irregular.kind != kind { continue }
-    rest = after(letters, irregular.text) else continue
-    matches.push(Match { found: :irregular(id), rest })
   }
 
   matches
@@ -386,6 +377,28 @@ fn weak_root(dictionary: Dictionary, pattern: Pattern, row: Size, shown: [Text])
 
   is_agreed = weak.shape.all(segment => segment.text(shown) == segment.text(radicals))
   if is_agreed and pattern.gives(row, radicals) { dictionary.root_ids.get(radicals) } else { none }
+}
+
+fn match_irregular_stems(dictionary: Dictionary, kind: KindId, letters: [u8]) -> List<Match<Stem>> {
+  claim every each in result { is_stem(dictionary, kind, each.found) }
+  claim every id: IrregularId, irregular in dictionary.irregulars {
+    if irregular.kind == kind { has_stem(result, :irregular(id), irregular.text, letters) }
+  }
+
+  var matches = List<Match<Stem>>()
+  for id: IrregularId, irregular in dictionary.irregulars {
+    invariant every earlier: IrregularId, done in dictionary.irregulars {
+      if Int(earlier) < id and done.kind == kind {
+        has_stem(matches, :irregular(earlier), done.text, letters)
+      }
+    }
+
+    if irregular.kind != kind { continue }
+    rest = after(letters, irregular.text) else continue
+    matches.push(Match { found: :irregular(id), rest })
+  }
+
+  matches
 }
 
 // Finds the radicals that would fill a shape, and leaves empty any that it doesn't show. There can
