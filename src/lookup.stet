@@ -6,7 +6,6 @@ import ./dictionary { Dictionary, Reading }
 import ./forms { is_form, letters_of }
 import ./keyboard { Keyboard }
 import ./readings { are_readings_of }
-import ./search
 import ./spelling { is_spelling_of }
 
 pub data Found {
@@ -58,7 +57,7 @@ pub fn of(dictionary: Dictionary, pressed: [Char]) -> Found {
   spec new = added[0]
 
   // The sort is stable, so on a tie a reading that was found as typed comes first.
-  all = (first + added).sorted_by(reading => search.rank(dictionary, reading))
+  all = (first + added).sorted_by(reading => readings.rank(dictionary, reading))
   prove all.has(new) and not reads_as(dictionary, word, new)
   Found { word, second_word, readings: all }
 }

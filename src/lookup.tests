@@ -218,7 +218,7 @@ test "on made-up tables, the second lookup gives all that it can with vowels onl
     expect result.readings.filter(reading => first.has(reading)) == first
     expect (result.second_word is none) == (expected.size == first.size)
     order =
-      result.readings.map(reading => (search.rank(dictionary, reading), not first.has(reading)))
+      result.readings.map(reading => (readings.rank(dictionary, reading), not first.has(reading)))
     expect order.is_sorted()
   }
 }

@@ -1,4 +1,4 @@
-// The readings of a typed word, and the rules that they keep.
+// The readings of a typed word, and the order that they're listed in.
 import ./dictionary { Dictionary, Reading }
 import ./forms { is_form, letters_of }
 import ./parts
@@ -29,7 +29,15 @@ pub fn of(dictionary: Dictionary, typed: [u8]) -> List<Reading> {
   }
 
   candidates = search.candidates(dictionary, spelling.skeleton(typed))
-  candidates.filter(reading => spelling.spells(typed, parts.spelled(dictionary, reading)))
+  spelled = candidates.filter(reading => spelling.spells(typed, parts.spelled(dictionary, reading)))
+  spelled.sorted_by(reading => rank(dictionary, reading))
+}
+
+// Dictionary words come before possible forms, and within each, the plainest come first.
+pub fn rank(dictionary: Dictionary, reading: Reading) -> (Bool, Bool, Int) {
+  is_unlisted = not dictionary.is_listed(reading.stem)
+  is_inflected = reading != dictionary.headword(reading.stem)
+  (is_unlisted, is_inflected, reading.prefixes.size + reading.suffixes.size)
 }
 
 // The claims above, as one term for the callers that keep the readings.

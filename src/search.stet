@@ -70,7 +70,7 @@ pub fn candidates(dictionary: Dictionary, skeleton: [u8]) -> List<Reading> {
     }
   }
 
-  readings.keys().sorted_by(reading => rank(dictionary, reading))
+  readings.keys()
 }
 
 fn match_layout(
@@ -141,13 +141,6 @@ fn match_endings(
   }
 
   readings
-}
-
-// Dictionary words come before possible forms, and within each, the plainest come first.
-pub fn rank(dictionary: Dictionary, reading: Reading) -> (Bool, Bool, Int) {
-  is_unlisted = not dictionary.is_listed(reading.stem)
-  is_inflected = reading != dictionary.headword(reading.stem)
-  (is_unlisted, is_inflected, reading.prefixes.size + reading.suffixes.size)
 }
 
 // Returns the letters that follow `text`, if they begin with it.
