@@ -3,10 +3,8 @@ part proofs/lookup
 
 import ./capitals { has_printed_capital, is_steady, small_letters }
 import ./dictionary { Dictionary, Reading }
-import ./forms { is_form, letters_of }
 import ./keyboard { Keyboard }
-import ./readings { are_readings_of }
-import ./spelling { is_spelling_of }
+import ./readings { are_readings_of, reads_as }
 
 pub data Found {
   // What the keys spell as they stand.
@@ -18,10 +16,13 @@ pub data Found {
 
 pub fn of(dictionary: Dictionary, pressed: [Char]) -> Found {
   claim result.word.bytes == dictionary.keyboard.letters_of(pressed)
+
+  // **The list has the readings of both lookups, and no others.**
   claim every reading: Reading {
     result.readings.has(reading) == is_found(dictionary, pressed, reading)
   }
 
+  // **No reading is listed twice,** even if both lookups find it.
   claim every reading in result.readings { result.readings.count_of(reading) == 1 }
 
   // **The second lookup takes nothing away,** and adds nothing without a printed capital.
@@ -79,15 +80,11 @@ fn second_spelling(keyboard: Keyboard, pressed: [Char], word: Str) -> Text? {
   if second_word == word { none } else { second_word }
 }
 
-// **Every reading spells what was typed,** as it stands or with its printed capitals made small.
+// The reading spells what was typed, as it stands or with its printed capitals made small.
 pub spec fn is_found(dictionary: Dictionary, pressed: [Char], reading: Reading) -> Bool {
   reads_as(dictionary, dictionary.keyboard.letters_of(pressed), reading)
     or (is_steady(dictionary.keyboard, pressed)
       and reads_as(dictionary, small_letters(dictionary.keyboard, pressed), reading))
-}
-
-spec fn reads_as(dictionary: Dictionary, word: [u8], reading: Reading) -> Bool {
-  is_form(dictionary, reading) and is_spelling_of(word, letters_of(dictionary, reading))
 }
 
 // **A short vowel only narrows,** with both lookups taken together.

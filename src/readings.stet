@@ -6,21 +6,12 @@ import ./search
 import ./spelling { is_spelling_of }
 
 pub fn of(dictionary: Dictionary, typed: [u8]) -> List<Reading> {
-  // **Every reading rebuilds the word.** The parts that are shown spell what was typed.
-  claim every reading in result { is_spelling_of(typed, letters_of(dictionary, reading)) }
-
-  // **Every reading is a word that the tables can build,** and none is listed twice.
-  claim every reading in result { is_form(dictionary, reading) }
-  claim every reading in result { result.count_of(reading) == 1 }
-
-  // **No reading is missed.** If the tables can build a word that's spelled so, it's there.
-  claim every reading: Reading {
-    if is_form(dictionary, reading) and is_spelling_of(typed, letters_of(dictionary, reading)) {
-      result.has(reading)
-    }
-  }
-
+  // **The readings are exactly the words that the tables build with this spelling.** So each one
+  // rebuilds what was typed, and none is missed.
   claim are_readings_of(dictionary, typed, result)
+
+  // **No reading is listed twice.**
+  claim every reading in result { result.count_of(reading) == 1 }
 
   prove every full: [u8] {
     if is_spelling_of(typed, full) { spelling.skeleton_of(typed) == spelling.skeleton_of(full) }
@@ -40,22 +31,13 @@ pub fn rank(dictionary: Dictionary, reading: Reading) -> (Bool, Bool, Int) {
   (is_unlisted, is_inflected, reading.prefixes.size + reading.suffixes.size)
 }
 
-// The claims above, as one term for the callers that keep the readings.
-pub spec fn are_readings_of(dictionary: Dictionary, typed: [u8], readings: [Reading]) -> Bool {
-  every reading: Reading {
-    readings.has(reading)
-      == (is_form(dictionary, reading) and is_spelling_of(typed, letters_of(dictionary, reading)))
-  }
+// The tables can build this word, and `typed` spells it, perhaps with short vowels left out.
+pub spec fn reads_as(dictionary: Dictionary, typed: [u8], reading: Reading) -> Bool {
+  is_form(dictionary, reading) and is_spelling_of(typed, letters_of(dictionary, reading))
 }
 
-// **A short vowel only narrows.** `longer` is `shorter` with one added at `at`, which is anywhere.
-pub proof fn vowel_only_narrows(dictionary: Dictionary, shorter: [u8], longer: [u8], at: Size) {
-  require at < longer.size, longer[at] is 'a' | 'i' | 'u'
-  require shorter == longer[..at] + longer[at + 1..]
-
-  claim if of(dictionary, shorter) returns before and of(dictionary, longer) returns after {
-    every reading in after { before.has(reading) }
+pub spec fn are_readings_of(dictionary: Dictionary, typed: [u8], readings: [Reading]) -> Bool {
+  every reading: Reading {
+    readings.has(reading) == reads_as(dictionary, typed, reading)
   }
-
-  spelling.vowel_narrows(shorter, longer, at)
 }

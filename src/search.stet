@@ -103,7 +103,6 @@ fn match_layout(
     }
   }
 
-  proof prefixes_lose_none(readings, dictionary, kind, layout, skeleton, starts)
   readings
 }
 

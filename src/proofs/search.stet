@@ -373,19 +373,3 @@ spec fn has_all_words(
     }
   }
 }
-
-proof fn prefixes_lose_none(
-  readings: [Reading],
-  dictionary: Dictionary,
-  kind: KindId,
-  layout: Layout,
-  skeleton: [u8],
-  starts: [Match<List<AffixId>>],
-) {
-  require has_all_affixes(starts, dictionary, layout.prefixes, skeleton)
-  require every prefixes in starts { has_all_after(readings, dictionary, kind, layout, prefixes) }
-
-  claim every reading: Reading {
-    if is_wanted(dictionary, kind, layout, skeleton, reading) { readings.has(reading) }
-  }
-}
