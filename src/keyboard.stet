@@ -22,7 +22,11 @@ pub fn Keyboard.add_key(edit self, key: Char, letter: Str) {
 // Books print words such as al-kitāb, with any kind of hyphen, and a word that's pasted may bring
 // invisible characters with it. None of those is part of the word.
 pub fn is_ignored(key: Char) -> Bool {
-  key.is_space() or unicode.category(key) is :dash_punctuation or unicode.is_default_ignorable(key)
+  is_hyphen_or_space(key) or unicode.is_default_ignorable(key)
+}
+
+fn is_hyphen_or_space(key: Char) -> Bool {
+  key.is_space() or unicode.category(key) is :dash_punctuation
 }
 
 // A combining mark, such as a macron, is drawn on the letter before it.
@@ -37,9 +41,7 @@ pub fn starts_with_mark(letters: [u8]) -> Bool {
 fn Keyboard.knows(self, key: Char) -> Bool { @keys.has(key) or @alphabet.has(key) }
 
 // A hyphen or a space of any kind, unless the teacher has made it a key.
-pub fn Keyboard.is_break(self, key: Char) -> Bool {
-  (key.is_space() or unicode.category(key) is :dash_punctuation) and not @knows(key)
-}
+pub fn Keyboard.is_break(self, key: Char) -> Bool { is_hyphen_or_space(key) and not @knows(key) }
 
 pub fn Keyboard.is_vowel(self, key: Char) -> Bool {
   claim result == @types_vowel(key)
