@@ -57,7 +57,7 @@ pub fn has_printed(keyboard: Keyboard, pressed: [Char]) -> Bool {
 // Returns the keys with every printed capital made small. It's none if the word mustn't be read
 // that way, because adding one of its short vowels would then have brought up new readings.
 pub fn made_small(keyboard: Keyboard, pressed: [Char]) -> List<Char>? {
-  claim (result is not none) == is_steady(keyboard, pressed)
+  claim (result is not none) == allows_second_lookup(keyboard, pressed)
   claim if result is some(keys) { keys == small_keys(keyboard, pressed) }
 
   // `bare_place` is where the next key would stand if the short vowels had been left out.
@@ -65,7 +65,8 @@ pub fn made_small(keyboard: Keyboard, pressed: [Char]) -> List<Char>? {
   for at, key in pressed {
     invariant place.follows(keyboard, pressed[..at])
     invariant bare_place.follows(keyboard, keyboard.without_vowels(pressed[..at]))
-    invariant is_steady(keyboard, pressed[..at]) and keys == small_keys(keyboard, pressed[..at])
+    invariant allows_second_lookup(keyboard, pressed[..at])
+      and keys == small_keys(keyboard, pressed[..at])
 
     small = unicode.lower_char(key)
     if small != key and keyboard.letters_for([small]) != keyboard.letters_for([key]) {
@@ -117,6 +118,11 @@ pub spec fn has_printed_capital(keyboard: Keyboard, pressed: [Char]) -> Bool {
   }
 }
 
+// What the second lookup looks up.
+pub spec fn small_letters(keyboard: Keyboard, pressed: [Char]) -> [u8] {
+  keyboard.letters_of(small_keys(keyboard, pressed))
+}
+
 // The keys with every printed capital made small, and all others as they were.
 pub spec fn small_keys(keyboard: Keyboard, pressed: [Char]) -> [Char] {
   key = pressed.last() else return []
@@ -148,12 +154,15 @@ spec fn small_with_mark(keyboard: Keyboard, capital: Char, mark: Char) -> Char? 
   if is_apart { none } else { unicode.compose_chars(small, mark) }
 }
 
-// In the second lookup, each short vowel is still a short vowel, and changes no other key.
-pub spec fn is_steady(keyboard: Keyboard, pressed: [Char]) -> Bool {
-  every at in 0..pressed.size { is_steady_key(keyboard, pressed[..at], pressed[at]) }
+// The one limit on the second lookup: in it, each short vowel has to be a short vowel still, and
+// change no other key. Otherwise adding that vowel could bring up new readings.
+pub spec fn allows_second_lookup(keyboard: Keyboard, pressed: [Char]) -> Bool {
+  every at in 0..pressed.size {
+    key_allows_second_lookup(keyboard, pressed[..at], pressed[at])
+  }
 }
 
-spec fn is_steady_key(keyboard: Keyboard, before: [Char], key: Char) -> Bool {
+spec fn key_allows_second_lookup(keyboard: Keyboard, before: [Char], key: Char) -> Bool {
   small = unicode.lower_char(key)
   bare = keyboard.without_vowels(before)
   is_read_alike = keyboard.letter_of(small) == keyboard.letter_of(key)

@@ -1,7 +1,7 @@
 // Looks up the keys that were pressed: as they stand, and again without any printed capitals.
 part proofs/lookup
 
-import ./capitals { has_printed_capital, is_steady, small_letters }
+import ./capitals { has_printed_capital, allows_second_lookup, small_letters }
 import ./dictionary { Dictionary, Reading }
 import ./keyboard { Keyboard }
 import ./readings { are_readings_of, reads_as }
@@ -36,7 +36,7 @@ pub fn of(dictionary: Dictionary, pressed: [Char]) -> Found {
 
   // **A printed capital loses no reading,** whatever else the dictionary has.
   claim every reading: Reading {
-    if is_steady(dictionary.keyboard, pressed)
+    if allows_second_lookup(dictionary.keyboard, pressed)
         and reads_as(dictionary, small_letters(dictionary.keyboard, pressed), reading) {
       result.readings.has(reading)
     }
@@ -68,10 +68,10 @@ fn second_spelling(keyboard: Keyboard, pressed: [Char], word: Str) -> Text? {
   proved require word.bytes == keyboard.letters_of(pressed)
   claim if result is some(second) {
     has_printed_capital(keyboard, pressed)
-      and is_steady(keyboard, pressed)
+      and allows_second_lookup(keyboard, pressed)
       and second.bytes == small_letters(keyboard, pressed)
   } else {
-    not is_steady(keyboard, pressed) or word.bytes == small_letters(keyboard, pressed)
+    not allows_second_lookup(keyboard, pressed) or word.bytes == small_letters(keyboard, pressed)
   }
 
   proof capitals.only_printed_capitals_change(keyboard, pressed)
@@ -83,7 +83,7 @@ fn second_spelling(keyboard: Keyboard, pressed: [Char], word: Str) -> Text? {
 // The reading spells what was typed, as it stands or with its printed capitals made small.
 pub spec fn is_found(dictionary: Dictionary, pressed: [Char], reading: Reading) -> Bool {
   reads_as(dictionary, dictionary.keyboard.letters_of(pressed), reading)
-    or (is_steady(dictionary.keyboard, pressed)
+    or (allows_second_lookup(dictionary.keyboard, pressed)
       and reads_as(dictionary, small_letters(dictionary.keyboard, pressed), reading))
 }
 

@@ -11,10 +11,6 @@ spec fn Place.follows(self, keyboard: Keyboard, before: [Char]) -> Bool {
   }
 }
 
-pub spec fn small_letters(keyboard: Keyboard, pressed: [Char]) -> [u8] {
-  keyboard.letters_of(small_keys(keyboard, pressed))
-}
-
 pub proof fn only_printed_capitals_change(keyboard: Keyboard, pressed: [Char]) {
   claim has_printed_capital(keyboard, pressed) or small_keys(keyboard, pressed) == pressed
 
@@ -52,7 +48,8 @@ proof fn start_stays_without_one(keyboard: Keyboard, front: [Char], vowel: Char,
   }
 }
 
-// A key that's steady is read the same way when one short vowel in front of it is left out.
+// A key that allows the second lookup is read the same way when one short vowel in front of it is
+// left out.
 proof fn key_is_read_alike(
   keyboard: Keyboard,
   front: [Char],
@@ -60,11 +57,12 @@ proof fn key_is_read_alike(
   back: [Char],
   key: Char,
 ) {
-  require keyboard.types_vowel(vowel), is_steady_key(keyboard, front + [vowel] + back, key)
+  require keyboard.types_vowel(vowel),
+    key_allows_second_lookup(keyboard, front + [vowel] + back, key)
 
   spec longer = front + [vowel] + back
   spec shorter = front + back
-  claim is_steady_key(keyboard, shorter, key)
+  claim key_allows_second_lookup(keyboard, shorter, key)
   claim joined_letter(keyboard, shorter, key) == joined_letter(keyboard, longer, key)
   claim if back.size == 0 { joined_letter(keyboard, longer, key) is none }
   claim is_start(keyboard, shorter) == is_start(keyboard, longer)
@@ -79,19 +77,19 @@ proof fn key_is_read_alike(
   }
 }
 
-proof fn steady_step(keyboard: Keyboard, before: [Char], key: Char) {
-  claim is_steady(keyboard, before + [key])
-    == (is_steady(keyboard, before) and is_steady_key(keyboard, before, key))
+proof fn allowed_key_by_key(keyboard: Keyboard, before: [Char], key: Char) {
+  claim allows_second_lookup(keyboard, before + [key])
+    == (allows_second_lookup(keyboard, before) and key_allows_second_lookup(keyboard, before, key))
 }
 
 // The vowel adds just one short vowel to the second spelling, and changes none of its other
 // letters.
 proof fn vowel_adds_only_itself(keyboard: Keyboard, front: [Char], vowel: Char, back: [Char]) {
-  require keyboard.types_vowel(vowel), is_steady(keyboard, front + [vowel] + back)
+  require keyboard.types_vowel(vowel), allows_second_lookup(keyboard, front + [vowel] + back)
 
   spec word = small_letters(keyboard, front + [vowel] + back)
   spec place = small_letters(keyboard, front).size
-  claim is_steady(keyboard, front + back)
+  claim allows_second_lookup(keyboard, front + back)
   claim place < word.size and word[place] is 'a' | 'i' | 'u'
   claim small_letters(keyboard, front + back) == word[..place] + word[place + 1..]
 
@@ -99,23 +97,27 @@ proof fn vowel_adds_only_itself(keyboard: Keyboard, front: [Char], vowel: Char, 
     spec middle = back[..back.size - 1]
     prove front + [vowel] + back == front + [vowel] + middle + [key]
     prove front + back == front + middle + [key]
-    steady_step(keyboard, front + [vowel] + middle, key)
-    steady_step(keyboard, front + middle, key)
+    allowed_key_by_key(keyboard, front + [vowel] + middle, key)
+    allowed_key_by_key(keyboard, front + middle, key)
     key_is_read_alike(keyboard, front, vowel, middle, key)
     vowel_adds_only_itself(keyboard, front, vowel, middle)
     if middle.size > 0 {
-      steady_step(keyboard, front + [vowel] + middle[..middle.size - 1], middle[middle.size - 1])
+      allowed_key_by_key(
+        keyboard,
+        front + [vowel] + middle[..middle.size - 1],
+        middle[middle.size - 1],
+      )
       vowel_adds_only_itself(keyboard, front, vowel, middle[..middle.size - 1])
     }
   } else {
-    steady_step(keyboard, front, vowel)
+    allowed_key_by_key(keyboard, front, vowel)
   }
 }
 
 pub proof fn vowel_narrows(keyboard: Keyboard, shorter: [Char], longer: [Char], at: Int) {
-  require keyboard.adds_vowel(shorter, longer, at), is_steady(keyboard, longer)
+  require keyboard.adds_vowel(shorter, longer, at), allows_second_lookup(keyboard, longer)
 
-  claim is_steady(keyboard, shorter)
+  claim allows_second_lookup(keyboard, shorter)
   claim spelling.narrows(small_letters(keyboard, shorter), small_letters(keyboard, longer))
 
   vowel_adds_only_itself(keyboard, longer[..at], longer[at], longer[at + 1..])

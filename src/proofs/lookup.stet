@@ -18,13 +18,15 @@ proof fn second_lookup_narrows(dictionary: Dictionary, shorter: [Char], longer: 
   require dictionary.keyboard.adds_vowel(shorter, longer, at)
 
   spec keyboard = dictionary.keyboard
-  claim if is_steady(keyboard, longer) {
-    is_steady(keyboard, shorter) and every reading: Reading {
+  claim if allows_second_lookup(keyboard, longer) {
+    allows_second_lookup(keyboard, shorter) and every reading: Reading {
       if reads_as(dictionary, small_letters(keyboard, longer), reading) {
         reads_as(dictionary, small_letters(keyboard, shorter), reading)
       }
     }
   }
 
-  if is_steady(keyboard, longer) { capitals.vowel_narrows(keyboard, shorter, longer, at) }
+  if allows_second_lookup(keyboard, longer) {
+    capitals.vowel_narrows(keyboard, shorter, longer, at)
+  }
 }
