@@ -54,41 +54,59 @@ pub fn has_printed(keyboard: Keyboard, pressed: [Char]) -> Bool {
   false
 }
 
-// Returns the keys with every printed capital made small. It's none if the word mustn't be read
-// that way, because adding one of its short vowels would then have brought up new readings.
-pub fn made_small(keyboard: Keyboard, pressed: [Char]) -> List<Char>? {
-  claim (result is not none) == allows_second_lookup(keyboard, pressed)
-  claim if result is some(keys) { keys == small_keys(keyboard, pressed) }
+// It's false if one of the word's short vowels would bring up new readings in the second lookup.
+pub fn may_look_up_again(keyboard: Keyboard, pressed: [Char]) -> Bool {
+  claim result == allows_second_lookup(keyboard, pressed)
 
   // `bare_place` is where the next key would stand if the short vowels had been left out.
-  var keys = List<Char>(), place = Place.start, bare_place = Place.start
+  var place = Place.start, bare_place = Place.start
   for at, key in pressed {
     invariant place.follows(keyboard, pressed[..at])
     invariant bare_place.follows(keyboard, keyboard.without_vowels(pressed[..at]))
     invariant allows_second_lookup(keyboard, pressed[..at])
-      and keys == small_keys(keyboard, pressed[..at])
 
-    small = unicode.lower_char(key)
-    if small != key and keyboard.letters_for([small]) != keyboard.letters_for([key]) {
-      // The S of Al-iSlAH would become small without the i.
-      if place is not :start and bare_place is :start { return none }
+    // The S of Al-iSlAH would become small without the i.
+    if place is not :start and bare_place is :start and changes_if_small(keyboard, key) {
+      return false
+    }
 
-      // A key for a short vowel would turn into another letter.
-      if place is :start and keyboard.is_vowel(key) and not keyboard.is_vowel(small) { return none }
+    // A key for a short vowel would turn into another letter.
+    is_vowel = keyboard.is_vowel(key)
+    if place is :start and is_vowel and not keyboard.is_vowel(unicode.lower_char(key)) {
+      return false
     }
 
     // Without the short vowels in front of it, a mark would be part of the capital.
-    joined = place.joined(keyboard, key)
-    if joined != bare_place.joined(keyboard, key) { return none }
+    if place.joined(keyboard, key) != bare_place.joined(keyboard, key) { return false }
 
-    if joined is some(letter) {
+    place = place.after(keyboard, key)
+    if not is_vowel { bare_place = bare_place.after(keyboard, key) }
+  }
+
+  true
+}
+
+fn changes_if_small(keyboard: Keyboard, key: Char) -> Bool {
+  small = unicode.lower_char(key)
+  small != key and keyboard.letters_for([small]) != keyboard.letters_for([key])
+}
+
+// Returns the keys with every printed capital made small.
+pub fn made_small(keyboard: Keyboard, pressed: [Char]) -> List<Char> {
+  claim result == small_keys(keyboard, pressed)
+
+  var keys = List<Char>(), place = Place.start
+  for at, key in pressed {
+    invariant place.follows(keyboard, pressed[..at])
+    invariant keys == small_keys(keyboard, pressed[..at])
+
+    if place.joined(keyboard, key) is some(letter) {
       keys[keys.size - 1] = letter
     } else {
-      keys.push(if place is :start { small } else { key })
+      keys.push(if place is :start { unicode.lower_char(key) } else { key })
     }
 
     place = place.after(keyboard, key)
-    if not keyboard.is_vowel(key) { bare_place = bare_place.after(keyboard, key) }
   }
 
   keys

@@ -1,17 +1,24 @@
 import ./characters
 import ./tables
 
-// Returns the second spelling of a word, once `rows` are added to the sample.
+// Returns the second spelling of a word, or none if it isn't looked up again.
+fn second_on(keyboard: Keyboard, typed: Str) -> Text? {
+  pressed = typed.char_list()
+  if not may_look_up_again(keyboard, pressed) { return none }
+  keyboard.letters_for(made_small(keyboard, pressed))
+}
+
+// The same, once `rows` are added to the sample.
 fn second(typed: Str, rows: Str = "") -> Text? {
-  keyboard = tables.read(tables.sample + rows).keyboard
-  keyboard.letters_for(try made_small(keyboard, typed.char_list()))
+  second_on(tables.read(tables.sample + rows).keyboard, typed)
 }
 
 const sample = tables.read(tables.sample).keyboard
 
 fn is_printed_after(before: Str) -> Bool {
-  keys = made_small(sample, "{before}D".char_list()) else panic("{before}D isn't read again")
-  keys.last() == 'd'
+  pressed = "{before}D".char_list()
+  expect may_look_up_again(sample, pressed)
+  made_small(sample, pressed).last() == 'd'
 }
 
 test "every printed capital becomes small, and other capitals mean what they did" {
@@ -61,8 +68,8 @@ test "a printed capital takes its mark with it, as its small letter would" {
   keyboard = tables.read(with_both).keyboard
   (typed, word) =
     each(("H\u{331}uld", "ẖuld"), ("al-ʿH\u{331}d", "alʿẖd"), ("lH\u{331}d", "lH\u{331}d"))
-  expect made_small(keyboard, typed.char_list()).map(keys => keyboard.letters_for(keys)) == word
-  expect made_small(keyboard, each("Hu\u{331}ld", "aH\u{331}ld").char_list()) is none
+  expect second_on(keyboard, typed) == word
+  expect second_on(keyboard, each("Hu\u{331}ld", "aH\u{331}ld")) is none
 }
 
 test "a stray mark that the input kept apart from a printed capital stays apart" {

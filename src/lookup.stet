@@ -76,7 +76,8 @@ fn second_spelling(keyboard: Keyboard, pressed: [Char], word: Str) -> Text? {
 
   proof capitals.only_printed_capitals_change(keyboard, pressed)
   if not capitals.has_printed(keyboard, pressed) { return none }
-  second_word = keyboard.letters_for(try capitals.made_small(keyboard, pressed))
+  if not capitals.may_look_up_again(keyboard, pressed) { return none }
+  second_word = keyboard.letters_for(capitals.made_small(keyboard, pressed))
   if second_word == word { none } else { second_word }
 }
 
