@@ -77,7 +77,9 @@ pub fn may_look_up_again(keyboard: Keyboard, pressed: [Char]) -> Bool {
     }
 
     // Without the short vowels in front of it, a mark would be part of the capital.
-    if place.joined(keyboard, key) != bare_place.joined(keyboard, key) { return false }
+    if place != bare_place and place.joined(keyboard, key) != bare_place.joined(keyboard, key) {
+      return false
+    }
 
     place = place.after(keyboard, key)
     if not is_vowel { bare_place = bare_place.after(keyboard, key) }
