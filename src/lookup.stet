@@ -1,7 +1,7 @@
 // Looks up the keys that were pressed: as they stand, and again without any printed capitals.
 part proofs/lookup
 
-import ./capitals { has_printed_capital, allows_second_lookup, small_letters }
+import ./capitals { allows_second_lookup, has_printed_capital, small_letters }
 import ./dictionary { Dictionary, Reading }
 import ./keyboard { Keyboard }
 import ./readings { are_readings_of, reads_as }

@@ -12,6 +12,35 @@ test "the first screen lists the roots" {
   expect selection_after(down) == "b-y-t dwelling"
 }
 
+test "mktb gives the screen that README.md shows" {
+  expect frame_after("mktb").text() == """
+    ╭ Arabic Root Finder ──────────────────────────────────────────────────────────╮
+    │ mktb                                                                         │
+    │ Keys: A=ā  I=ī  U=ū  H=ḥ  S=ṣ  D=ḍ  T=ṭ  Z=ẓ  '=ʾ  3=ʿ                       │
+    ╰──────────────────────────────────────────────────────────────────────────────╯
+    ╭ 14 readings ─────────────────────────────────────────────────────────────────╮
+    │ Word     Root  Pattern Meaning                                               │
+    │ maktab   k-t-b mafʿal  office, desk                                        ┃ │
+    │ maktab-a k-t-b mafʿala library, bookshop                                   ┃ │
+    │ maktab-u k-t-b mafʿal  office, desk · nominative                           ┃ │
+    │ maktab-a k-t-b mafʿal  office, desk · accusative                           ┃ │
+    │ maktab-i k-t-b mafʿal  office, desk · genitive                             ┃ │
+    │ maktib   k-t-b mafʿil  possible form, not in the dictionary                ┃ │
+    │ muktib   k-t-b mufʿil  possible form, not in the dictionary                ┃ │
+    │ maktib-u k-t-b mafʿil  possible form, not in the dictionary · nominative   ┃ │
+    │ maktib-a k-t-b mafʿil  possible form, not in the dictionary · accusative     │
+    │ maktib-i k-t-b mafʿil  possible form, not in the dictionary · genitive       │
+    │ muktib-u k-t-b mufʿil  possible form, not in the dictionary · nominative     │
+    ╰──────────────────────────────────────────────────────────────────────────────╯
+    ╭ Parts ───────────────────────────────────────────────────────────────────────╮
+    │ word       maktab  office, desk                                              │
+    │ root       k-t-b   writing                                                   │
+    │ pattern    mafʿal  where it is done                                          │
+    ╰──────────────────────────────────────────────────────────────────────────────╯
+    ↑↓ select   Enter root's family   Tab same pattern   Esc clear   Ctrl-Q quit
+    """
+}
+
 test "Enter opens a root's family, and explains the selected word" {
   lines = lines_after(down + enter + down)
   expect lines[0].contains("Family of b-y-t: dwelling")
