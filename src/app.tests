@@ -70,7 +70,7 @@ test "a capital with a mark stays as it is if the tables have it" {
   expect app.word == "H\u{331}ẖ"
 }
 
-test "the second lookup reads a capital with a mark as its small letter, though the tables have it" {
+test "the second lookup makes a capital with a mark small, even if the tables have it" {
   dictionary = tables.read("""
     [roots]
     ẖ-l-d | lasting

@@ -34,7 +34,7 @@ test "a digit is never a consonant, even if a root has it" {
     .contains("has to be its own place's")
 }
 
-test "a weak shape needs its roots' digits, no place that they lack, and letters that can be typed" {
+test "a weak shape needs its roots' digits, no place that they lack, and typable letters" {
   expect mistake_in_weak("1-w-3 | faʿl | 1ā | noun") == "the shape has to use the 3 in 1-w-3"
   expect mistake_in_weak("1-2-2 | faʿl | 1a33 | noun") == "the shape has to use the 2 in 1-2-2"
   expect mistake_in_weak("1-w-3 | faʿl | 1ā3{each(0, 4)} | noun").contains("the root has no place")
