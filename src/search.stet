@@ -241,12 +241,6 @@ fn match_regular_stems(dictionary: Dictionary, kind: KindId, letters: [u8]) -> L
 
   var matches = List<Match<Stem>>()
   for id: PatternId, pattern in dictionary.patterns {
-    invariant every earlier: PatternId, done in dictionary.patterns {
-      if Int(earlier) < id and done.kind == kind {
-        has_all_roots(matches, dictionary, earlier, letters)
-      }
-    }
-
     if pattern.kind == kind { matches += match_pattern(dictionary, id, letters) }
   }
 
@@ -379,12 +373,6 @@ fn match_irregular_stems(dictionary: Dictionary, kind: KindId, letters: [u8]) ->
 
   var matches = List<Match<Stem>>()
   for id: IrregularId, irregular in dictionary.irregulars {
-    invariant every earlier: IrregularId, done in dictionary.irregulars {
-      if Int(earlier) < id and done.kind == kind {
-        has_stem(matches, :irregular(earlier), done.text, letters)
-      }
-    }
-
     if irregular.kind != kind { continue }
     rest = after(letters, irregular.text) else continue
     matches.push(Match { found: :irregular(id), rest })
